@@ -1,0 +1,18 @@
+# Notes
+
+## Open questions
+- SPEC.md says what the quirks are, but not what the game does without them. We took it that a
+  statistic has no upper limit and stops at 0, is rounded down once, and that its percentages add up
+  and apply to all of its flat bonuses.
+- Without early rounding, should a derived statistic read its sources' fractions? We took it that it
+  reads the whole numbers on the sheet, so that a modder can check it by hand.
+- Does "restore" include a loss? We took it to mean the old sheet exactly, even where wraparound had
+  made a statistic worse.
+
+## Rules that must always hold
+1. With every quirk on, I get exactly the numbers that the old module gives.
+2. With every quirk off, swapping my two rings between hands changes nothing.
+3. With every quirk off, a bonus that becomes active never lowers a statistic, and none is below 0.
+4. If I'm told that a build doesn't depend on a quirk, fixing that quirk never changes its sheet.
+5. An adjustment that I'm offered gives my chosen build its old sheet back, exactly.
+6. Every other saved build whose sheet that adjustment changes is listed, and no other is.
