@@ -1,0 +1,52 @@
+// The game's vocabulary: statistics, items and the characters who wear them.
+
+// The first four are a character's own. Each of the rest is derived from some that come before it.
+pub type Stat = might | agility | vigor | wit | health | mana | attack | dodge | defense
+
+// These are in the order in which the old module visits them.
+pub type Slot = weapon | shield | head | body | left_ring | right_ring | amulet | feet
+
+pub type ItemKind = weapon | two_handed | shield | head | body | ring | amulet | feet
+pub type BonusKind = flat | percent
+pub type Condition = always | day | night | wounded
+
+// These are the limits of the old module's item records.
+pub const max_amount = 999
+pub const max_effects = 8
+
+pub type Amount = Int where -max_amount <= it <= max_amount
+pub type Effects = List<Effect> where it.size <= max_effects, "can't have more than 8 effects"
+
+// Names are printed in tables, and are passed to C as strings that end at a zero byte.
+pub type Name = Text where is_name(it), "can't be blank or have a control character"
+
+fn is_name(text: Str) -> Bool {
+  not text.is_blank() and not text.chars.any(char => char.is_unsafe_to_print())
+}
+
+pub data Effect {
+  stat: Stat,
+  kind: BonusKind = :flat,
+  amount: Amount,
+  when: Condition = :always,
+  pieces: u8 = 0,       // how many items of its item's set have to be worn
+  group: Name? = none,  // only the highest in a group is active
+}
+
+pub data Item {
+  name: Name,
+  kind: ItemKind,
+  level: u8 = 0,  // the lowest level at which it works
+  set: Name? = none,
+  effects: Effects = [],
+}
+
+pub data Attributes { might: u8, agility: u8, vigor: u8, wit: u8 }
+
+pub data Character {
+  level: u8,
+  base: Attributes,
+  is_night: Bool = false,
+  is_wounded: Bool = false,
+  gear: [Item?; 8],  // one for each Slot
+}

@@ -1,0 +1,65 @@
+// These tests call the real C code.
+
+import ./equipment { Condition, Effect, Item }
+import ./samples { flat, item, percent, wearing }
+
+fn picks(character: Character) -> Text {
+  OldModule.select(character).map(pick => "{pick.slot.name} {pick.position}").join(", ")
+}
+
+test "effects are selected in slot order" {
+  boots = item([flat(:dodge, 1)])
+  helm = item([flat(:wit, 1), percent(:mana, 5)])
+  expect picks(wearing([(:feet, boots), (:head, helm)])) == "head 0, head 1, feet 0"
+  expect picks(wearing([])) == ""
+}
+
+test "an item needs its level" {
+  helm = item([flat(:wit, 1)])
+  expect picks(wearing([(:head, Item { ..helm, level: 10 })])) == "head 0"
+  expect picks(wearing([(:head, Item { ..helm, level: 11 })])) == ""
+}
+
+test "a two-handed weapon that works shuts off the shield" {
+  shield = item([flat(:defense, 1)])
+  axe = Item { ..item([flat(:attack, 1)]), kind: :two_handed }
+  expect picks(wearing([(:weapon, axe), (:shield, shield)])) == "weapon 0"
+  expect picks(wearing([(:weapon, Item { ..axe, level: 11 }), (:shield, shield)])) == "shield 0"
+  expect picks(wearing([(:weapon, Item { ..axe, kind: :weapon }), (:shield, shield)]))
+    == "weapon 0, shield 0"
+}
+
+test "an effect waits for its condition" {
+  cloak = item(Condition.all.map(when => Effect { ..flat(:dodge, 1), when }))
+  character = wearing([(:body, cloak)])
+  expect picks(character) == "body 0, body 1"
+  expect picks(Character { ..character, is_night: true }) == "body 0, body 2"
+  expect picks(Character { ..character, is_wounded: true }) == "body 0, body 1, body 3"
+}
+
+test "a set bonus counts the working pieces of its own set" {
+  helm = Item { ..item([Effect { ..flat(:wit, 1), pieces: 2 }]), set: "Owl" }
+  boots = Item { ..item([]), set: "Owl" }
+  expect picks(wearing([(:head, helm), (:feet, boots)])) == "head 0"
+  expect picks(wearing([(:head, helm)])) == ""
+  expect picks(wearing([(:head, helm), (:feet, Item { ..boots, set: "Fox" })])) == ""
+  expect picks(wearing([(:head, helm), (:feet, Item { ..boots, level: 11 })])) == ""
+}
+
+fn blessing(effect: Effect) -> Item { item([Effect { ..effect, group: "blessing" }]) }
+
+test "only the highest effect of a group is active, or the first in a tie" {
+  weak = blessing(flat(:wit, 1))
+  expect picks(wearing([(:head, weak), (:feet, blessing(flat(:wit, 2)))])) == "feet 0"
+  expect picks(wearing([(:head, weak), (:feet, weak)])) == "head 0"
+}
+
+test "effects compete only if they share a group, a statistic and a kind" {
+  other = each(
+    blessing(flat(:might, 2)),
+    blessing(percent(:wit, 2)),
+    item([flat(:wit, 2)]),
+    item([Effect { ..flat(:wit, 2), group: "curse" }]),
+  )
+  expect picks(wearing([(:head, blessing(flat(:wit, 1))), (:feet, other)])) == "head 0, feet 0"
+}
