@@ -79,3 +79,40 @@ int eq_select(const struct eq_hero *hero, struct eq_active active[EQ_MAX_ACTIVE]
     if (!is_beaten(hero, found, found_count, i)) active[count++] = found[i];
   return count;
 }
+
+/* Percentages are taken of "plain", which leaves out other percentages so they don't compound. */
+static unsigned char stack(const struct eq_hero *hero, const struct eq_active *active, int count,
+                           int stat, unsigned char start)
+{
+  unsigned char plain = start, value = start;
+  int i;
+
+  for (i = 0; i < count; i++) {
+    const struct eq_effect *effect = effect_of(hero, active[i]);
+
+    if (effect->stat != stat) continue;
+    if (effect->kind == EQ_FLAT) {
+      plain += effect->amount;
+      value += effect->amount;
+    } else {
+      value += plain * effect->amount / 100;
+    }
+  }
+  return value;
+}
+
+void eq_stack(const struct eq_hero *hero, const struct eq_active *active, int count,
+              unsigned char sheet[EQ_STATS])
+{
+#define STACK(stat, start) sheet[stat] = stack(hero, active, count, stat, start)
+  STACK(EQ_MIGHT, hero->might);
+  STACK(EQ_AGILITY, hero->agility);
+  STACK(EQ_VIGOR, hero->vigor);
+  STACK(EQ_WIT, hero->wit);
+  STACK(EQ_HEALTH, sheet[EQ_VIGOR] * 3 / 2 + sheet[EQ_MIGHT] / 2);
+  STACK(EQ_MANA, sheet[EQ_WIT] * 3 / 2 + sheet[EQ_VIGOR] / 4);
+  STACK(EQ_ATTACK, sheet[EQ_MIGHT] * 3 / 4 + sheet[EQ_AGILITY] / 4);
+  STACK(EQ_DODGE, sheet[EQ_AGILITY] / 2 + sheet[EQ_WIT] / 4);
+  STACK(EQ_DEFENSE, sheet[EQ_DODGE] / 2 + sheet[EQ_VIGOR] / 4);
+#undef STACK
+}

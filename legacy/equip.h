@@ -52,4 +52,8 @@ struct eq_active {
 /* Lists the hero's active effects in slot order, and returns how many there are. */
 int eq_select(const struct eq_hero *hero, struct eq_active active[EQ_MAX_ACTIVE]);
 
+/* Works out the hero's statistics from the active effects. */
+void eq_stack(const struct eq_hero *hero, const struct eq_active *active, int count,
+              unsigned char sheet[EQ_STATS]);
+
 #endif

@@ -50,3 +50,8 @@ pub data Character {
   is_wounded: Bool = false,
   gear: [Item?; 8],  // one for each Slot
 }
+
+// A value for each Stat.
+pub data Sheet { values: [Int; 9] }
+
+pub fn Sheet.get(self, stat: Stat) -> Int { @values[Int(stat)] }

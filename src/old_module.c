@@ -66,3 +66,15 @@ static PickList old_module_select(Character character) {
 
   return picks;
 }
+
+static Sheet old_module_sheet(Character character) {
+  struct eq_item items[EQ_SLOTS];
+  struct eq_hero hero = to_old_hero(&character, items);
+  struct eq_active active[EQ_MAX_ACTIVE];
+  unsigned char values[EQ_STATS];
+  eq_stack(&hero, active, eq_select(&hero, active), values);
+
+  Sheet sheet;
+  for (int stat = 0; stat < EQ_STATS; stat++) sheet.values.data[stat] = values[stat];
+  return sheet;
+}

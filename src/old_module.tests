@@ -1,6 +1,6 @@
 // These tests call the real C code.
 
-import ./equipment { Condition, Effect, Item }
+import ./equipment { Condition, Effect, Effects, Item }
 import ./samples { flat, item, percent, wearing }
 
 fn picks(character: Character) -> Text {
@@ -62,4 +62,32 @@ test "effects compete only if they share a group, a statistic and a kind" {
     item([Effect { ..flat(:wit, 2), group: "curse" }]),
   )
   expect picks(wearing([(:head, blessing(flat(:wit, 1))), (:feet, other)])) == "head 0, feet 0"
+}
+
+fn old_might(attribute: u8, effects: Effects) -> Int {
+  OldModule.sheet(wearing([(:head, item(effects))], attribute)).get(:might)
+}
+
+test "derived statistics follow the finished values of their sources" {
+  expect OldModule.sheet(wearing([], 40)).values == [40, 40, 40, 40, 80, 70, 40, 30, 25]
+  boots = item([flat(:dodge, 10), flat(:agility, 40)])
+  expect OldModule.sheet(wearing([(:feet, boots)], 40)).values
+    == [40, 80, 40, 40, 80, 70, 50, 60, 40]
+}
+
+test "the old module wraps at a byte, in both directions" {
+  expect old_might(250, [flat(:might, 10)]) == 4
+  expect old_might(5, [flat(:might, -10)]) == 251
+  expect OldModule.sheet(wearing([], 128)).get(:health) == 0
+}
+
+test "the old module rounds each share toward zero" {
+  expect old_might(15, [percent(:might, 10), percent(:might, 10)]) == 17
+  expect old_might(15, [percent(:might, -10)]) == 14
+  expect OldModule.sheet(wearing([], 3)).get(:attack) == 2
+}
+
+test "the old module's percentages miss the flat bonuses that come after them" {
+  expect old_might(10, [flat(:might, 10), percent(:might, 50)]) == 30
+  expect old_might(10, [percent(:might, 50), flat(:might, 10)]) == 25
 }
