@@ -1,6 +1,7 @@
 // The game's old equipment module, which is in legacy/. old_module.c answers the port.
 
-import ./equipment { Character, Sheet, Slot }
+import ./equipment { Character, Effect, Item, Sheet, Slot }
+import ./stacking { Bonus, Loadout }
 
 // An active effect, by its item's slot and its position on that item.
 pub data Pick { slot: Slot, position: Size }
@@ -11,4 +12,23 @@ pub port OldModule {
 
   // Selects the effects and stacks them, as the old game does.
   sheet(character: Character) readonly -> Sheet
+}
+
+pub fn Pick.item(self, character: Character) -> read Item {
+  character.gear[Int(@slot)] else panic("the old module selects only from items that are worn")
+}
+
+pub fn Pick.effect(self, character: Character) -> read Effect {
+  @item(character).effects[@position]
+}
+
+pub fn Pick.bonus(self, character: Character) -> Bonus {
+  effect = @effect(character)
+  Bonus { stat: effect.stat, kind: effect.kind, amount: effect.amount }
+}
+
+// Asks the old module which of the character's effects are active.
+pub fn select_loadout(character: Character) -> Loadout {
+  bonuses = OldModule.select(character).map(pick => pick.bonus(character))
+  Loadout { base: character.base, bonuses }
 }

@@ -1,0 +1,80 @@
+// The rewrite of the old module's stacking, in which each quirk can be switched off.
+//
+// To keep fractions exact, a statistic is counted in hundredths until it's finished, and a
+// percentage of it in ten-thousandths.
+
+import ./equipment { Amount, Attributes, BonusKind, Sheet, Stat }
+
+// Which quirks are on.
+pub data Quirks {
+  wrap: Bool,      // Values are kept in a byte.
+  rounding: Bool,  // Each share of a value loses its fraction at once.
+  order: Bool,     // A percentage misses the flat bonuses that come after it.
+}
+
+pub const all_on = Quirks { wrap: true, rounding: true, order: true }
+pub const all_off = Quirks { wrap: false, rounding: false, order: false }
+
+// What's left of an effect once it has been selected.
+pub data Bonus { stat: Stat, kind: BonusKind, amount: Amount }
+
+// A character's attributes, and its active bonuses in slot order.
+pub data Loadout { base: Attributes, bonuses: List<Bonus> }
+
+pub fn Loadout.sheet(self, quirks: Quirks) -> Sheet {
+  var sheet = Sheet { values: [0; 9] }
+  for stat in Stat.all {
+    start = starting_value(stat, @base, sheet, quirks)
+    sheet.values[Int(stat)] = stack(stat, start, @bonuses, quirks)
+  }
+
+  sheet
+}
+
+// Returns a statistic before its own bonuses, in hundredths. It reads only the earlier statistics
+// of the sheet.
+pub fn starting_value(stat: Stat, base: Attributes, sheet: Sheet, quirks: Quirks) -> Int {
+  match stat {
+    :might => 100 * Int(base.might)
+    :agility => 100 * Int(base.agility)
+    :vigor => 100 * Int(base.vigor)
+    :wit => 100 * Int(base.wit)
+    :health => term(sheet, :vigor, 150, quirks) + term(sheet, :might, 50, quirks)
+    :mana => term(sheet, :wit, 150, quirks) + term(sheet, :vigor, 25, quirks)
+    :attack => term(sheet, :might, 75, quirks) + term(sheet, :agility, 25, quirks)
+    :dodge => term(sheet, :agility, 50, quirks) + term(sheet, :wit, 25, quirks)
+    :defense => term(sheet, :dodge, 50, quirks) + term(sheet, :vigor, 25, quirks)
+  }
+}
+
+// Returns what one source gives to a derived statistic, in hundredths.
+fn term(sheet: Sheet, source: Stat, percent: Int, quirks: Quirks) -> Int {
+  exact = sheet.get(source) * percent
+  if quirks.rounding { exact / 100 * 100 } else { exact }
+}
+
+// Applies a statistic's bonuses to its starting value, and returns the number for the sheet.
+pub fn stack(stat: Stat, start: Int, bonuses: [Bonus], quirks: Quirks) -> Int {
+  plain = start + 100 * bonuses.sum(bonus => bonus.amount_for(stat, :flat))
+  var plain_so_far = start, shares = 0
+  for bonus in bonuses {
+    plain_so_far += 100 * bonus.amount_for(stat, :flat)
+    basis = if quirks.order { plain_so_far } else { plain }
+    shares += share(basis, bonus.amount_for(stat, :percent), quirks)
+  }
+
+  total = (100 * plain + shares).floor_div(10_000)
+  if quirks.wrap { total.floor_mod(256) } else { max(total, 0) }
+}
+
+fn Bonus.amount_for(self, stat: Stat, kind: BonusKind) -> Amount {
+  if @stat == stat and @kind == kind { @amount } else { 0 }
+}
+
+// Returns a percentage of `basis`, which is in hundredths, in ten-thousandths. A basis below 0
+// counts as 0, or else a penalty would raise the statistic.
+fn share(basis: Int, percent: Amount, quirks: Quirks) -> Int {
+  stored = if quirks.wrap { basis.floor_mod(256 * 100) } else { max(basis, 0) }
+  exact = stored * percent
+  if quirks.rounding { exact / 10_000 * 10_000 } else { exact }
+}

@@ -1,0 +1,89 @@
+import random
+import ./equipment { Character, Effects, Slot }
+import ./old_module { OldModule, select_loadout }
+import ./samples { flat, item, percent, random_character, wearing }
+
+fn sheet_of(character: Character, quirks: Quirks) -> Sheet {
+  select_loadout(character).sheet(quirks)
+}
+
+fn might(attribute: u8, effects: Effects, quirks: Quirks) -> Int {
+  sheet_of(wearing([(:head, item(effects))], attribute), quirks).get(:might)
+}
+
+test "with every quirk on, any character matches the old module" (character: Character) {
+  expect sheet_of(character, all_on) == OldModule.sheet(character)
+}
+
+test "with every quirk on, heavily equipped characters match the old module" {
+  var rng = random.new(1)
+  reach = each(3, 60, 999)
+  for _ in 0..1000 {
+    character = random_character(edit rng, reach)
+    expect sheet_of(character, all_on) == OldModule.sheet(character)
+  }
+}
+
+test "without wraparound, a statistic passes 255 and stops at 0" {
+  quirks = Quirks { ..all_on, wrap: false }
+  expect might(250, [flat(:might, 10)], quirks) == 260
+  expect might(250, [flat(:might, 10), percent(:might, 50)], quirks) == 390
+  expect might(5, [flat(:might, -10)], quirks) == 0
+  expect might(5, [flat(:might, -10), flat(:might, 7)], quirks) == 2
+  expect might(5, [flat(:might, -10), percent(:might, -300)], quirks) == 0
+}
+
+test "without early rounding, fractions add up and are rounded down once" {
+  quirks = Quirks { ..all_on, rounding: false }
+  expect might(15, [percent(:might, 10), percent(:might, 10)], quirks) == 18
+  expect might(15, [percent(:might, -10)], quirks) == 13
+  expect sheet_of(wearing([], 3), quirks).get(:attack) == 3
+}
+
+test "without slot order, a percentage applies to every flat bonus" {
+  quirks = Quirks { ..all_on, order: false }
+  expect might(10, [percent(:might, 50), flat(:might, 10)], quirks) == 30
+}
+
+test "switching one quirk off leaves the other two on" {
+  effects: Effects = [percent(:might, 10), percent(:might, 10), flat(:might, 50)]
+  expect might(195, effects, all_on) == 195 + 19 + 19 + 50 - 256
+  expect might(195, effects, Quirks { ..all_on, wrap: false }) == 195 + 19 + 19 + 50
+  expect might(195, effects, Quirks { ..all_on, rounding: false }) == 195 + 39 + 50 - 256
+  expect might(195, effects, Quirks { ..all_on, order: false }) == 245 + 24 + 24 - 256
+  expect might(195, effects, all_off) == 245 + 49
+}
+
+test "a wrapped statistic carries into those derived from it" {
+  character = wearing([(:feet, item([flat(:agility, 200)]))], 60)
+  expect sheet_of(character, all_on).values == [60, 4, 60, 60, 120, 105, 46, 17, 23]
+  expect sheet_of(character, all_off).values == [60, 260, 60, 60, 120, 105, 110, 145, 87]
+}
+
+test "with slot order off, swapping the rings changes nothing" {
+  var rng = random.new(2)
+  reach = each(3, 60, 999)
+  for _ in 0..1000 {
+    character = random_character(edit rng, reach)
+    var swapped = copy character
+    swapped.gear.swap(Int(Slot.left_ring), Int(Slot.right_ring))
+    before = select_loadout(character)
+    after = select_loadout(swapped)
+    for quirks in [all_off, Quirks { ..all_on, order: false }] {
+      expect before.sheet(quirks) == after.sheet(quirks)
+    }
+  }
+}
+
+// Agility feeds dodge, which feeds defense, so this is the longest chain of percentages.
+test "the largest bonuses that fit on a character don't overflow" {
+  var gear = List<(Slot, equipment.Item)>()
+  chain = [
+    flat(:agility, 999),
+    percent(:agility, 999),
+    percent(:dodge, 999),
+    percent(:defense, 999),
+  ]
+  for slot in Slot.all { gear.push((slot, item(chain[..] + chain))) }
+  expect sheet_of(wearing(gear, 255), all_off).get(:defense) == 16_892_845_903
+}
