@@ -4,6 +4,7 @@
 // percentage of it in ten-thousandths.
 
 import ./equipment { Amount, Attributes, BonusKind, Sheet, Stat }
+import ./stacking_rules as rules
 
 // Which quirks are on.
 pub data Quirks {
@@ -22,6 +23,10 @@ pub data Bonus { stat: Stat, kind: BonusKind, amount: Amount }
 pub data Loadout { base: Attributes, bonuses: List<Bonus> }
 
 pub fn Loadout.sheet(self, quirks: Quirks) -> Sheet {
+  claim if not quirks.order {
+    every stat: Stat { rules.is_unordered(stat, self, result, quirks) }
+  }
+
   var sheet = Sheet { values: [0; 9] }
   for stat in Stat.all {
     start = starting_value(stat, @base, sheet, quirks)
@@ -55,9 +60,15 @@ fn term(sheet: Sheet, source: Stat, percent: Int, quirks: Quirks) -> Int {
 
 // Applies a statistic's bonuses to its starting value, and returns the number for the sheet.
 pub fn stack(stat: Stat, start: Int, bonuses: [Bonus], quirks: Quirks) -> Int {
+  claim if not quirks.order { result == rules.unordered(stat, start, bonuses, quirks) }
+
   plain = start + 100 * bonuses.sum(bonus => bonus.amount_for(stat, :flat))
   var plain_so_far = start, shares = 0
-  for bonus in bonuses {
+  for at, bonus in bonuses {
+    invariant if not quirks.order {
+      shares == rules.shares_of(plain, stat, bonuses[..at], quirks)
+    }
+
     plain_so_far += 100 * bonus.amount_for(stat, :flat)
     basis = if quirks.order { plain_so_far } else { plain }
     shares += share(basis, bonus.amount_for(stat, :percent), quirks)
