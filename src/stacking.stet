@@ -23,6 +23,10 @@ pub data Bonus { stat: Stat, kind: BonusKind, amount: Amount }
 pub data Loadout { base: Attributes, bonuses: List<Bonus> }
 
 pub fn Loadout.sheet(self, quirks: Quirks) -> Sheet {
+  claim if quirks == all_on {
+    every stat: Stat { rules.is_old(stat, self, result) }
+  }
+
   claim if not quirks.order {
     every stat: Stat { rules.is_unordered(stat, self, result, quirks) }
   }
@@ -60,11 +64,24 @@ fn term(sheet: Sheet, source: Stat, percent: Int, quirks: Quirks) -> Int {
 
 // Applies a statistic's bonuses to its starting value, and returns the number for the sheet.
 pub fn stack(stat: Stat, start: Int, bonuses: [Bonus], quirks: Quirks) -> Int {
+  spec is_old = quirks == all_on and start % 100 == 0
+  claim if is_old { result == rules.old_value(stat, start / 100, bonuses) }
   claim if not quirks.order { result == rules.unordered(stat, start, bonuses, quirks) }
 
   plain = start + 100 * bonuses.sum(bonus => bonus.amount_for(stat, :flat))
   var plain_so_far = start, shares = 0
   for at, bonus in bonuses {
+    invariant plain_so_far == start + 100 * rules.total(bonuses[..at], stat, :flat)
+    invariant if is_old { plain_so_far % 100 == 0 and shares % 10_000 == 0 }
+    invariant if is_old {
+      rules.byte(plain_so_far / 100) == rules.old_plain(stat, start / 100, bonuses[..at])
+    }
+
+    invariant if is_old {
+      rules.byte(plain_so_far / 100 + shares / 10_000)
+        == rules.old_value(stat, start / 100, bonuses[..at])
+    }
+
     invariant if not quirks.order {
       shares == rules.shares_of(plain, stat, bonuses[..at], quirks)
     }
@@ -85,6 +102,10 @@ fn Bonus.amount_for(self, stat: Stat, kind: BonusKind) -> Amount {
 // Returns a percentage of `basis`, which is in hundredths, in ten-thousandths. A basis below 0
 // counts as 0, or else a penalty would raise the statistic.
 fn share(basis: Int, percent: Amount, quirks: Quirks) -> Int {
+  claim if quirks == all_on and basis % 100 == 0 {
+    result == 10_000 * (rules.byte(basis / 100) * percent / 100)
+  }
+
   stored = if quirks.wrap { basis.floor_mod(256 * 100) } else { max(basis, 0) }
   exact = stored * percent
   if quirks.rounding { exact / 10_000 * 10_000 } else { exact }

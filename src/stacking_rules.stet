@@ -74,3 +74,39 @@ proof fn order_is_ignored_by_one(stat: Stat, start: Int, a: [Bonus], b: [Bonus],
   plain = start + 100 * total(a, stat, :flat)
   permutation_sum(a, b, bonus => share_of(plain, amount(bonus, stat, :percent), quirks))
 }
+
+// The next four functions are a transcription of `eq_stack` in legacy/equip.c.
+pub spec fn byte(value: Int) -> Int { value.floor_mod(256) }
+
+pub spec fn old_start(stat: Stat, base: Attributes, sheet: Sheet) -> Int {
+  match stat {
+    :might => base.might
+    :agility => base.agility
+    :vigor => base.vigor
+    :wit => base.wit
+    :health => sheet.get(:vigor) * 3 / 2 + sheet.get(:might) / 2
+    :mana => sheet.get(:wit) * 3 / 2 + sheet.get(:vigor) / 4
+    :attack => sheet.get(:might) * 3 / 4 + sheet.get(:agility) / 4
+    :dodge => sheet.get(:agility) / 2 + sheet.get(:wit) / 4
+    :defense => sheet.get(:dodge) / 2 + sheet.get(:vigor) / 4
+  }
+}
+
+pub spec fn old_plain(stat: Stat, start: Int, bonuses: [Bonus]) -> Int {
+  last = bonuses.last() else return byte(start)
+  plain = old_plain(stat, start, bonuses[..bonuses.size - 1])
+  if last.stat == stat and last.kind == :flat { byte(plain + last.amount) } else { plain }
+}
+
+pub spec fn old_value(stat: Stat, start: Int, bonuses: [Bonus]) -> Int {
+  last = bonuses.last() else return byte(start)
+  earlier = bonuses[..bonuses.size - 1]
+  value = old_value(stat, start, earlier)
+  if last.stat != stat { return value }
+  if last.kind == :flat { return byte(value + last.amount) }
+  byte(value + old_plain(stat, start, earlier) * last.amount / 100)
+}
+
+pub spec fn is_old(stat: Stat, loadout: Loadout, sheet: Sheet) -> Bool {
+  sheet.get(stat) == old_value(stat, old_start(stat, loadout.base, sheet), loadout.bonuses)
+}
