@@ -23,6 +23,7 @@ pub data Bonus { stat: Stat, kind: BonusKind, amount: Amount }
 pub data Loadout { base: Attributes, bonuses: List<Bonus> }
 
 pub fn Loadout.sheet(self, quirks: Quirks) -> Sheet {
+  claim every stat: Stat { result.get(stat) >= 0 }
   claim if quirks == all_on {
     every stat: Stat { rules.is_old(stat, self, result) }
   }
@@ -43,6 +44,9 @@ pub fn Loadout.sheet(self, quirks: Quirks) -> Sheet {
 // Returns a statistic before its own bonuses, in hundredths. It reads only the earlier statistics
 // of the sheet.
 pub fn starting_value(stat: Stat, base: Attributes, sheet: Sheet, quirks: Quirks) -> Int {
+  claim result == rules.start_of(stat, base, sheet, quirks)
+  claim if quirks.rounding { result == 100 * rules.old_start(stat, base, sheet) }
+
   match stat {
     :might => 100 * Int(base.might)
     :agility => 100 * Int(base.agility)

@@ -2,7 +2,7 @@
 // code that they describe.
 
 import ./equipment { Attributes, BonusKind, Sheet, Stat }
-import ./stacking { Bonus, Loadout, Quirks }
+import ./stacking { Bonus, Loadout, Quirks, all_off }
 
 pub spec fn amount(bonus: Bonus, stat: Stat, kind: BonusKind) -> Int {
   if bonus.stat == stat and bonus.kind == kind { bonus.amount } else { 0 }
@@ -109,4 +109,90 @@ pub spec fn old_value(stat: Stat, start: Int, bonuses: [Bonus]) -> Int {
 
 pub spec fn is_old(stat: Stat, loadout: Loadout, sheet: Sheet) -> Bool {
   sheet.get(stat) == old_value(stat, old_start(stat, loadout.base, sheet), loadout.bonuses)
+}
+
+// In the old game, a bonus can wrap a statistic around to almost nothing.
+pub proof fn a_bonus_never_hurts(before: Loadout, after: Loadout, extra: Bonus) {
+  require extra.amount >= 0
+  require after.base == before.base and is_permutation(after.bonuses, before.bonuses + [extra])
+  claim every stat: Stat {
+    after.sheet(all_off).get(stat) >= before.sheet(all_off).get(stat)
+  }
+
+  // Each statistic is taken in turn, since it relies on those before it.
+  a = before.sheet(all_off)
+  b = after.sheet(all_off)
+  carries_over(:might, before, after, extra, a, b)
+  carries_over(:agility, before, after, extra, a, b)
+  carries_over(:vigor, before, after, extra, a, b)
+  carries_over(:wit, before, after, extra, a, b)
+  carries_over(:health, before, after, extra, a, b)
+  carries_over(:mana, before, after, extra, a, b)
+  carries_over(:attack, before, after, extra, a, b)
+  carries_over(:dodge, before, after, extra, a, b)
+  carries_over(:defense, before, after, extra, a, b)
+}
+
+proof fn carries_over(
+  stat: Stat,
+  before: Loadout,
+  after: Loadout,
+  extra: Bonus,
+  a: Sheet,
+  b: Sheet,
+) {
+  require extra.amount >= 0 and is_permutation(after.bonuses, before.bonuses + [extra])
+  require is_unordered(stat, before, a, all_off) and is_unordered(stat, after, b, all_off)
+  require start_of(stat, before.base, a, all_off) <= start_of(stat, after.base, b, all_off)
+  claim a.get(stat) <= b.get(stat)
+
+  low = start_of(stat, before.base, a, all_off)
+  high = start_of(stat, after.base, b, all_off)
+  one_never_drops(stat, low, high, before.bonuses, after.bonuses, extra)
+}
+
+proof fn one_never_drops(
+  stat: Stat,
+  low: Int,
+  high: Int,
+  before: [Bonus],
+  after: [Bonus],
+  extra: Bonus,
+) {
+  require extra.amount >= 0 and is_permutation(after, before + [extra])
+  claim if low <= high {
+    unordered(stat, low, before, all_off) <= unordered(stat, high, after, all_off)
+  }
+
+  permutation_sum(after, before + [extra], bonus => amount(bonus, stat, :flat))
+  permutation_sum(after, before + [extra], bonus => amount(bonus, stat, :percent))
+  prove total(before, stat, :flat) <= total(after, stat, :flat)
+  prove total(before, stat, :percent) <= total(after, stat, :percent)
+  fixed_formula(stat, low, before)
+  fixed_formula(stat, high, after)
+  product_grows(
+    max(low + 100 * total(before, stat, :flat), 0),
+    max(100 + total(before, stat, :percent), 0),
+    max(high + 100 * total(after, stat, :flat), 0),
+    max(100 + total(after, stat, :percent), 0),
+  )
+}
+
+proof fn product_grows(a: Int, b: Int, c: Int, d: Int) {
+  claim if 0 <= a <= c and 0 <= b <= d { a * b <= c * d }
+}
+
+// With every quirk off, the stacking is the formula that README.md gives.
+pub proof fn fixed_formula(stat: Stat, start: Int, bonuses: [Bonus]) {
+  claim unordered(stat, start, bonuses, all_off)
+    == max(start + 100 * total(bonuses, stat, :flat), 0)
+      * max(100 + total(bonuses, stat, :percent), 0) / 10_000
+
+  shares_add_up(start + 100 * total(bonuses, stat, :flat), stat, bonuses)
+}
+
+proof fn shares_add_up(plain: Int, stat: Stat, bonuses: [Bonus]) {
+  claim shares_of(plain, stat, bonuses, all_off) == max(plain, 0) * total(bonuses, stat, :percent)
+
+  if not bonuses.is_empty() { shares_add_up(plain, stat, bonuses[..bonuses.size - 1]) }
 }
