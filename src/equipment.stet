@@ -1,5 +1,7 @@
 // The game's vocabulary: statistics, items and the characters who wear them.
 
+import json { Json }
+
 // The first four are a character's own. Each of the rest is derived from some that come before it.
 pub type Stat = might | agility | vigor | wit | health | mana | attack | dodge | defense
 
@@ -43,12 +45,26 @@ pub data Item {
 
 pub data Attributes { might: u8, agility: u8, vigor: u8, wit: u8 }
 
+pub Item is Json
+pub Attributes is Json
+
 pub data Character {
   level: u8,
   base: Attributes,
   is_night: Bool = false,
   is_wounded: Bool = false,
   gear: [Item?; 8],  // one for each Slot
+}
+
+pub table fits(kind: ItemKind, slot: Slot) -> Bool {
+  :weapon or :two_handed | :weapon                   => true
+  :shield                | :shield                   => true
+  :head                  | :head                     => true
+  :body                  | :body                     => true
+  :ring                  | :left_ring or :right_ring => true
+  :amulet                | :amulet                   => true
+  :feet                  | :feet                     => true
+  _                      | _                         => false
 }
 
 // A value for each Stat.
