@@ -6,6 +6,8 @@
 import ./equipment { Amount, Attributes, BonusKind, Sheet, Stat }
 import ./stacking_rules as rules
 
+pub type Quirk = wrap | rounding | order
+
 // Which quirks are on.
 pub data Quirks {
   wrap: Bool,      // Values are kept in a byte.
@@ -15,6 +17,14 @@ pub data Quirks {
 
 pub const all_on = Quirks { wrap: true, rounding: true, order: true }
 pub const all_off = Quirks { wrap: false, rounding: false, order: false }
+
+pub fn Quirks.has(self, quirk: Quirk) -> Bool {
+  match quirk {
+    :wrap => @wrap
+    :rounding => @rounding
+    :order => @order
+  }
+}
 
 // What's left of an effect once it has been selected.
 pub data Bonus { stat: Stat, kind: BonusKind, amount: Amount }

@@ -1,0 +1,58 @@
+// These tests run the real main, and the real C code, on a simulated machine.
+import server/scenarios { CommandResult, run_command }
+
+const example: [u8] = embed "../examples/game.json"
+
+fn with_example(scene: fn()) {
+  scenarios.run(main, autostart: false, () => {
+    scenarios.write_file("game.json", example)
+    scene()
+  })
+}
+
+fn printed(text: Str) -> CommandResult { CommandResult { stdout: text + "\n" } }
+
+fn refused(exit_code: u8, message: Str) -> CommandResult {
+  CommandResult { exit_code, stderr: "bonuses: {message}\n" }
+}
+
+test "sheet prints the statistics and the active effects" with scenarios {
+  with_example(() => {
+    expect run_command("sheet game.json Duelist") == printed("""
+      Duelist, with every quirk on
+        might    80
+        agility  72
+        vigor    32
+        wit      24
+        health   88
+        mana     44
+        attack   89
+        dodge    42
+        defense  29
+
+      Active effects
+        weapon      Rapier        +15% attack
+        left_ring   Ring of Fury  +50% might
+        right_ring  Iron Band     +20 might
+      """)
+  })
+}
+
+test "--off switches off just the quirks that it names" with scenarios {
+  with_example(() => {
+    expect run_command("sheet game.json Duelist --off order").stdout
+      .starts_with("Duelist, with order off\n  might    90\n")
+    expect run_command("sheet game.json Duelist --off wrap --off rounding").stdout
+      .starts_with("Duelist, with wrap and rounding off\n  might    80\n")
+    expect run_command("sheet game.json Hexer --off all").stdout
+      .starts_with("Hexer, with every quirk off\n  might      0\n")
+  })
+}
+
+test "input that can't be used exits with 2" with scenarios {
+  with_example(() => {
+    expect run_command("sheet game.json Bard") == refused(2, "there's no build named Bard")
+    expect run_command("sheet lost.json Bard") == refused(2, `"lost.json": no such file or folder`)
+    expect run_command("sheet game.json Hexer --off luck").exit_code == 2
+  })
+}
