@@ -10,6 +10,8 @@ import ./stacking { Quirks }
 // Shows which character builds depend on which quirk of the old bonus arithmetic.
 type Command =
   | sheet(game: cli.File, build: Text, SheetOptions)  // print a build's statistics and effects
+  | survey(game: cli.File)  // list the quirks that each build depends on
+  | compare(game: cli.File, build: Text)  // compare a build's sheets with each quirk off
 
 type Switch = wrap | rounding | order | all
 
@@ -32,6 +34,11 @@ fn run(command: Command) -> Text {
     :sheet(file, name, options) => {
       loaded = load(file)
       reports.sheet(loaded.builds[loaded.find_build(name)], quirks_without(options.off))
+    }
+    :survey(file) => reports.survey(load(file).builds)
+    :compare(file, name) => {
+      loaded = load(file)
+      reports.compare(loaded.builds[loaded.find_build(name)])
     }
   }
 }

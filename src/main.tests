@@ -49,6 +49,40 @@ test "--off switches off just the quirks that it names" with scenarios {
   })
 }
 
+test "survey lists the quirks that each build depends on" with scenarios {
+  with_example(() => {
+    expect run_command("survey game.json") == printed("""
+      Depends on   wrap  rounding  order
+        Squire     -     -         -
+        Duelist    -     hidden    yes
+        Berserker  yes   -         -
+        Hexer      yes   -         -
+        Night Owl  -     yes       -
+
+      hidden: it matters only once another quirk is off
+      """)
+  })
+}
+
+test "compare shows what each quirk's removal changes" with scenarios {
+  with_example(() => {
+    expect run_command("compare game.json Duelist") == printed("""
+      Duelist    old  wrap off  rounding off  order off   all off
+        might     80         =             =   90 (+10)  90 (+10)
+        agility   72         =             =          =         =
+        vigor     32         =             =          =         =
+        wit       24         =             =          =         =
+        health    88         =             =    93 (+5)   93 (+5)
+        mana      44         =             =          =         =
+        attack    89         =             =    97 (+8)   98 (+9)
+        dodge     42         =             =          =         =
+        defense   29         =             =          =         =
+      """)
+    expect run_command("compare game.json Hexer").stdout
+      .contains("  might    252   0 (-252)             =          =   0 (-252)\n")
+  })
+}
+
 test "input that can't be used exits with 2" with scenarios {
   with_example(() => {
     expect run_command("sheet game.json Bard") == refused(2, "there's no build named Bard")

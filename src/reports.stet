@@ -1,7 +1,8 @@
 // Works out and words what each command prints.
 
 import unicode
-import ./equipment { Stat }
+import ./dependence { Dependence, dependence }
+import ./equipment { Sheet, Stat }
 import ./game { Build }
 import ./old_module { OldModule, select_loadout }
 import ./stacking { Bonus, Quirk, Quirks, all_off, all_on }
@@ -18,6 +19,59 @@ pub fn sheet(build: Build, quirks: Quirks) -> Text {
     + unicode.format_table(stats, [:left, :right])
     + (if effects.is_empty() { "\nNo effects are active.\n" } else { "\nActive effects\n" })
     + unicode.format_table(effects, [])
+}
+
+// Sets a build's old sheet beside the sheet with each quirk off, and with all of them off.
+pub fn compare(build: Build) -> Text {
+  loadout = select_loadout(build.character)
+  original = loadout.sheet(all_on)
+  var header: List<Text> = [build.name, "old"], sheets = List<Sheet>()
+  for quirk in Quirk.all {
+    header.push("{quirk.name} off")
+    sheets.push(loadout.sheet(all_on.without(quirk)))
+  }
+
+  header.push("all off")
+  sheets.push(loadout.sheet(all_off))
+
+  var rows: List<List<Text>> = [header]
+  for stat in Stat.all {
+    was = original.get(stat)
+    var row: List<Text> = ["  {stat.name}", "{was}"]
+    for fixed in sheets { row.push(describe_difference(was, fixed.get(stat))) }
+    rows.push(row)
+  }
+
+  unicode.format_table(rows, [:left, :right, :right, :right, :right, :right])
+}
+
+// Lists the quirks that each build depends on.
+pub fn survey(builds: [Build]) -> Text {
+  var header: List<Text> = ["Depends on"]
+  for quirk in Quirk.all { header.push(quirk.name) }
+
+  var rows: List<List<Text>> = [header], has_hidden = false
+  for build in builds {
+    loadout = select_loadout(build.character)
+    found = Quirk.all.map(quirk => dependence(loadout, quirk))
+    has_hidden = has_hidden or found.has(:hidden)
+    var row: List<Text> = ["  {build.name}"]
+    for each in found { row.push(describe_dependence(each)) }
+    rows.push(row)
+  }
+
+  legend = if has_hidden { "\nhidden: it matters only once another quirk is off\n" } else { "" }
+  unicode.format_table(rows, []) + legend
+}
+
+table describe_dependence(found: Dependence) -> Str {
+  :direct      => "yes"
+  :hidden      => "hidden"
+  :independent => "-"
+}
+
+fn describe_difference(was: Int, now: Int) -> Text {
+  if now == was { "=" } else { "{now} ({signed(now - was)})" }
 }
 
 fn describe_quirks(quirks: Quirks) -> Text {

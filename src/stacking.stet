@@ -26,6 +26,16 @@ pub fn Quirks.has(self, quirk: Quirk) -> Bool {
   }
 }
 
+pub fn Quirks.without(self, quirk: Quirk) -> Quirks {
+  claim every other: Quirk { result.has(other) == (@has(other) and other != quirk) }
+
+  match quirk {
+    :wrap => Quirks { ..self, wrap: false }
+    :rounding => Quirks { ..self, rounding: false }
+    :order => Quirks { ..self, order: false }
+  }
+}
+
 // What's left of an effect once it has been selected.
 pub data Bonus { stat: Stat, kind: BonusKind, amount: Amount }
 
