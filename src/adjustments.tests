@@ -1,0 +1,67 @@
+import ./equipment { Slot }
+import ./samples { flat, item, percent, wearing }
+import ./stacking { all_off }
+
+// With attributes of 32, nothing is rounded.
+fn build(gear: [(Slot, Item)]) -> Build { Build { name: "Ann", character: wearing(gear, 32) } }
+
+fn band() -> Item {
+  Item { ..item([Effect { ..flat(:mana, 210), group: "aura" }]), name: "Band" }
+}
+
+// The Band takes a mana of 56 to 266, which the old module wraps to 10.
+fn restoring() -> List<Change> { [Change { item: "Band", action: :retune(0, -46) }] }
+
+test "a change reaches both copies of a ring, and no other item" {
+  hat = item([flat(:wit, 1)])
+  changes = [
+    Change { item: "Band", action: :retune(0, 7) },
+    Change { item: "Band", action: :add(Bonus { stat: :wit, kind: :percent, amount: 5 }) },
+  ]
+  changed = Item {
+    ..band(),
+    effects: [Effect { ..flat(:mana, 7), group: "aura" }, percent(:wit, 5)],
+  }
+
+  expect adjusted(wearing([(:head, hat), (:left_ring, band()), (:right_ring, band())]), changes)
+    == wearing([(:head, hat), (:left_ring, changed), (:right_ring, changed)])
+}
+
+test "changes that miss the old sheet are refused" {
+  builds = [build([(:left_ring, band())])]
+  expect recheck(builds, 0, restoring(), all_off).affected == []
+  expect recheck(builds, 0, [], all_off) fails NotRestored {}
+  expect recheck(
+    builds,
+    0,
+    [Change { item: "Band", action: :retune(0, -45) }],
+    all_off,
+  ) fails NotRestored {}
+}
+
+test "a change that hands a group to another effect is refused" {
+  rival = item([Effect { ..flat(:mana, 5), group: "aura" }])
+  expect recheck(
+    [build([(:head, rival), (:left_ring, band())])],
+    0,
+    restoring(),
+    all_off,
+  ) fails NotRestored {}
+}
+
+test "just the other builds whose sheets change are listed" {
+  weaker = item([Effect { ..flat(:mana, 5), group: "aura" }])
+  stronger = item([Effect { ..flat(:mana, 300), group: "aura" }])
+  builds = [
+    build([(:right_ring, band())]),
+    build([(:left_ring, band())]),
+    build([(:head, weaker)]),
+    build([(:head, stronger), (:left_ring, band())]),
+    build([(:head, weaker), (:left_ring, band())]),
+  ]
+  proposal = recheck(builds, 1, restoring(), all_off)
+  expect proposal.affected == [0, 4]
+
+  last = proposal.outcomes[4]
+  expect (last.original.get(:mana), last.before.get(:mana), last.after.get(:mana)) == (10, 266, 61)
+}
