@@ -56,6 +56,10 @@ pub data Character {
   gear: [Item?; 8],  // one for each Slot
 }
 
+pub fn Character.wears(self, name: Str) -> Bool {
+  @gear.any(worn => worn is some(item) and item.name == name)
+}
+
 pub table fits(kind: ItemKind, slot: Slot) -> Bool {
   :weapon or :two_handed | :weapon                   => true
   :shield                | :shield                   => true

@@ -42,7 +42,8 @@ pub fn random_item(edit rng: random.Rng, reach: Amount) -> Item {
     })
   }
 
-  Item { ..item(effects), level: u8(rng.below(12)), set: random_name(edit rng) }
+  name = "Trinket {rng.below(1 << 40)}"
+  Item { ..item(effects), name, level: u8(rng.below(12)), set: random_name(edit rng) }
 }
 
 pub fn random_character(edit rng: random.Rng, reach: Amount) -> Character {

@@ -1,0 +1,159 @@
+// Searches for item changes that give a build its old sheet back. Nothing here is trusted, since
+// the answer goes through `adjustments.recheck`.
+
+import ./adjustments { Action, Change, adjusted }
+import ./equipment { Amount, BonusKind, Character, Item, Stat, max_amount, max_effects }
+import ./game { Build }
+import ./old_module { OldModule, Pick, select_loadout }
+import ./stacking { Bonus, Quirks, stack, starting_value }
+
+// The search found no changes that restore this statistic.
+pub data Stuck { stat: Stat }
+
+type Search {
+  character: Character,  // the chosen build, before any change
+  quirks: Quirks,
+  wearers: Map<Text, Int>,  // for each item that may be changed, how many builds wear it
+  changes: List<Change> = [],
+}
+
+// An effect whose amount the search may set. One that doesn't exist yet has an amount of 0.
+type Dial { item: Text, position: Size, bonus: Bonus, is_new: Bool }
+
+// Leaves the items named in `kept` as they are.
+pub fn find_changes(builds: [Build], chosen: Size, quirks: Quirks, kept: [Text]) -> List<Change> {
+  character = builds[chosen].character
+  var search = Search { character, quirks, wearers: Map() }
+  for worn in character.gear {
+    if worn is some(item) and not kept.has(item.name) {
+      search.wearers[item.name] = builds.count(build => build.character.wears(item.name))
+    }
+  }
+
+  // A statistic never feeds an earlier one, so each stays restored while the next is worked on.
+  target = OldModule.sheet(character)
+  for stat in Stat.all { search.restore(stat, target.get(stat)) }
+  search.changes
+}
+
+// One change is usually enough. But large bonuses can make every single change skip over the value
+// or fall short of it, so those are weakened, by ever larger steps, until one lands.
+fn Search.restore(edit self, stat: Stat, wanted: Int) {
+  var step = 1
+  while @value_with(@changes, stat) != wanted {
+    dials = @dials(stat)
+    if @best_change(dials, wanted) is some(change) { return @record(change) }
+
+    largest = dials.filter(dial => dial.bonus.amount != 0).max_by(dial => dial.bonus.amount.abs())
+      else fail Stuck { stat }
+    amount = largest.bonus.amount
+    @record(largest.set_to(amount.sign() * max(amount.abs() - step, 0)))
+    step = min(2 * step, max_amount)
+  }
+}
+
+fn Search.value_with(self, changes: [Change], stat: Stat) -> Int {
+  select_loadout(adjusted(@character, changes)).sheet(@quirks).get(stat)
+}
+
+// Lists the statistic's active effects, and a new one of each kind on each item that has room.
+fn Search.dials(self, stat: Stat) -> List<Dial> {
+  current = adjusted(@character, @changes)
+  var dials = List<Dial>()
+  for pick in OldModule.select(current) {
+    item = pick.item(current).name
+    dials.push_unique(Dial {
+      item,
+      position: pick.position,
+      bonus: pick.bonus(current),
+      is_new: false,
+    })
+  }
+
+  for kind in BonusKind.all {
+    for worn in current.gear {
+      if worn is some(item) and item.effects.size < max_effects {
+        bonus = Bonus { stat, kind, amount: 0 }
+        dials.push_unique(Dial {
+          item: item.name,
+          position: item.effects.size,
+          bonus,
+          is_new: true,
+        })
+      }
+    }
+  }
+
+  dials.filter(dial => dial.bonus.stat == stat and @wearers.has(dial.item))
+}
+
+// Prefers the item that the fewest builds wear, then an effect that it already has, then a flat
+// bonus, and then the smallest difference.
+fn Search.best_change(self, dials: [Dial], wanted: Int) -> Change? {
+  var working = List<(Dial, Amount)>()
+  for dial in dials {
+    amount = @nearest_amount(dial, wanted) else continue
+
+    // The new amount may change which effect of a group is active.
+    if @value_with(@changes + [dial.set_to(amount)], dial.bonus.stat) == wanted {
+      working.push((dial, amount))
+    }
+  }
+
+  (dial, amount) = try working.min_by(
+    ((dial, amount)) => (
+      @wearers.get(dial.item) else panic("dials are only on items that may be changed"),
+      dial.is_new,
+      dial.bonus.kind == :percent,
+      (amount - dial.bonus.amount).abs(),
+    )
+  )
+  dial.set_to(amount)
+}
+
+// Returns the amount nearest to the dial's own that gives the wanted value, if the same effects
+// stay active. With wraparound on, more isn't always higher, so this tries them all.
+fn Search.nearest_amount(self, dial: Dial, wanted: Int) -> Amount? {
+  stat = dial.bonus.stat
+  current = adjusted(@character, @changes + [dial.set_to(dial.bonus.amount)])
+  start = starting_value(stat, current.base, select_loadout(current).sheet(@quirks), @quirks)
+  picks = OldModule.select(current).filter(pick => pick.effect(current).stat == stat)
+  var bonuses = picks.map(pick => pick.bonus(current))
+
+  // A ring on both hands is active twice, and an item that doesn't work isn't active at all.
+  var turned = List<Int>()
+  for at, pick in picks {
+    if pick.position == dial.position and pick.item(current).name == dial.item { turned.push(at) }
+  }
+
+  for distance in 1..=2 * max_amount {
+    for direction in [-1, 1] {
+      amount = Amount.of(dial.bonus.amount + direction * distance) else continue
+      for at in turned { bonuses[at].amount = amount }
+      if stack(stat, start, bonuses, @quirks) == wanted { return amount }
+    }
+  }
+
+  none
+}
+
+fn Dial.set_to(self, amount: Amount) -> Change {
+  action: Action = if @is_new {
+    :add(Bonus { ..@bonus, amount })
+  } else {
+    :retune(@position, amount)
+  }
+
+  Change { item: @item, action }
+}
+
+// Keeps just the latest amount for each effect, and nothing for one that's back where it began.
+fn Search.record(edit self, change: Change) {
+  if change.action is :retune(position, _) {
+    @changes.retain(earlier => {
+      not (earlier.item == change.item and earlier.action is :retune(at, _) and at == position)
+    })
+  }
+
+  if adjusted(@character, [change]) != @character { @changes.push(change) }
+}

@@ -1,0 +1,86 @@
+import random
+import ./adjustments { recheck }
+import ./equipment { Effect, Effects, Name, Slot }
+import ./samples { flat, item, percent, random_character, wearing }
+import ./stacking { all_off, all_on }
+
+fn named(name: Name, effects: Effects) -> Item { Item { ..item(effects), name } }
+
+// With attributes of 32, mana starts at 56, and nothing is rounded.
+fn build(gear: [(Slot, Item)]) -> Build { Build { name: "Ann", character: wearing(gear, 32) } }
+
+// Restores the first build.
+fn changes_for(builds: [Build], kept: [Text] = []) -> List<Change> {
+  recheck(builds, 0, find_changes(builds, 0, all_off, kept), all_off).changes
+}
+
+fn retune(name: Name, position: Size, amount: Amount) -> Change {
+  Change { item: name, action: :retune(position, amount) }
+}
+
+fn add_mana(name: Name, amount: Amount) -> Change {
+  Change { item: name, action: :add(Bonus { stat: :mana, kind: :flat, amount }) }
+}
+
+fn band() -> Item { named("Band", [flat(:mana, 210)]) }
+
+test "a build that the fixes leave alone needs no changes" {
+  expect changes_for([build([(:head, named("Hat", [flat(:mana, 5)]))])]) == []
+}
+
+test "restoring a statistic restores those derived from it" {
+  expect changes_for([build([(:head, named("Hat", [flat(:agility, 240)]))])])
+    == [retune("Hat", 0, -16)]
+}
+
+test "an effect is retuned before one is added, unless more builds wear its item" {
+  ann = build([(:head, named("Hat", [])), (:left_ring, band())])
+  expect changes_for([ann]) == [retune("Band", 0, -46)]
+  expect changes_for([ann, build([(:left_ring, band())])]) == [add_mana("Hat", -256)]
+}
+
+test "kept items and items that don't work aren't changed" {
+  crown = Item { ..named("Crown", []), level: 99 }
+  builds = [build([(:head, crown), (:left_ring, band()), (:feet, named("Boots", []))])]
+  expect changes_for(builds, ["Band"]) == [add_mana("Boots", -256)]
+  expect changes_for(builds, ["Band", "Boots"]) fails Stuck { stat: :mana }
+}
+
+test "a ring on both hands counts twice" {
+  expect changes_for([build([(:left_ring, band()), (:right_ring, band())])])
+    == [retune("Band", 0, 82)]
+}
+
+test "an effect isn't lowered if its rival would take over" {
+  hat = named("Hat", [Effect { ..flat(:mana, 5), group: "aura" }])
+  ring = named("Band", [Effect { ..flat(:mana, 210), group: "aura" }])
+  expect changes_for([build([(:head, hat), (:left_ring, ring)])]) == [add_mana("Hat", -256)]
+}
+
+test "two effects are changed if every single change skips the value" {
+  // The old mana is 56 + 112 + 82 = 250. No flat amount times 3 gives it, nor any percentage
+  // of 138.
+  builds = [build([(:head, named("Hat", [percent(:mana, 200), flat(:mana, 82)]))])]
+  expect changes_for(builds).size == 2
+}
+
+test "a build that wears nothing can't be restored" {
+  builds = [Build { name: "Ann", character: wearing([], 200) }]
+  expect changes_for(builds) fails Stuck { stat: :health }
+}
+
+test "a build with room for new effects is always restored, whichever quirks are off" {
+  var rng = random.new(3)
+  reach = each(3, 60, 999)
+  quirks = Quirks { wrap: each(true, false), rounding: each(true, false), order: each(true, false) }
+  for _ in 0..10 {
+    var character = random_character(edit rng, reach)
+    character.gear[Int(Slot.head)] = named("Hat", [])
+    character.gear[Int(Slot.body)] = named("Coat", [])
+    builds = [Build { name: "Ann", character }]
+    changes = find_changes(builds, 0, quirks, [])
+    expect recheck(builds, 0, changes, quirks).affected == []
+    expect changes.all(change => adjusted(character, [change]) != character)
+    if quirks == all_on { expect changes == [] }
+  }
+}
