@@ -56,9 +56,15 @@ pub data Character {
   gear: [Item?; 8],  // one for each Slot
 }
 
-pub fn Character.wears(self, name: Str) -> Bool {
-  @gear.any(worn => worn is some(item) and item.name == name)
+pub fn Character.item_named(self, name: Str) -> read Item? {
+  for worn in @gear {
+    if worn is some(item) and item.name == name { return item }
+  }
+
+  none
 }
+
+pub fn Character.wears(self, name: Str) -> Bool { @item_named(name) is not none }
 
 pub table fits(kind: ItemKind, slot: Slot) -> Bool {
   :weapon or :two_handed | :weapon                   => true

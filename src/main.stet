@@ -3,8 +3,10 @@
 import cli
 import io
 import system
+import ./adjustments
 import ./game { Game }
 import ./reports
+import ./search
 import ./stacking { Quirks }
 
 // Shows which character builds depend on which quirk of the old bonus arithmetic.
@@ -12,6 +14,7 @@ type Command =
   | sheet(game: cli.File, build: Text, SheetOptions)  // print a build's statistics and effects
   | survey(game: cli.File)  // list the quirks that each build depends on
   | compare(game: cli.File, build: Text)  // compare a build's sheets with each quirk off
+  | restore(game: cli.File, build: Text, RestoreOptions)  // propose changes to a build's items
 
 type Switch = wrap | rounding | order | all
 
@@ -19,8 +22,14 @@ data SheetOptions {
   off: List<Switch>,  // switch a quirk off
 }
 
+data RestoreOptions {
+  off: List<Switch>,  // a quirk that the mod switches off
+  keep: List<Text>,   // leave this item as it is
+} where not off.is_empty(), "say which quirks are off, as in --off all"
+
 Command is cli.Cli
 SheetOptions is cli.Cli { off as "--off" }
+RestoreOptions is cli.Cli { off as "--off", keep as "--keep ITEM" }
 
 fn quirks_without(off: [Switch]) -> Quirks {
   if off.has(:all) { return stacking.all_off }
@@ -28,6 +37,20 @@ fn quirks_without(off: [Switch]) -> Quirks {
 }
 
 fn load(file: cli.File) -> Game { Game.parse(io.read(file.path())) }
+
+fn restore(loaded: Game, name: Str, options: RestoreOptions) -> Text {
+  chosen = loaded.find_build(name)
+  for item in options.keep {
+    if not loaded.items.has(item) {
+      fail game.Invalid { message: "there's no item named {item}" }
+    }
+  }
+
+  quirks = quirks_without(options.off)
+  changes = search.find_changes(loaded.builds, chosen, quirks, options.keep)
+  proposal = adjustments.recheck(loaded.builds, chosen, changes, quirks)
+  reports.restoration(loaded.builds, proposal, quirks)
+}
 
 fn run(command: Command) -> Text {
   match command {
@@ -40,6 +63,7 @@ fn run(command: Command) -> Text {
       loaded = load(file)
       reports.compare(loaded.builds[loaded.find_build(name)])
     }
+    :restore(file, name, options) => restore(load(file), name, options)
   }
 }
 
@@ -53,6 +77,9 @@ fn main() -> u8 {
     return match e {
       io.Error(error) => report_error(2, "{error}")
       game.Invalid(invalid) => report_error(2, invalid.message)
+      search.Stuck(stuck) => report_error(1, "found no item changes that restore {stuck.stat.name}")
+      adjustments.NotRestored(_) =>
+        report_error(1, "the changes that were found failed their recheck")
     }
   }
 

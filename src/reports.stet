@@ -1,8 +1,9 @@
 // Works out and words what each command prints.
 
 import unicode
+import ./adjustments { Change, Outcome, Proposal }
 import ./dependence { Dependence, dependence }
-import ./equipment { Sheet, Stat }
+import ./equipment { Character, Sheet, Stat }
 import ./game { Build }
 import ./old_module { OldModule, select_loadout }
 import ./stacking { Bonus, Quirk, Quirks, all_off, all_on }
@@ -62,6 +63,71 @@ pub fn survey(builds: [Build]) -> Text {
 
   legend = if has_hidden { "\nhidden: it matters only once another quirk is off\n" } else { "" }
   unicode.format_table(rows, []) + legend
+}
+
+// Lists a proposal's changes, and what they do to the other builds.
+pub fn restoration(builds: [Build], proposal: Proposal, quirks: Quirks) -> Text {
+  build = builds[proposal.chosen]
+  setting = describe_quirks(quirks)
+  if proposal.changes.is_empty() {
+    return "With {setting}, {build.name} keeps its old sheet. Nothing needs adjusting.\n"
+  }
+
+  changes = proposal.changes.map(change => change_row(change, build.character))
+  "With {setting}, these changes restore {build.name}:\n"
+    + unicode.format_table(changes, [])
+    + "\nRechecked: all of {build.name}'s statistics match the old module.\n"
+    + affected_builds(builds, proposal)
+    + unchanged_wearers(builds, proposal)
+}
+
+fn change_row(change: Change, character: Character) -> List<Text> {
+  match change.action {
+    :add(bonus) => ["  {change.item}", "new effect", describe_bonus(bonus)]
+    :retune(position, amount) => {
+      item = character.item_named(change.item) else panic("only worn items are changed")
+      effect = item.effects[position]
+      was = Bonus { stat: effect.stat, kind: effect.kind, amount: effect.amount }
+      now = Bonus { ..was, amount }
+      ["  {item.name}", "effect {position + 1}", "{describe_bonus(was)} -> {describe_bonus(now)}"]
+    }
+  }
+}
+
+fn affected_builds(builds: [Build], proposal: Proposal) -> Text {
+  if proposal.affected.is_empty() { return "No other saved build is affected.\n" }
+
+  var rows = List<List<Text>>()
+  for at in proposal.affected {
+    rows.push([builds[at].name, "old", "fixed", "adjusted"])
+    rows.append(outcome_rows(proposal.outcomes[at]))
+  }
+
+  "They also affect {proposal.affected.size.with_noun("other build", "other builds")}:\n\n"
+    + unicode.format_table(rows, [:left, :right, :right, :right])
+}
+
+fn outcome_rows(outcome: Outcome) -> List<List<Text>> {
+  Stat.all.filter(stat => outcome.after.get(stat) != outcome.before.get(stat)).map(stat => {
+    before = outcome.before.get(stat)
+    after = describe_difference(before, outcome.after.get(stat))
+    ["  {stat.name}", "{outcome.original.get(stat)}", "{before}", after]
+  })
+}
+
+// These builds may feel the changes later, as when night falls or they gain a level.
+fn unchanged_wearers(builds: [Build], proposal: Proposal) -> Text {
+  var names = ""
+  for at, build in builds {
+    outcome = proposal.outcomes[at]
+    is_wearer = proposal.changes.any(change => build.character.wears(change.item))
+    if is_wearer and at != proposal.chosen and outcome.after == outcome.before {
+      names.add("  {build.name}\n")
+    }
+  }
+
+  if names.is_empty() { return "" }
+  "\nThese wear a changed item, but their sheets stay the same:\n" + names
 }
 
 table describe_dependence(found: Dependence) -> Str {

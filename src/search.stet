@@ -95,7 +95,7 @@ fn Search.best_change(self, dials: [Dial], wanted: Int) -> Change? {
     amount = @nearest_amount(dial, wanted) else continue
 
     // The new amount may change which effect of a group is active.
-    if @value_with(@changes + [dial.set_to(amount)], dial.bonus.stat) == wanted {
+    if @value_with(@changes[..] + [dial.set_to(amount)], dial.bonus.stat) == wanted {
       working.push((dial, amount))
     }
   }
