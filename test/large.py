@@ -1,0 +1,103 @@
+#!/usr/bin/env python3
+"""Runs each command of the built program on a large game, in which every slot holds a full item.
+
+It also makes the printed changes in the game file, as a modder would, and checks what they do.
+"""
+import json
+import os
+import random
+import re
+import subprocess
+
+STATS = "might agility vigor wit health mana attack dodge defense".split()
+SLOTS = "weapon shield head body left_ring right_ring amulet feet".split()
+rng = random.Random(1)
+
+
+def kind_of(slot):
+    return slot.split("_")[-1]
+
+
+def make_effect():
+    return {
+        "stat": rng.choice(STATS),
+        "kind": rng.choice(["flat", "percent"]),
+        "amount": rng.randint(-999, 999),
+        "group": rng.choice([None, None, "aura"]),
+    }
+
+
+def make_game(build_count, items_per_kind):
+    kinds = sorted({kind_of(slot) for slot in SLOTS})
+    items = [
+        {"name": f"{kind}{n}", "kind": kind, "effects": [make_effect() for _ in range(8)]}
+        for kind in kinds
+        for n in range(items_per_kind)
+    ]
+    builds = [
+        {
+            "name": f"build{n}",
+            "level": 1,
+            "base": {stat: rng.randrange(256) for stat in STATS[:4]},
+            "wears": {slot: f"{kind_of(slot)}{rng.randrange(items_per_kind)}" for slot in SLOTS},
+        }
+        for n in range(build_count)
+    ]
+    return {"items": items, "builds": builds}
+
+
+def save(name, game):
+    with open(name, "w") as file:
+        json.dump(game, file)
+
+
+def run(*arguments):
+    command = [os.environ["PROGRAM"], *arguments]
+    return subprocess.run(command, check=True, stdout=subprocess.PIPE, text=True).stdout
+
+
+def sheet(*arguments):
+    return [int(line.split()[1]) for line in run("sheet", *arguments).splitlines()[1:10]]
+
+
+def test_largest():
+    save("large.json", make_game(build_count=10_000, items_per_kind=200))
+    assert run("survey", "large.json").count("  build") == 10_000
+    assert len(run("compare", "large.json", "build9999").splitlines()) == 10
+    assert "Rechecked" in run("restore", "large.json", "build9999", "--off", "all")
+
+
+def test_printed_changes():
+    game = make_game(build_count=30, items_per_kind=20)
+    save("before.json", game)
+    report = run("restore", "before.json", "build1", "--off", "all")
+
+    items = {item["name"]: item for item in game["items"]}
+    for name, number, amount in re.findall(r"  (\w+) +effect (\d) .* -> ([-+]\d+)", report):
+        items[name]["effects"][int(number) - 1]["amount"] = int(amount)
+    save("after.json", game)
+    assert sheet("after.json", "build1", "--off", "all") == sheet("before.json", "build1")
+
+    others = [build["name"] for build in game["builds"] if build["name"] != "build1"]
+    changed = [
+        name
+        for name in others
+        if sheet("after.json", name, "--off", "all") != sheet("before.json", name, "--off", "all")
+    ]
+    assert 0 < len(changed) < len(others)
+    assert re.findall(r"^(\w+) +old +fixed", report, re.MULTILINE) == changed
+
+
+# Its wit has to go from 188 to 220, which no whole percentage gives. It has no flat bonus to wit,
+# and no room for one.
+def test_impossible():
+    save("full.json", make_game(build_count=30, items_per_kind=20))
+    command = [os.environ["PROGRAM"], "restore", "full.json", "build0", "--off", "all"]
+    result = subprocess.run(command, capture_output=True, text=True)
+    assert (result.returncode, result.stdout) == (1, "")
+    assert result.stderr == "bonuses: found no item changes that restore wit\n"
+
+
+test_largest()
+test_impossible()
+test_printed_changes()
