@@ -16,3 +16,17 @@
 4. If I'm told that a build doesn't depend on a quirk, fixing that quirk never changes its sheet.
 5. An adjustment that I'm offered gives my chosen build its old sheet back, exactly.
 6. Every other saved build whose sheet that adjustment changes is listed, and no other is.
+
+## Other rules
+- Names are matched exactly, including case. They can't be blank or have a control character.
+- A game file is refused if it has an unknown field, two items or two builds with one name, an item
+  in a slot that it doesn't fit, or an effect with `pieces` on an item that's in no set.
+- A build may wear the same ring on both hands. It counts twice, also toward a set, and a change to
+  it changes both.
+- With `rounding` on, a negative percentage is rounded toward zero, as in C.
+- `survey` says "hidden" for a quirk that changes a sheet only once another quirk is off.
+- `restore` sets the amounts of active effects, or adds an effect with no condition at the end of an
+  item. Among items that as many builds wear, it prefers an existing effect, then a flat one, then
+  the smallest difference. If no single change lands on the value, it weakens the largest first.
+- A build is restored, or counted as affected, as it was saved: at its level, by day or night, and
+  wounded or not. Those that wear a changed item but keep their sheets are listed separately.
