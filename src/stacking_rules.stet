@@ -69,10 +69,6 @@ pub proof fn order_is_ignored(a: Loadout, b: Loadout, quirks: Quirks) {
 proof fn order_is_ignored_by_one(stat: Stat, start: Int, a: [Bonus], b: [Bonus], quirks: Quirks) {
   require is_permutation(a, b)
   claim unordered(stat, start, a, quirks) == unordered(stat, start, b, quirks)
-
-  permutation_sum(a, b, bonus => amount(bonus, stat, :flat))
-  plain = start + 100 * total(a, stat, :flat)
-  permutation_sum(a, b, bonus => share_of(plain, amount(bonus, stat, :percent), quirks))
 }
 
 // The next four functions are a transcription of `eq_stack` in legacy/equip.c.
@@ -164,22 +160,11 @@ proof fn one_never_drops(
     unordered(stat, low, before, all_off) <= unordered(stat, high, after, all_off)
   }
 
-  permutation_sum(after, before + [extra], bonus => amount(bonus, stat, :flat))
-  permutation_sum(after, before + [extra], bonus => amount(bonus, stat, :percent))
   prove total(before, stat, :flat) <= total(after, stat, :flat)
   prove total(before, stat, :percent) <= total(after, stat, :percent)
+
   fixed_formula(stat, low, before)
   fixed_formula(stat, high, after)
-  product_grows(
-    max(low + 100 * total(before, stat, :flat), 0),
-    max(100 + total(before, stat, :percent), 0),
-    max(high + 100 * total(after, stat, :flat), 0),
-    max(100 + total(after, stat, :percent), 0),
-  )
-}
-
-proof fn product_grows(a: Int, b: Int, c: Int, d: Int) {
-  claim if 0 <= a <= c and 0 <= b <= d { a * b <= c * d }
 }
 
 // With every quirk off, the stacking is the formula that README.md gives.
