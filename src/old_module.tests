@@ -1,7 +1,9 @@
 // These tests call the real C code.
 
+import random
 import ./equipment { Condition, Effect, Effects, Item }
-import ./samples { flat, item, percent, wearing }
+import ./model
+import ./samples { flat, item, percent, random_characters, wearing }
 
 fn picks(character: Character) -> Text {
   OldModule.select(character).map(pick => "{pick.slot.name} {pick.position}").join(", ")
@@ -62,6 +64,42 @@ test "effects compete only if they share a group, a statistic and a kind" {
     item([Effect { ..flat(:wit, 2), group: "curse" }]),
   )
   expect picks(wearing([(:head, blessing(flat(:wit, 1))), (:feet, other)])) == "head 0, feet 0"
+}
+
+// The model shares neither the C code nor the copying into its records.
+fn expect_selected_by_the_rules(character: Character) {
+  active = model.active(character)
+  expect OldModule.select(character)
+    == active.map(placed => Pick { slot: placed.slot, position: placed.position })
+
+  bonuses = active
+    .map(placed => placed.effect)
+    .map(effect => Bonus { stat: effect.stat, kind: effect.kind, amount: effect.amount })
+  expect select_loadout(character) == Loadout { base: character.base, bonuses }
+}
+
+test "any character's effects are selected by the rules" (character: Character) {
+  expect_selected_by_the_rules(character)
+}
+
+test "heavily equipped characters' effects are selected by the rules" {
+  var rng = random.new(4)
+  reach = each(1, 60, 999)
+  for _ in 0..200 {
+    for character in random_characters(edit rng, reach) { expect_selected_by_the_rules(character) }
+  }
+}
+
+test "a set can fill every slot, and all 64 effects can be active" {
+  (pieces, count) = each((8, 64), (9, 0))
+  piece = Item {
+    ..item(List.filled(8, Effect { ..flat(:wit, 1), pieces: u8(pieces) })),
+    set: "Owl",
+  }
+
+  character = wearing(Slot.all.map(slot => (slot, piece)))
+  expect OldModule.select(character).size == count
+  expect OldModule.sheet(character).get(:wit) == 10 + count
 }
 
 fn old_might(attribute: u8, effects: Effects) -> Int {

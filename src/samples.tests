@@ -2,8 +2,10 @@
 
 import random
 import ./equipment {
-  Amount, Attributes, BonusKind, Character, Condition, Effect, Effects, Item, Name, Slot, Stat,
+  Amount, Attributes, BonusKind, Character, Condition, Effect, Effects, Item, ItemKind, Name, Slot,
+  Stat,
 }
+import ./game { Build, Game }
 
 pub fn flat(stat: Stat, amount: Amount) -> Effect { Effect { stat, amount } }
 
@@ -46,15 +48,19 @@ pub fn random_item(edit rng: random.Rng, reach: Amount) -> Item {
   Item { ..item(effects), name, level: u8(rng.below(12)), set: random_name(edit rng) }
 }
 
+fn random_attributes(edit rng: random.Rng) -> Attributes {
+  Attributes {
+    might: u8(rng.below(256)),
+    agility: u8(rng.below(256)),
+    vigor: u8(rng.below(256)),
+    wit: u8(rng.below(256)),
+  }
+}
+
 pub fn random_character(edit rng: random.Rng, reach: Amount) -> Character {
   var character = Character {
     level: 10,
-    base: Attributes {
-      might: u8(rng.below(256)),
-      agility: u8(rng.below(256)),
-      vigor: u8(rng.below(256)),
-      wit: u8(rng.below(256)),
-    },
+    base: random_attributes(edit rng),
     is_night: rng.below(2) == 0,
     is_wounded: rng.below(2) == 0,
     gear: [none; 8],
@@ -65,4 +71,78 @@ pub fn random_character(edit rng: random.Rng, reach: Amount) -> Character {
   }
 
   character
+}
+
+// What one game's items draw from. Some games have just one statistic or one name, so that groups
+// are crowded and a set can fill every slot.
+data Theme { stats: List<Stat>, names: List<Name?>, level: u8, reach: Amount }
+
+fn one_of<T: Copy>(edit rng: random.Rng, choices: [T]) -> T { choices[rng.below(choices.size)] }
+
+fn Theme.item(self, edit rng: random.Rng, name: Name, kind: ItemKind) -> Item {
+  set = one_of(edit rng, @names)
+  var effects = List<Effect>()
+  for _ in 0..rng.between(0, 8) {
+    effects.push(Effect {
+      stat: one_of(edit rng, @stats),
+      kind: one_of(edit rng, BonusKind.all),
+      amount: rng.between(-@reach, @reach),
+      when: if rng.chance(0.5) { :always } else { one_of(edit rng, Condition.all) },
+      pieces: if set is not none and rng.chance(0.3) { u8(rng.between(1, 9)) } else { 0 },
+      group: if rng.chance(0.5) { one_of(edit rng, @names) } else { none },
+    })
+  }
+
+  level = one_of(edit rng, [0, 0, 0, @level, @level + 1])
+  Item { name, kind, level, set, effects }
+}
+
+fn Theme.character(self, edit rng: random.Rng, items: [Item]) -> Character {
+  var character = Character {
+    level: one_of(edit rng, [0, @level, @level, @level + 1, 255]),
+    base: random_attributes(edit rng),
+    is_night: rng.chance(0.5),
+    is_wounded: rng.chance(0.5),
+    gear: [none; 8],
+  }
+
+  for slot in Slot.all {
+    fitting = items.filter(item => equipment.fits(item.kind, slot))
+    if rng.chance(0.85) { character.gear[Int(slot)] = one_of(edit rng, fitting) }
+  }
+
+  character
+}
+
+// Returns a valid game, whose six builds share two items of each kind. Its names are nearly alike,
+// and its levels are just at or just short of what the items need.
+pub fn random_game(edit rng: random.Rng, reach: Amount) -> Game {
+  names: List<Name?> = ["Owl", "Owls", "owl", none]
+  stat_count = rng.between(1, 9)
+  name_count = rng.between(1, 4)
+  theme = Theme {
+    stats: rng.sample(Stat.all, stat_count),
+    names: rng.sample(names, name_count),
+    level: u8(rng.below(255)),
+    reach,
+  }
+
+  var items = List<Item>(), builds = List<Build>()
+  for kind in ItemKind.all {
+    for number in 1..=2 {
+      items.push(theme.item(edit rng, "{kind.name}{number}", kind))
+    }
+  }
+
+  for name in ["Ann", "Bo", "Cy", "Di", "Ed", "Flo"] {
+    builds.push(Build { name, character: theme.character(edit rng, items) })
+  }
+
+  Game { items: Map.of(items, item => (item.name, item)), builds }
+}
+
+// Returns a character of each generator's kind: the builds of a game, and one that wears any items.
+pub fn random_characters(edit rng: random.Rng, reach: Amount) -> List<Character> {
+  random_game(edit rng, reach).builds.map(build => build.character)
+    + [random_character(edit rng, reach)]
 }
