@@ -102,6 +102,69 @@ test "a set can fill every slot, and all 64 effects can be active" {
   expect OldModule.sheet(character).get(:wit) == 10 + count
 }
 
+fn with_rings_swapped(character: Character) -> Character {
+  var swapped = copy character
+  swapped.gear.swap(Int(Slot.left_ring), Int(Slot.right_ring))
+  swapped
+}
+
+// This is what `stacking_rules.order_is_ignored` requires of a swap.
+fn expect_swap_only_reorders(character: Character) {
+  before = select_loadout(character)
+  after = select_loadout(with_rings_swapped(character))
+  expect after.base == before.base
+  expect sorted(after.bonuses) == sorted(before.bonuses)
+}
+
+fn sorted(bonuses: [Bonus]) -> List<Bonus> {
+  bonuses.sorted_by(bonus => (Int(bonus.stat), Int(bonus.kind), bonus.amount))
+}
+
+test "swapping any character's rings only reorders its bonuses" (character: Character) {
+  expect_swap_only_reorders(character)
+}
+
+test "swapping a heavily equipped character's rings only reorders its bonuses" {
+  var rng = random.new(5)
+  reach = each(1, 60, 999)
+  for _ in 0..200 {
+    for character in random_characters(edit rng, reach) { expect_swap_only_reorders(character) }
+  }
+}
+
+test "a swap only reorders the bonuses, however two rings and a helm compete" {
+  var items = List<Item>()
+  for amount in [-1, 1] {
+    for effect in [flat(:wit, amount), Effect { ..flat(:wit, amount), group: "blessing" }] {
+      items.push(item([effect]))
+      items.push(Item { ..item([effect]), set: "Owl", level: 11 })
+      items.push(Item { ..item([Effect { ..effect, pieces: 2 }]), set: "Owl" })
+    }
+  }
+
+  for helm in items {
+    for left in items {
+      for right in items {
+        expect_swap_only_reorders(wearing([
+          (:head, helm),
+          (:left_ring, left),
+          (:right_ring, right),
+        ]))
+      }
+    }
+  }
+}
+
+test "when two rings tie in a group, a swap hands it to the other, for the same bonus" {
+  plain = blessing(flat(:wit, 3))
+  daily = blessing(Effect { ..flat(:wit, 3), when: :day })
+  character = wearing([(:left_ring, plain), (:right_ring, daily)])
+  swapped = with_rings_swapped(character)
+  expect OldModule.select(character).map(pick => copy pick.item(character)) == [plain]
+  expect OldModule.select(swapped).map(pick => copy pick.item(swapped)) == [daily]
+  expect select_loadout(swapped) == select_loadout(character)
+}
+
 fn old_might(attribute: u8, effects: Effects) -> Int {
   OldModule.sheet(wearing([(:head, item(effects))], attribute)).get(:might)
 }
