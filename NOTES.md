@@ -24,6 +24,10 @@
 - A build may wear the same ring on both hands. It counts twice, also toward a set, and a change to
   it changes both.
 - With `rounding` on, a negative percentage is rounded toward zero, as in C.
+- With `wrap` off, a percentage of a value that's below 0 adds nothing. A statistic may dip below 0
+  on the way, and stops at 0 only when it's finished.
+- With `wrap` on and `rounding` off, a percentage is taken of the wrapped value with its fraction,
+  and the finished statistic is rounded down before it wraps, so -0.5 is 255.
 - `survey` says "hidden" for a quirk that changes a sheet only once another quirk is off.
 - `restore` sets the amounts of active effects, or adds an effect with no condition at the end of an
   item. Among items that as many builds wear, it prefers an existing effect, then a flat one, then

@@ -1,7 +1,9 @@
 // The game's rules as README.md and NOTES.md give them, written plainly for the other tests to
 // compare with. It calls neither the C code nor the rewrite, and has to stay that way.
 
-import ./equipment { Character, Condition, Effect, Item, Slot }
+import arrays
+import ./equipment { Character, Condition, Effect, Item, Sheet, Slot, Stat }
+import ./stacking { Quirks }
 
 // An effect, and where the character has it.
 pub data Placed { slot: Slot, position: Size, effect: Effect }
@@ -54,4 +56,59 @@ pub fn active(character: Character) -> List<Placed> {
   }
 
   active
+}
+
+pub fn sheet(character: Character, quirks: Quirks) -> Sheet {
+  effects = active(character).map(placed => placed.effect)
+  Sheet { values: arrays.map(Stat.all, stat => value(stat, character, effects, quirks)) }
+}
+
+// Every fraction in a derived statistic is some number of quarters.
+fn terms_in_quarters(
+  stat: Stat,
+  character: Character,
+  effects: [Effect],
+  quirks: Quirks,
+) -> List<Int> {
+  sources: List<(Int, Stat)> = match stat {
+    :might => return [4 * Int(character.base.might)]
+    :agility => return [4 * Int(character.base.agility)]
+    :vigor => return [4 * Int(character.base.vigor)]
+    :wit => return [4 * Int(character.base.wit)]
+    :health => [(6, :vigor), (2, :might)]
+    :mana => [(6, :wit), (1, :vigor)]
+    :attack => [(3, :might), (1, :agility)]
+    :dodge => [(2, :agility), (1, :wit)]
+    :defense => [(2, :dodge), (1, :vigor)]
+  }
+
+  sources.map(((quarters, source)) => quarters * value(source, character, effects, quirks))
+}
+
+fn value(stat: Stat, character: Character, effects: [Effect], quirks: Quirks) -> Int {
+  start = terms_in_quarters(stat, character, effects, quirks).sum(term => rounded(term, 4, quirks))
+  own = effects.filter(effect => effect.stat == stat)
+
+  // A percentage of a quarter is a 400th.
+  var total = 100 * (start + 4 * flat_total(own))
+  for at, effect in own {
+    if effect.kind != :percent { continue }
+    basis = start + 4 * flat_total(if quirks.order { own[..at] } else { own[..] })
+    total += rounded(in_range(basis, 4, quirks) * effect.amount, 400, quirks)
+  }
+
+  in_range(total, 400, quirks) / 400
+}
+
+fn flat_total(effects: [Effect]) -> Int {
+  effects.filter(effect => effect.kind == :flat).sum(effect => Int(effect.amount))
+}
+
+// In these two, the number is counted in parts, of which `whole` make 1.
+fn rounded(parts: Int, whole: Int, quirks: Quirks) -> Int {
+  if quirks.rounding { parts.sign() * (parts.abs() - parts.abs() % whole) } else { parts }
+}
+
+fn in_range(parts: Int, whole: Int, quirks: Quirks) -> Int {
+  if quirks.wrap { parts.floor_mod(256 * whole) } else { max(parts, 0) }
 }

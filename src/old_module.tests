@@ -67,7 +67,7 @@ test "effects compete only if they share a group, a statistic and a kind" {
 }
 
 // The model shares neither the C code nor the copying into its records.
-fn expect_selected_by_the_rules(character: Character) {
+fn expect_old_rules(character: Character) {
   active = model.active(character)
   expect OldModule.select(character)
     == active.map(placed => Pick { slot: placed.slot, position: placed.position })
@@ -76,17 +76,18 @@ fn expect_selected_by_the_rules(character: Character) {
     .map(placed => placed.effect)
     .map(effect => Bonus { stat: effect.stat, kind: effect.kind, amount: effect.amount })
   expect select_loadout(character) == Loadout { base: character.base, bonuses }
+  expect OldModule.sheet(character) == model.sheet(character, stacking.all_on)
 }
 
-test "any character's effects are selected by the rules" (character: Character) {
-  expect_selected_by_the_rules(character)
+test "any character's effects and old sheet follow the rules" (character: Character) {
+  expect_old_rules(character)
 }
 
-test "heavily equipped characters' effects are selected by the rules" {
+test "heavily equipped characters' effects and old sheets follow the rules" {
   var rng = random.new(4)
   reach = each(1, 60, 999)
   for _ in 0..200 {
-    for character in random_characters(edit rng, reach) { expect_selected_by_the_rules(character) }
+    for character in random_characters(edit rng, reach) { expect_old_rules(character) }
   }
 }
 

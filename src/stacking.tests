@@ -1,7 +1,8 @@
 import random
 import ./equipment { Character, Effects, Slot }
+import ./model
 import ./old_module { OldModule, select_loadout }
-import ./samples { flat, item, percent, random_character, wearing }
+import ./samples { flat, item, percent, random_character, random_characters, wearing }
 
 fn sheet_of(character: Character, quirks: Quirks) -> Sheet {
   select_loadout(character).sheet(quirks)
@@ -21,6 +22,24 @@ test "with every quirk on, heavily equipped characters match the old module" {
   for _ in 0..1000 {
     character = random_character(edit rng, reach)
     expect sheet_of(character, all_on) == OldModule.sheet(character)
+  }
+}
+
+test "any character matches the model, whichever quirks are on" (
+  character: Character,
+  quirks: Quirks,
+) {
+  expect sheet_of(character, quirks) == model.sheet(character, quirks)
+}
+
+test "heavily equipped characters match the model, whichever quirks are on" {
+  var rng = random.new(6)
+  reach = each(3, 60, 999)
+  quirks = Quirks { wrap: each(true, false), rounding: each(true, false), order: each(true, false) }
+  for _ in 0..40 {
+    for character in random_characters(edit rng, reach) {
+      expect sheet_of(character, quirks) == model.sheet(character, quirks)
+    }
   }
 }
 
@@ -52,6 +71,23 @@ test "switching one quirk off leaves the other two on" {
   expect might(195, effects, Quirks { ..all_on, rounding: false }) == 195 + 39 + 50 - 256
   expect might(195, effects, Quirks { ..all_on, order: false }) == 245 + 24 + 24 - 256
   expect might(195, effects, all_off) == 245 + 49
+}
+
+test "with slot order on, a percentage sees a value that's out of range for the moment" {
+  dip: Effects = [flat(:might, -10), percent(:might, 50), flat(:might, 20)]
+  expect might(5, dip, Quirks { ..all_on, wrap: false }) == 5 - 10 + 0 + 20
+  expect might(5, dip, Quirks { ..all_off, order: true }) == 5 - 10 + 0 + 20
+  expect might(5, dip, Quirks { ..all_on, rounding: false }) == 5 - 10 + 251 / 2 + 20
+
+  peak: Effects = [flat(:might, 10), percent(:might, 50), flat(:might, -20)]
+  expect might(250, peak, Quirks { ..all_on, wrap: false }) == 250 + 10 + 130 - 20
+  expect might(250, peak, Quirks { ..all_on, rounding: false }) == 250 + 10 + 2 - 20
+}
+
+test "without early rounding, a value is rounded down before it wraps" {
+  quirks = Quirks { ..all_on, rounding: false }
+  expect might(1, [percent(:might, -150)], quirks) == 255
+  expect might(1, [percent(:might, -150)], all_on) == 0
 }
 
 test "a wrapped statistic carries into those derived from it" {
