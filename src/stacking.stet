@@ -52,6 +52,10 @@ pub fn Loadout.sheet(self, quirks: Quirks) -> Sheet {
     every stat: Stat { rules.is_unordered(stat, self, result, quirks) }
   }
 
+  claim if quirks.order {
+    every stat: Stat { rules.is_ordered(stat, self, result, quirks) }
+  }
+
   var sheet = Sheet { values: [0; 9] }
   for stat in Stat.all {
     start = starting_value(stat, @base, sheet, quirks)
@@ -91,6 +95,7 @@ pub fn stack(stat: Stat, start: Int, bonuses: [Bonus], quirks: Quirks) -> Int {
   spec is_old = quirks == all_on and start % 100 == 0
   claim if is_old { result == rules.old_value(stat, start / 100, bonuses) }
   claim if not quirks.order { result == rules.unordered(stat, start, bonuses, quirks) }
+  claim if quirks.order { result == rules.ordered(stat, start, bonuses, quirks) }
 
   plain = start + 100 * bonuses.sum(bonus => bonus.amount_for(stat, :flat))
   var plain_so_far = start, shares = 0
@@ -108,6 +113,10 @@ pub fn stack(stat: Stat, start: Int, bonuses: [Bonus], quirks: Quirks) -> Int {
 
     invariant if not quirks.order {
       shares == rules.shares_of(plain, stat, bonuses[..at], quirks)
+    }
+
+    invariant if quirks.order {
+      shares == rules.running_shares(start, stat, bonuses[..at], quirks)
     }
 
     plain_so_far += 100 * bonus.amount_for(stat, :flat)

@@ -30,6 +30,22 @@ pub spec fn unordered(stat: Stat, start: Int, bonuses: [Bonus], quirks: Quirks) 
   if quirks.wrap { value.floor_mod(256) } else { max(value, 0) }
 }
 
+// With slot order on, each percentage is taken of the start and the flat bonuses before it.
+pub spec fn running_shares(start: Int, stat: Stat, bonuses: [Bonus], quirks: Quirks) -> Int {
+  last = bonuses.last() else return 0
+  earlier = bonuses[..bonuses.size - 1]
+  running_shares(start, stat, earlier, quirks)
+    + share_of(start + 100 * total(earlier, stat, :flat), amount(last, stat, :percent), quirks)
+}
+
+pub spec fn ordered(stat: Stat, start: Int, bonuses: [Bonus], quirks: Quirks) -> Int {
+  opaque
+
+  plain = start + 100 * total(bonuses, stat, :flat)
+  value = (100 * plain + running_shares(start, stat, bonuses, quirks)).floor_div(10_000)
+  if quirks.wrap { value.floor_mod(256) } else { max(value, 0) }
+}
+
 pub spec fn start_of(stat: Stat, base: Attributes, sheet: Sheet, quirks: Quirks) -> Int {
   match stat {
     :might => 100 * base.might
@@ -51,6 +67,11 @@ pub spec fn kept(hundredths: Int, quirks: Quirks) -> Int {
 pub spec fn is_unordered(stat: Stat, loadout: Loadout, sheet: Sheet, quirks: Quirks) -> Bool {
   start = start_of(stat, loadout.base, sheet, quirks)
   sheet.get(stat) == unordered(stat, start, loadout.bonuses, quirks)
+}
+
+pub spec fn is_ordered(stat: Stat, loadout: Loadout, sheet: Sheet, quirks: Quirks) -> Bool {
+  start = start_of(stat, loadout.base, sheet, quirks)
+  sheet.get(stat) == ordered(stat, start, loadout.bonuses, quirks)
 }
 
 // Swapping two rings reorders their bonuses, and with slot order off, no reordering matters.
