@@ -39,10 +39,19 @@ pub fn Quirks.without(self, quirk: Quirk) -> Quirks {
 // What's left of an effect once it has been selected.
 pub data Bonus { stat: Stat, kind: BonusKind, amount: Amount }
 
+// A character has eight slots, and an item has up to eight effects.
+const max_bonuses = 64
+
+pub type Bonuses = List<Bonus> where it.size <= max_bonuses
+
+// No statistic starts above this many hundredths, which leaves its percentages room in an Int.
+const max_start = 10_000_000_000_000
+
 // A character's attributes, and its active bonuses in slot order.
-pub data Loadout { base: Attributes, bonuses: List<Bonus> }
+pub data Loadout { base: Attributes, bonuses: Bonuses }
 
 pub fn Loadout.sheet(self, quirks: Quirks) -> Sheet {
+  claim never panics
   claim every stat: Stat { result.get(stat) >= 0 }
   claim if quirks == all_on {
     every stat: Stat { rules.is_old(stat, self, result) }
@@ -92,6 +101,9 @@ fn term(sheet: Sheet, source: Stat, percent: Int, quirks: Quirks) -> Int {
 
 // Applies a statistic's bonuses to its starting value, and returns the number for the sheet.
 pub fn stack(stat: Stat, start: Int, bonuses: [Bonus], quirks: Quirks) -> Int {
+  require 0 <= start <= max_start and bonuses.size <= max_bonuses
+  claim never panics
+  claim 0 <= result <= 7 * start + 50_000_000  // This keeps later starts within `max_start`.
   spec is_old = quirks == all_on and start % 100 == 0
   claim if is_old { result == rules.old_value(stat, start / 100, bonuses) }
   claim if not quirks.order { result == rules.unordered(stat, start, bonuses, quirks) }
@@ -100,6 +112,8 @@ pub fn stack(stat: Stat, start: Int, bonuses: [Bonus], quirks: Quirks) -> Int {
   plain = start + 100 * bonuses.sum(bonus => bonus.amount_for(stat, :flat))
   var plain_so_far = start, shares = 0
   for at, bonus in bonuses {
+    invariant (plain_so_far - start).abs() <= at * 99_900
+    invariant shares.abs() <= at * 999 * (start + 6_400_000)
     invariant plain_so_far == start + 100 * rules.total(bonuses[..at], stat, :flat)
     invariant if is_old { plain_so_far % 100 == 0 and shares % 10_000 == 0 }
     invariant if is_old {
