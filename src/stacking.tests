@@ -111,6 +111,30 @@ test "with slot order off, swapping the rings changes nothing" {
   }
 }
 
+// This goes through the real selection, where the effect may take over a group or lose it.
+test "with every quirk off, taking a helpful effect off an item never raises a statistic" {
+  var rng = random.new(7)
+  reach = each(3, 60, 999)
+  for _ in 0..40 {
+    for character in random_characters(edit rng, reach) {
+      slot = rng.below(8)
+      worn = character.gear[slot] else continue
+      with_it = sheet_of(character, all_off)
+      for position, effect in worn.effects {
+        if effect.amount < 0 { continue }
+        var weaker = copy character
+        weaker.gear[slot] = equipment.Item {
+          ..worn,
+          effects: worn.effects[..position] + worn.effects[position + 1..],
+        }
+
+        without = sheet_of(weaker, all_off)
+        expect Stat.all.all(stat => 0 <= without.get(stat) <= with_it.get(stat))
+      }
+    }
+  }
+}
+
 // Agility feeds dodge, which feeds defense, so this is the longest chain of percentages.
 test "the largest bonuses that fit on a character don't overflow" {
   var gear = List<(Slot, equipment.Item)>()

@@ -136,47 +136,58 @@ pub proof fn a_bonus_never_hurts(before: Loadout, after: Loadout, extra: Bonus) 
     after.sheet(all_off).get(stat) >= before.sheet(all_off).get(stat)
   }
 
+  more_never_hurts(before, after)
+}
+
+// A bonus that becomes active may push out a lower one of its group.
+pub proof fn taking_over_never_hurts(before: Loadout, after: Loadout, lower: Bonus, higher: Bonus) {
+  require higher.stat == lower.stat and higher.kind == lower.kind and higher.amount >= lower.amount
+  require after.base == before.base
+  require is_permutation(after.bonuses + [lower], before.bonuses + [higher])
+  claim every stat: Stat {
+    after.sheet(all_off).get(stat) >= before.sheet(all_off).get(stat)
+  }
+
+  more_never_hurts(before, after)
+}
+
+spec fn no_total_drops(before: [Bonus], after: [Bonus]) -> Bool {
+  every stat: Stat, kind: BonusKind { total(before, stat, kind) <= total(after, stat, kind) }
+}
+
+proof fn more_never_hurts(before: Loadout, after: Loadout) {
+  require after.base == before.base and no_total_drops(before.bonuses, after.bonuses)
+  claim every stat: Stat {
+    after.sheet(all_off).get(stat) >= before.sheet(all_off).get(stat)
+  }
+
   // Each statistic is taken in turn, since it relies on those before it.
   a = before.sheet(all_off)
   b = after.sheet(all_off)
-  carries_over(:might, before, after, extra, a, b)
-  carries_over(:agility, before, after, extra, a, b)
-  carries_over(:vigor, before, after, extra, a, b)
-  carries_over(:wit, before, after, extra, a, b)
-  carries_over(:health, before, after, extra, a, b)
-  carries_over(:mana, before, after, extra, a, b)
-  carries_over(:attack, before, after, extra, a, b)
-  carries_over(:dodge, before, after, extra, a, b)
-  carries_over(:defense, before, after, extra, a, b)
+  carries_over(:might, before, after, a, b)
+  carries_over(:agility, before, after, a, b)
+  carries_over(:vigor, before, after, a, b)
+  carries_over(:wit, before, after, a, b)
+  carries_over(:health, before, after, a, b)
+  carries_over(:mana, before, after, a, b)
+  carries_over(:attack, before, after, a, b)
+  carries_over(:dodge, before, after, a, b)
+  carries_over(:defense, before, after, a, b)
 }
 
-proof fn carries_over(
-  stat: Stat,
-  before: Loadout,
-  after: Loadout,
-  extra: Bonus,
-  a: Sheet,
-  b: Sheet,
-) {
-  require extra.amount >= 0 and is_permutation(after.bonuses, before.bonuses + [extra])
+proof fn carries_over(stat: Stat, before: Loadout, after: Loadout, a: Sheet, b: Sheet) {
+  require no_total_drops(before.bonuses, after.bonuses)
   require is_unordered(stat, before, a, all_off) and is_unordered(stat, after, b, all_off)
   require start_of(stat, before.base, a, all_off) <= start_of(stat, after.base, b, all_off)
   claim a.get(stat) <= b.get(stat)
 
   low = start_of(stat, before.base, a, all_off)
   high = start_of(stat, after.base, b, all_off)
-  one_never_drops(stat, low, high, before.bonuses, after.bonuses, extra)
+  one_never_drops(stat, low, high, before.bonuses, after.bonuses)
 }
 
-proof fn one_never_drops(
-  stat: Stat,
-  low: Int,
-  high: Int,
-  before: [Bonus],
-  after: [Bonus],
-  extra: Bonus,
-) {
-  require extra.amount >= 0 and is_permutation(after, before + [extra])
+proof fn one_never_drops(stat: Stat, low: Int, high: Int, before: [Bonus], after: [Bonus]) {
+  require no_total_drops(before, after)
   claim if low <= high {
     unordered(stat, low, before, all_off) <= unordered(stat, high, after, all_off)
   }
