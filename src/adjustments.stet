@@ -1,5 +1,6 @@
 // Changes to items, and the recheck that they have to pass before they're shown.
 
+import ./adjustment_rules as rules
 import ./equipment { Amount, Character, Effect, Item, Name, Sheet }
 import ./game { Build }
 import ./old_module { OldModule, select_loadout }
@@ -11,16 +12,24 @@ pub type Action = retune(position: Size, amount: Amount) | add(Bonus)
 pub data Change { item: Name, action: Action }
 
 pub fn adjusted(character: Character, changes: [Change]) -> Character {
+  claim rules.is_adjusted(result, character, changes)
+
   var changed = character
   for edit worn in changed.gear {
-    if edit worn is some(item) {
-      for change in changes {
-        if change.item == item.name { apply(change.action, edit item) }
-      }
-    }
+    if edit worn is some(item) { adjust(edit item, changes) }
   }
 
   changed
+}
+
+fn adjust(edit item: Item, changes: [Change]) {
+  claim rules.is_adjusted_item(item, old item, changes)
+
+  for at, change in changes {
+    invariant rules.is_adjusted_item(item, old item, changes[..at])
+
+    if change.item == item.name { apply(change.action, edit item) }
+  }
 }
 
 fn apply(action: Action, edit item: Item) {

@@ -1,0 +1,66 @@
+// What's proved about changes to items. Nothing here runs.
+
+import ./adjustments { Change }
+import ./equipment { Character, Effect, Item }
+
+// An item's effects once the changes that name it have been made, in order.
+pub spec fn effects_after(item: Item, changes: [Change]) -> [Effect] {
+  last = changes.last() else return item.effects
+  effects = effects_after(item, changes[..changes.size - 1])
+  if last.item != item.name { return effects }
+
+  match last.action {
+    :retune(position, amount) => {
+      effect = effects.get(position) else return effects
+      effects.with_item_at(position, Effect { ..effect, amount })
+    }
+    :add(bonus) => effects + [
+      Effect {
+        stat: bonus.stat,
+        kind: bonus.kind,
+        amount: bonus.amount,
+        when: :always,
+        pieces: 0,
+        group: none,
+      },
+    ]
+  }
+}
+
+pub spec fn is_adjusted_item(now: Item, was: Item, changes: [Change]) -> Bool {
+  now == Item { ..was, effects: now.effects } and now.effects == effects_after(was, changes)
+}
+
+pub spec fn is_adjusted_slot(now: Item?, was: Item?, changes: [Change]) -> Bool {
+  worn = was else return now is none
+  now is some(item) and is_adjusted_item(item, worn, changes)
+}
+
+// Each worn item has had its changes, and nothing else about the character differs.
+pub spec fn is_adjusted(now: Character, was: Character, changes: [Change]) -> Bool {
+  now == Character { ..was, gear: now.gear }
+    and every slot in 0..8 { is_adjusted_slot(now.gear[slot], was.gear[slot], changes) }
+}
+
+// A character who wears none of the changed items is left exactly as it was.
+pub proof fn others_are_left_alone(now: Character, was: Character, changes: [Change]) {
+  require is_adjusted(now, was, changes)
+  require every worn in was.gear {
+    if worn is some(item) {
+      every change in changes { change.item != item.name }
+    }
+  }
+
+  claim now == was
+
+  prove every worn in was.gear {
+    if worn is some(item) { effects_after(item, changes) == item.effects }
+  } by {
+    if worn is some(item) { unnamed_item_is_left_alone(item, changes) }
+  }
+}
+
+proof fn unnamed_item_is_left_alone(item: Item, changes: [Change]) {
+  require every change in changes { change.item != item.name }
+  claim effects_after(item, changes) == item.effects
+}
