@@ -1,7 +1,9 @@
-// What's proved about changes to items. Nothing here runs.
+// What's proved about changes to items, and their recheck. Nothing here runs.
 
-import ./adjustments { Change }
+import ./adjustments { Change, Outcome }
 import ./equipment { Character, Effect, Item }
+import ./old_module { OldModule, select_loadout }
+import ./stacking { Quirks }
 
 // An item's effects once the changes that name it have been made, in order.
 pub spec fn effects_after(item: Item, changes: [Change]) -> [Effect] {
@@ -40,6 +42,23 @@ pub spec fn is_adjusted_slot(now: Item?, was: Item?, changes: [Change]) -> Bool 
 pub spec fn is_adjusted(now: Character, was: Character, changes: [Change]) -> Bool {
   now == Character { ..was, gear: now.gear }
     and every slot in 0..8 { is_adjusted_slot(now.gear[slot], was.gear[slot], changes) }
+}
+
+// The outcome holds this character's own three sheets. A proof can't call the C code, so this looks
+// back at what it was asked and what it answered.
+pub spec fn is_outcome(
+  outcome: Outcome,
+  character: Character,
+  changes: [Change],
+  quirks: Quirks,
+) -> Bool {
+  (any OldModule.sheet(asked) returned sheet { asked == character and outcome.original == sheet })
+    and (any select_loadout(asked) returned loadout {
+      asked == character and outcome.before == loadout.sheet(quirks)
+    })
+    and (any select_loadout(asked) returned loadout {
+      is_adjusted(asked, character, changes) and outcome.after == loadout.sheet(quirks)
+    })
 }
 
 // A character who wears none of the changed items is left exactly as it was.

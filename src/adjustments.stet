@@ -43,7 +43,8 @@ fn apply(action: Action, edit item: Item) {
 // One build's sheet in the old module, and in the fixed game before and after the changes.
 pub data Outcome { original: Sheet, before: Sheet, after: Sheet }
 
-// Changes that have passed the recheck. Only `recheck` can make one.
+// Changes that have passed the recheck. Only `recheck` can make one, and its claims say whose
+// sheets the outcomes hold.
 pub type Proposal {
   pub readonly changes: List<Change>,
   pub readonly outcomes: List<Outcome>,  // one for each saved build
@@ -66,12 +67,23 @@ pub fn recheck(builds: [Build], chosen: Size, changes: [Change], quirks: Quirks)
     result.outcomes.size == builds.size and result.chosen == chosen and result.changes == changes
   }
 
-  outcomes = builds.map(build => Outcome {
-    original: OldModule.sheet(build.character),
-    before: select_loadout(build.character).sheet(quirks),
-    after: select_loadout(adjusted(build.character, changes)).sheet(quirks),
-  })
+  // Each outcome is that of its own build, under these quirks, before and after these changes.
+  claim if succeeds {
+    every at, build in builds {
+      rules.is_outcome(result.outcomes[at], build.character, changes, quirks)
+    }
+  }
 
+  // Changes are refused only if they miss the chosen build's old sheet.
+  claim if fails {
+    any outcome: Outcome {
+      rules.is_outcome(outcome, builds[chosen].character, changes, quirks)
+        and outcome.after != outcome.original
+    }
+  }
+
+  outcomes = builds.map(build => outcome_of(build.character, changes, quirks))
+  prove rules.is_outcome(outcomes[chosen], builds[chosen].character, changes, quirks)
   if outcomes[chosen].after != outcomes[chosen].original { fail NotRestored {} }
 
   var affected = List<Int>()
@@ -80,4 +92,14 @@ pub fn recheck(builds: [Build], chosen: Size, changes: [Change], quirks: Quirks)
   }
 
   Proposal { changes, outcomes, chosen, affected }
+}
+
+fn outcome_of(character: Character, changes: [Change], quirks: Quirks) -> Outcome {
+  claim rules.is_outcome(result, character, changes, quirks)
+
+  Outcome {
+    original: OldModule.sheet(character),
+    before: select_loadout(character).sheet(quirks),
+    after: select_loadout(adjusted(character, changes)).sheet(quirks),
+  }
 }

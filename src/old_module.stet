@@ -29,6 +29,23 @@ pub fn Pick.bonus(self, character: Character) -> Bonus {
 
 // Asks the old module which of the character's effects are active.
 pub fn select_loadout(character: Character) -> Loadout {
+  claim any OldModule.select(asked) returned picks {
+    asked == character and is_loadout(result, character, picks)
+  }
+
   bonuses = OldModule.select(character).map(pick => pick.bonus(character))
   Loadout { base: character.base, bonuses }
+}
+
+// The loadout has the character's attributes, and a bonus for each pick, in the same order.
+pub spec fn is_loadout(loadout: Loadout, character: Character, picks: [Pick]) -> Bool {
+  loadout.base == character.base
+    and loadout.bonuses.size == picks.size
+    and every at, pick in picks { is_picked(loadout.bonuses[at], character, pick) }
+}
+
+spec fn is_picked(bonus: Bonus, character: Character, pick: Pick) -> Bool {
+  item = character.gear[Int(pick.slot)] else return false
+  effect = item.effects.get(pick.position) else return false
+  bonus.stat == effect.stat and bonus.kind == effect.kind and bonus.amount == effect.amount
 }
