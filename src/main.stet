@@ -31,7 +31,18 @@ Command is cli.Cli
 SheetOptions is cli.Cli { off as "--off" }
 RestoreOptions is cli.Cli { off as "--off", keep as "--keep ITEM" }
 
+// A proposal is only ever shown with the builds and the quirks that it was rechecked against.
+claim before reports.restoration(builds, proposal, quirks) {
+  any adjustments.recheck(checked, _, _, under) returned passed {
+    checked == builds and under == quirks and passed == proposal
+  }
+}
+
 fn quirks_without(off: [Switch]) -> Quirks {
+  claim result.wrap == not (off.has(:wrap) or off.has(:all))
+  claim result.rounding == not (off.has(:rounding) or off.has(:all))
+  claim result.order == not (off.has(:order) or off.has(:all))
+
   if off.has(:all) { return stacking.all_off }
   Quirks { wrap: not off.has(:wrap), rounding: not off.has(:rounding), order: not off.has(:order) }
 }
@@ -39,6 +50,16 @@ fn quirks_without(off: [Switch]) -> Quirks {
 fn load(file: cli.File) -> Game { Game.parse(io.read(file.path())) }
 
 fn restore(loaded: Game, name: Str, options: RestoreOptions) -> Text {
+  // The report is about the named build, every saved build, and the quirks that `--off` leaves on.
+  claim if succeeds {
+    any reports.restoration(builds, proposal, quirks) returned report {
+      report == result
+        and builds == loaded.builds
+        and quirks == quirks_without(options.off)
+        and builds.get(proposal.chosen)?.name == name
+    }
+  }
+
   chosen = loaded.find_build(name)
   for item in options.keep {
     if not loaded.items.has(item) {
