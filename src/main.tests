@@ -1,5 +1,11 @@
 // These tests run the real main, and the real C code, on a simulated machine.
+import json
+import random
 import server/scenarios { CommandResult, run_command }
+import ./equipment { Character, Slot, Stat }
+import ./game { Build }
+import ./model
+import ./samples { random_game }
 
 const example: [u8] = embed "../examples/game.json"
 
@@ -160,4 +166,188 @@ test "input that can't be used exits with 2" with scenarios {
     expect run_command("restore game.json Hexer --off all --keep Hat")
       == refused(2, "there's no item named Hat")
   })
+}
+
+// The rest of these tests save generated games, and compare whole reports with the model.
+
+fn save_game(saved: Game) {
+  items = json.encode(saved.items.values())
+  builds = saved.builds.map(build => build_json(build)).join(", ")
+  scenarios.write_file("game.json", `{"items": ` + items + `, "builds": [` + builds + "]}")
+}
+
+fn build_json(build: Build) -> Text {
+  character = build.character
+  var wears = Map<Text, Text>()
+  for slot in Slot.all {
+    if character.gear[Int(slot)] is some(item) { wears[slot.name] = item.name }
+  }
+
+  `{"name": `
+    + json.encode(build.name)
+    + `, "level": `
+    + "{character.level}"
+    + `, "base": `
+    + json.encode(character.base)
+    + `, "night": `
+    + "{character.is_night}"
+    + `, "wounded": `
+    + "{character.is_wounded}"
+    + `, "wears": `
+    + json.encode(wears)
+    + "}"
+}
+
+// Returns the lines that a command prints, without the padding that the tests above check.
+fn report_lines(command: Str) -> List<Text> {
+  result = run_command(command)
+  expect (result.exit_code, result.stderr) == (0, "")
+  result.stdout.lines()
+    .filter(line => not line.is_blank())
+    .map(line => line.words().list().join(" "))
+}
+
+// A choice of quirks, as it's asked for and as it's reported.
+data Mod {
+  flags: Text,
+  wording: Text,
+  wrap: Bool = true,
+  rounding: Bool = true,
+  order: Bool = true,
+}
+
+fn Mod.quirks(self) -> Quirks { Quirks { wrap: @wrap, rounding: @rounding, order: @order } }
+
+const unmodded = Mod { flags: "", wording: "every quirk on" }
+
+const mods: List<Mod> = [
+  Mod { flags: "--off wrap", wording: "wrap off", wrap: false },
+  Mod { flags: "--off rounding", wording: "rounding off", rounding: false },
+  Mod { flags: "--off order", wording: "order off", order: false },
+  Mod {
+    flags: "--off wrap --off rounding",
+    wording: "wrap and rounding off",
+    wrap: false,
+    rounding: false,
+  },
+  Mod { flags: "--off order --off wrap", wording: "wrap and order off", wrap: false, order: false },
+  Mod {
+    flags: "--off rounding --off order",
+    wording: "rounding and order off",
+    rounding: false,
+    order: false,
+  },
+  Mod {
+    flags: "--off all",
+    wording: "every quirk off",
+    wrap: false,
+    rounding: false,
+    order: false,
+  },
+]
+
+fn with_sign(number: Int) -> Text { "{if number < 0 { "-" } else { "+" }}{number.abs()}" }
+
+fn effect_text(effect: equipment.Effect) -> Text {
+  unit = if effect.kind == :percent { "%" } else { "" }
+  "{with_sign(effect.amount)}{unit} {effect.stat.name}"
+}
+
+fn difference_text(was: Int, now: Int) -> Text {
+  if was == now { "=" } else { "{now} ({with_sign(now - was)})" }
+}
+
+fn with_random_games(count: Int, reach: equipment.Amount, scene: fn(Game)) {
+  var rng = random.new(8)
+  scenarios.run(
+    main,
+    autostart: false,
+    () => for _ in 0..count {
+      generated = random_game(edit rng, reach)
+      save_game(generated)
+      scene(generated)
+    },
+  )
+}
+
+test "sheet prints the model's statistics and effects, whichever quirks are off" with scenarios {
+  with_random_games(
+    3,
+    each(60, 999),
+    generated => for mod in [unmodded] + mods {
+      for build in generated.builds {
+        values = model.sheet(build.character, mod.quirks())
+        active = model.active(build.character)
+        var expected: List<Text> = ["{build.name}, with {mod.wording}"]
+        for stat in Stat.all { expected.push("{stat.name} {values.get(stat)}") }
+        expected.push(if active.is_empty() { "No effects are active." } else { "Active effects" })
+        for placed in active {
+          item = build.character.gear[Int(placed.slot)] else panic("an active effect is worn")
+          expected.push("{placed.slot.name} {item.name} {effect_text(placed.effect)}")
+        }
+
+        expect report_lines("sheet game.json {build.name} {mod.flags}") == expected
+      }
+    },
+  )
+}
+
+test "compare prints the model's value in every column" with scenarios {
+  columns = [mods[0], mods[1], mods[2], mods[6]]
+  with_random_games(
+    5,
+    each(60, 999),
+    generated => for build in generated.builds {
+      original = model.sheet(build.character, unmodded.quirks())
+      sheets = columns.map(mod => model.sheet(build.character, mod.quirks()))
+      var expected: List<Text> = ["{build.name} old wrap off rounding off order off all off"]
+      for stat in Stat.all {
+        cells = sheets.map(fixed => difference_text(original.get(stat), fixed.get(stat)))
+        expected.push("{stat.name} {original.get(stat)} {cells.join(" ")}")
+      }
+
+      expect report_lines("compare game.json {build.name}") == expected
+    },
+  )
+}
+
+fn survey_answer(character: Character, quirk: stacking.Quirk) -> Text {
+  changed_under = ([unmodded] + mods).filter(mod => {
+    fixed = Quirks {
+      wrap: mod.wrap and quirk != :wrap,
+      rounding: mod.rounding and quirk != :rounding,
+      order: mod.order and quirk != :order,
+    }
+
+    model.sheet(character, fixed) != model.sheet(character, mod.quirks())
+  })
+
+  if changed_under.has(unmodded) {
+    "yes"
+  } else if changed_under.is_empty() {
+    "-"
+  } else {
+    "hidden"
+  }
+}
+
+test "survey gives the model's answers" with scenarios {
+  var seen = Set<Text>()
+  with_random_games(15, each(3, 60), generated => {
+    var expected: List<Text> = ["Depends on wrap rounding order"], has_hidden = false
+    for build in generated.builds {
+      answers = stacking.Quirk.all.map(quirk => survey_answer(build.character, quirk))
+      expected.push("{build.name} {answers.join(" ")}")
+      has_hidden = has_hidden or answers.has("hidden")
+      seen.extend(answers)
+    }
+
+    if has_hidden {
+      expected.push("hidden: it matters only once another quirk is off")
+    }
+
+    expect report_lines("survey game.json") == expected
+  })
+
+  expect seen.size == 3
 }
