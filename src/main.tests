@@ -2,7 +2,7 @@
 import json
 import random
 import server/scenarios { CommandResult, run_command }
-import ./equipment { Character, Slot, Stat }
+import ./equipment { Amount, Character, Effect, Item, Slot, Stat }
 import ./game { Build }
 import ./model
 import ./samples { random_game }
@@ -248,7 +248,7 @@ const mods: List<Mod> = [
 
 fn with_sign(number: Int) -> Text { "{if number < 0 { "-" } else { "+" }}{number.abs()}" }
 
-fn effect_text(effect: equipment.Effect) -> Text {
+fn effect_text(effect: Effect) -> Text {
   unit = if effect.kind == :percent { "%" } else { "" }
   "{with_sign(effect.amount)}{unit} {effect.stat.name}"
 }
@@ -257,7 +257,7 @@ fn difference_text(was: Int, now: Int) -> Text {
   if was == now { "=" } else { "{now} ({with_sign(now - was)})" }
 }
 
-fn with_random_games(count: Int, reach: equipment.Amount, scene: fn(Game)) {
+fn with_random_games(count: Int, reach: Amount, scene: fn(Game)) {
   var rng = random.new(8)
   scenarios.run(
     main,
@@ -350,4 +350,140 @@ test "survey gives the model's answers" with scenarios {
   })
 
   expect seen.size == 3
+}
+
+// Puts an item in the game, in place of the one with its name, and on everyone who wears that.
+fn put_item(edit modded: Game, item: Item) {
+  modded.items[item.name] = item
+  for edit build in modded.builds {
+    for edit worn in build.character.gear {
+      if worn?.name == item.name { worn = item }
+    }
+  }
+}
+
+// Has every build wear two items with no effects, so that there's room to restore any of them.
+fn with_room(generated: Game) -> Game {
+  var roomy = generated
+  hat = Item { name: "Hat", kind: :head }
+  coat = Item { name: "Coat", kind: :body }
+  for (slot, item) in [(Slot.head, hat), (Slot.body, coat)] {
+    roomy.items[item.name] = item
+    for edit build in roomy.builds { build.character.gear[Int(slot)] = item }
+  }
+
+  roomy
+}
+
+// Reads a bonus such as "+5% might".
+fn read_effect(amount: Str, stat: Str) -> Effect? {
+  Effect {
+    stat: try Stat.from_name(stat),
+    kind: if amount.ends_with("%") { :percent } else { :flat },
+    amount: try Amount.of(try amount.trim_suffix("%").to_int()),
+  }
+}
+
+// Makes the change that a line describes, as a modder would. Returns the item as it then is.
+fn follow_line(line: Str, modded: Game) -> Item? {
+  words = line.words().list()
+  var item = copy try modded.items.get(words[0])
+  match words[1..] {
+    ["new", "effect", amount, stat] => item.effects.push(try read_effect(amount, stat))
+    ["effect", number, _, _, "->", amount, stat] => {
+      edit effect = item.effects[(try number.to_int()) - 1]
+      was = effect_text(effect)
+      effect.amount = (try read_effect(amount, stat)).amount
+      expect line == "{item.name} effect {number} {was} -> {effect_text(effect)}"
+    }
+    else => return none
+  }
+
+  item
+}
+
+// What `restore` should say of the other builds, once the changes have turned `saved` into
+// `modded`.
+fn lines_on_others(saved: Game, modded: Game, chosen: Int, quirks: Quirks) -> List<Text> {
+  var tables = List<Text>(), affected = 0, same = List<Text>()
+  for at, build in saved.builds {
+    if at == chosen { continue }
+    original = model.sheet(build.character, unmodded.quirks())
+    before = model.sheet(build.character, quirks)
+    after = model.sheet(modded.builds[at].character, quirks)
+    if after == before {
+      if modded.builds[at] != build { same.push(build.name) }
+      continue
+    }
+
+    affected += 1
+    tables.push("{build.name} old fixed adjusted")
+    for stat in Stat.all.filter(stat => after.get(stat) != before.get(stat)) {
+      adjusted = difference_text(before.get(stat), after.get(stat))
+      tables.push("{stat.name} {original.get(stat)} {before.get(stat)} {adjusted}")
+    }
+  }
+
+  var lines: List<Text> = [
+    match affected {
+      0 => "No other saved build is affected."
+      1 => "They also affect 1 other build:"
+      else => "They also affect {affected} other builds:"
+    },
+  ]
+  lines.append(tables)
+  if not same.is_empty() {
+    lines.push("These wear a changed item, but their sheets stay the same:")
+  }
+
+  lines + same
+}
+
+// Runs `restore`, makes the changes in the game file, and returns the report.
+fn restore_by_hand(saved: Game, chosen: Int, mod: Mod) -> List<Text> {
+  build = saved.builds[chosen]
+  original = model.sheet(build.character, unmodded.quirks())
+  save_game(saved)
+  lines = report_lines("restore game.json {build.name} {mod.flags}")
+  if model.sheet(build.character, mod.quirks()) == original {
+    expect lines
+      == ["With {mod.wording}, {build.name} keeps its old sheet. Nothing needs adjusting."]
+    return lines
+  }
+
+  expect lines[0] == "With {mod.wording}, these changes restore {build.name}:"
+  end = lines.find("Rechecked: all of {build.name}'s statistics match the old module.")
+    else panic("the changes are followed by the recheck")
+  var modded = copy saved
+  for line in lines[1..end] {
+    item = follow_line(line, modded) else panic("a modder can't follow {line}")
+    put_item(edit modded, item)
+  }
+
+  expect lines[end + 1..] == lines_on_others(saved, modded, chosen, mod.quirks())
+
+  save_game(modded)
+  expect report_lines("sheet game.json {build.name} {mod.flags}")[1..10]
+    == Stat.all.map(stat => "{stat.name} {original.get(stat)}")
+  lines
+}
+
+test "the printed changes restore the build, and affect just those listed, whichever quirks are off"
+    with scenarios {
+  mod = each(mods)
+  var rng = random.new(9), lines = List<Text>()
+  scenarios.run(
+    main,
+    autostart: false,
+    () => for reach in [20, 60, 999] {
+      for chosen in 0..6 {
+        lines.append(restore_by_hand(with_room(random_game(edit rng, reach)), chosen, mod))
+      }
+    },
+  )
+
+  // Each kind of line has come up.
+  for part in [" new effect ", " -> ", " old fixed adjusted", "their sheets stay the same"] {
+    expect lines.any(line => line.contains(part))
+  }
 }
