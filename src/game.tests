@@ -1,4 +1,4 @@
-import ./equipment { Effect }
+import ./equipment { Effect, ItemKind }
 
 const base = `"level": 3, "base": {"might": 1, "agility": 2, "vigor": 3, "wit": 4}`
 const ring = `{"name": "Band", "kind": "ring"}`
@@ -44,6 +44,28 @@ test "a build can only wear known items, in slots that they fit" {
     == "Ann: Band doesn't fit the slot head"
   expect problem(file(ring, ann(`, "wears": {"left_ring": "Band", "left_ring": "Band"}`)))
     == `"builds[0].wears.*": appears twice`
+}
+
+test "each kind of item fits just its own slots" {
+  kind = each(ItemKind.all)
+  item = `{"name": "It", "kind": "` + kind.name + `"}`
+  accepted = Slot.all.filter(slot => {
+    problem(file(item, ann(`, "wears": {"` + slot.name + `": "It"}`))) == "no problem"
+  })
+
+  expect accepted.map(slot => slot.name).join(" ") == match kind {
+    :two_handed => "weapon"
+    :ring => "left_ring right_ring"
+    else => kind.name
+  }
+}
+
+test "a name can't be blank, and is matched exactly" {
+  expect problem(file(`{"name": " ", "kind": "ring"}`, ""))
+    == `"items[0].name": can't be blank or have a control character`
+  expect problem(file(ring, ann(`, "wears": {"left_ring": "band"}`)))
+    == "Ann: there's no item named band"
+  expect Game.parse(file("", ann(""))).find_build("ann") fails Invalid { .. }
 }
 
 test "what wouldn't fit the old module's records is refused" {

@@ -1,7 +1,7 @@
 import random
 import ./adjustments { recheck }
 import ./equipment { Effect, Effects, Name, Slot }
-import ./samples { flat, item, percent, random_character, wearing }
+import ./samples { flat, item, percent, random_character, random_game, wearing }
 import ./stacking { all_off, all_on }
 
 fn named(name: Name, effects: Effects) -> Item { Item { ..item(effects), name } }
@@ -83,4 +83,20 @@ test "a build with room for new effects is always restored, whichever quirks are
     expect changes.all(change => adjusted(character, [change]) != character)
     if quirks == all_on { expect changes == [] }
   }
+}
+
+// These builds may have no room, so the search may be stuck, but it mustn't be wrong.
+test "changes that are found pass the recheck, and leave the kept items alone" (
+  seed: u32,
+  quirks: Quirks,
+) {
+  var rng = random.new(seed)
+  reach = [3, 60, 999][rng.below(3)]
+  generated = random_game(edit rng, reach)
+  kept = rng.sample(generated.items.keys(), 4)
+  chosen = rng.below(generated.builds.size)
+  changes = find_changes(generated.builds, chosen, quirks, kept) catch _ { return }
+  expect recheck(generated.builds, chosen, changes, quirks) succeeds
+  character = generated.builds[chosen].character
+  expect changes.all(change => character.wears(change.item) and not kept.has(change.item))
 }
