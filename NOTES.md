@@ -23,6 +23,8 @@
   in a slot that it doesn't fit, or an effect with `pieces` on an item that's in no set.
 - A build may wear the same ring on both hands. It counts twice, also toward a set, and a change to
   it changes both.
+- If two rings tie in a group, the left one's effect is active. So after a swap, `sheet` names the
+  other ring, with the same bonus and the same statistics.
 - With `rounding` on, a negative percentage is rounded toward zero, as in C.
 - With `wrap` off, a percentage of a value that's below 0 adds nothing. A statistic may dip below 0
   on the way, and stops at 0 only when it's finished.

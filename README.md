@@ -36,6 +36,9 @@ alone any item that you name with `--keep`. It never writes to the game file.
       health   130    258  243 (-15)
       attack    28    268  240 (-28)
 
+An item's effects are numbered from 1. A `new effect` has no condition or group, and goes after the
+item's other effects, which matters while `order` is on.
+
 `fixed` is the value with the quirks off, and `adjusted` is that after the changes. The search takes
 one statistic at a time, and prefers the items that the fewest builds wear. It may find nothing if
 the build's items have little or no room for a new effect.
@@ -57,7 +60,8 @@ A game file is JSON, with `items` and `builds`, like [examples/game.json](exampl
 
 An item works if the build has its level, but a working two-handed weapon shuts off the shield. Its
 effect is active if the `when` holds and `pieces` working items of its set are worn. Of the effects
-that share a group, a statistic and a kind, only the one with the highest amount is active.
+that share a group, a statistic and a kind, only the one with the highest amount is active, or the
+first in a tie.
 
 The derived statistics start from the finished values of others:
 
@@ -70,26 +74,54 @@ The derived statistics start from the finished values of others:
 With every quirk off, a statistic is (start + flat bonuses) × (100 + percentages) / 100, rounded
 down, where a factor below 0 counts as 0.
 
+With `order` on, each percentage is instead taken of the start and the flat bonuses before it, and
+added to the statistic. [NOTES.md](NOTES.md) has the finer points of `wrap` and `rounding`.
+
 ## What's proved, checked and tested
 
-These are **proved**, for any attributes and any active effects whose sheet doesn't overflow:
+These are **proved** of the stacking, for any attributes and any active effects, up to the 64 that a
+character can have. The proofs start from the effects that the C module selected.
 
+- Working out a sheet never overflows, and no statistic is below 0.
 - With every quirk on, each statistic equals a transcription of the old module's byte arithmetic.
+- For all eight choices of quirks, each statistic equals a formula in src/stacking_rules.stet. With
+  every quirk off, that's the one above.
 - With `order` off, reordering the active effects changes nothing, whatever the other quirks are.
-- With every quirk off, each statistic follows the formulas above, and one more active bonus of 0 or
-  more never lowers any of them. No statistic is ever below 0.
+- With every quirk off, no statistic is lowered by one more active bonus of 0 or more, or by a bonus
+  that takes the place of a lower one of its statistic and kind.
+- For one statistic from a given start, `order` changes nothing if no flat bonus follows a
+  percentage. `wrap` changes nothing if, without it, the start and the flat bonuses stay within a
+  byte at each step, and the statistic ends from 1 to 255. With `wrap` off, `rounding` moves it by
+  at most 1 for each percentage.
 - A build is classed as not depending on a quirk exactly when switching it off changes nothing,
   whichever other quirks are on.
 
 This is **checked on every run** of `restore`: each saved build is worked out again, selection
-included, and a proposal is refused unless the chosen build's new sheet equals the C module's own.
-It's proved that a proposal lists exactly the other builds whose sheets differed in that recheck.
+included, and the changes are refused unless the chosen build's new sheet equals the C module's own.
+These are **proved** of that recheck:
 
-These are **only tested**:
+- It's made for the build that you named, against every build that was loaded, with the quirks that
+  `--off` leaves on. The report is made from its result.
+- Each build's three sheets are its own: the C module's, and the rewrite's under those quirks before
+  and after the changes. The rewrite stacks just the effects that the C module picked.
+- A change sets or adds just the effect that it describes, on every worn copy of its item. A
+  character who wears none of the changed items is left as it was.
+- The changes are refused only if they miss the old sheet. If they pass, the affected builds are
+  exactly the other builds whose sheets differ before and after.
 
-- The C code, and that the rewrite matches the real C module, on thousands of generated characters.
-- That the C selection gives the same effects after two rings swap hands, which the proof about
-  reordering needs in order to cover a swap.
-- That a character with the largest bonuses doesn't overflow.
-- That the search succeeds when there's room for new effects, and applying its changes to items.
-- Reading the game file, and printing. With 10,000 builds, each command takes about a second.
+Those proofs take the C module's answers as they come, without knowing that it gives the same answer
+twice, and they stop before the report is put into words.
+
+These are **only tested**, mostly on generated characters and games. The model is src/model.tests, a
+plain version of the rules above that shares no code with the C module or the rewrite.
+
+- That the C module, and the copying into its records, give the model's effects and old sheet, and
+  that the rewrite matches the real C module.
+- That the C module selects the same bonuses (statistic, kind and amount) after two rings swap hands,
+  which the proof about reordering needs in order to cover a swap.
+- That with every quirk off, an effect of 0 or more on an item lowers nothing, selection included.
+- That the search succeeds for a build that wears two items with no effects, and spares kept items.
+- Reading the game file, and printing. Each command's report is compared with the model. The changes
+  that `restore` prints, new effects included, are made in the game file and tried, for each of the
+  seven choices of `--off`.
+- That each command works on a game of 10,000 builds, where it takes about a second.
