@@ -74,12 +74,5 @@ pub proof fn others_are_left_alone(now: Character, was: Character, changes: [Cha
 
   prove every worn in was.gear {
     if worn is some(item) { effects_after(item, changes) == item.effects }
-  } by {
-    if worn is some(item) { unnamed_item_is_left_alone(item, changes) }
   }
-}
-
-proof fn unnamed_item_is_left_alone(item: Item, changes: [Change]) {
-  require every change in changes { change.item != item.name }
-  claim effects_after(item, changes) == item.effects
 }

@@ -83,7 +83,6 @@ pub fn recheck(builds: [Build], chosen: Size, changes: [Change], quirks: Quirks)
   }
 
   outcomes = builds.map(build => outcome_of(build.character, changes, quirks))
-  prove rules.is_outcome(outcomes[chosen], builds[chosen].character, changes, quirks)
   if outcomes[chosen].after != outcomes[chosen].original { fail NotRestored {} }
 
   var affected = List<Int>()

@@ -24,6 +24,7 @@ pub fn dependence(loadout: Loadout, quirk: Quirk) -> Dependence {
     loadout.sheet(quirks) == loadout.sheet(quirks.without(quirk))
   }
 
+  // No combination is left out of the list.
   prove every quirks: Quirks { combinations.has(quirks) }
   if matters(loadout, quirk, all_on) { return :direct }
   if combinations.any(quirks => matters(loadout, quirk, quirks)) { :hidden } else { :independent }

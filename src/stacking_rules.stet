@@ -195,6 +195,7 @@ proof fn one_never_drops(stat: Stat, low: Int, high: Int, before: [Bonus], after
   prove total(before, stat, :flat) <= total(after, stat, :flat)
   prove total(before, stat, :percent) <= total(after, stat, :percent)
 
+  // Each side is a product of two factors, and neither factor has dropped.
   fixed_formula(stat, low, before)
   fixed_formula(stat, high, after)
 }
