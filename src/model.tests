@@ -1,7 +1,6 @@
 // The game's rules as README.md and NOTES.md give them, written plainly for the other tests to
 // compare with. It calls neither the C code nor the rewrite, and has to stay that way.
 
-import arrays
 import ./equipment { Character, Condition, Effect, Item, Sheet, Slot, Stat }
 import ./stacking { Quirks }
 
@@ -60,7 +59,9 @@ pub fn active(character: Character) -> List<Placed> {
 
 pub fn sheet(character: Character, quirks: Quirks) -> Sheet {
   effects = active(character).map(placed => placed.effect)
-  Sheet { values: arrays.map(Stat.all, stat => value(stat, character, effects, quirks)) }
+  var values = [0; 9]
+  for at, stat in Stat.all { values[at] = value(stat, character, effects, quirks) }
+  Sheet { values }
 }
 
 // Every fraction in a derived statistic is some number of quarters.
