@@ -117,11 +117,11 @@ plain version of the rules above that shares no code with the C module or the re
 
 - That the C module, and the copying into its records, give the model's effects and old sheet, and
   that the rewrite matches the real C module.
-- That the C module selects the same bonuses (statistic, kind and amount) after two rings swap hands,
-  which the proof about reordering needs in order to cover a swap.
+- That the C module selects the same bonuses (statistic, kind and amount) after two rings swap
+  hands, which the proof about reordering needs in order to cover a swap.
 - That with every quirk off, an effect of 0 or more on an item lowers nothing, selection included.
 - That the search succeeds for a build that wears two items with no effects, and spares kept items.
-- Reading the game file, and printing. Each command's report is compared with the model. The changes
-  that `restore` prints, new effects included, are made in the game file and tried, for each of the
-  seven choices of `--off`.
+- Reading the command line and the game file, and printing. Each command's report is compared with
+  the model. The changes that `restore` prints, new effects included, are made in the game file and
+  tried, for each of the seven choices of `--off`.
 - That each command works on a game of 10,000 builds, where it takes about a second.
