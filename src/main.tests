@@ -156,6 +156,23 @@ test "restore lists several builds, and apart from them, wearers that stay the s
   })
 }
 
+// Ahead of the percentage, the new effect would leave Ann with no mana.
+test "restore says where on its item a new effect goes" with scenarios {
+  with_example(() => {
+    scenarios.write_file(
+      "hat.json",
+      """
+        \{"items": [\{"name": "Hat", "kind": "head",
+                    "effects": [\{"stat": "mana", "kind": "percent", "amount": 100}]}],
+         "builds": [\{"name": "Ann", "level": 1, "wears": \{"head": "Hat"},
+                     "base": \{"might": 100, "agility": 100, "vigor": 100, "wit": 100}}]}
+        """,
+    )
+    expect run_command("restore hat.json Ann --off wrap").stdout.lines()[1]
+      == "  Hat  new effect 2  -256 mana"
+  })
+}
+
 test "input that can't be used exits with 2" with scenarios {
   with_example(() => {
     expect run_command("sheet game.json Bard") == refused(2, "there's no build named Bard")
