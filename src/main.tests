@@ -401,12 +401,15 @@ fn read_effect(amount: Str, stat: Str) -> Effect? {
   }
 }
 
-// Makes the change that a line describes, as a modder would. Returns the item as it then is.
+// Makes the change that a line describes, as a modder would who knows only what it says. Returns
+// the item as it then is.
 fn follow_line(line: Str, modded: Game) -> Item? {
   words = line.words().list()
   var item = copy try modded.items.get(words[0])
   match words[1..] {
-    ["new", "effect", amount, stat] => item.effects.push(try read_effect(amount, stat))
+    ["new", "effect", amount, stat] => item.effects.insert(0, try read_effect(amount, stat))
+    ["new", "effect", number, amount, stat] =>
+      item.effects.insert((try number.to_int()) - 1, try read_effect(amount, stat))
     ["effect", number, _, _, "->", amount, stat] => {
       edit effect = item.effects[(try number.to_int()) - 1]
       was = effect_text(effect)
