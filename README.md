@@ -36,8 +36,8 @@ alone any item that you name with `--keep`. It never writes to the game file.
       health   130    258  243 (-15)
       attack    28    268  240 (-28)
 
-An item's effects are numbered from 1. A `new effect` has no condition or group, and goes after the
-item's other effects, which matters while `order` is on.
+An item's effects are numbered from 1. A `new effect` has no condition or group, and its number puts
+it after the item's other effects, which matters while `order` is on.
 
 `fixed` is the value with the quirks off, and `adjusted` is that after the changes. The search takes
 one statistic at a time, and prefers the items that the fewest builds wear. It may find nothing if

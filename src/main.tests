@@ -93,7 +93,7 @@ test "restore prefers an item that no other build wears" with scenarios {
   with_example(() => {
     expect run_command("restore game.json Duelist --off all") == printed("""
       With every quirk off, these changes restore Duelist:
-        Rapier  new effect  -16% might
+        Rapier  new effect 2  -16% might
 
       Rechecked: all of Duelist's statistics match the old module.
       No other saved build is affected.
@@ -407,7 +407,6 @@ fn follow_line(line: Str, modded: Game) -> Item? {
   words = line.words().list()
   var item = copy try modded.items.get(words[0])
   match words[1..] {
-    ["new", "effect", amount, stat] => item.effects.insert(0, try read_effect(amount, stat))
     ["new", "effect", number, amount, stat] =>
       item.effects.insert((try number.to_int()) - 1, try read_effect(amount, stat))
     ["effect", number, _, _, "->", amount, stat] => {

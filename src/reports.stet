@@ -1,7 +1,7 @@
 // Works out and words what each command prints.
 
 import unicode
-import ./adjustments { Change, Outcome, Proposal }
+import ./adjustments { Change, Outcome, Proposal, adjusted }
 import ./dependence { Dependence, dependence }
 import ./equipment { Character, Sheet, Stat }
 import ./game { Build }
@@ -73,7 +73,10 @@ pub fn restoration(builds: [Build], proposal: Proposal, quirks: Quirks) -> Text 
     return "With {setting}, {build.name} keeps its old sheet. Nothing needs adjusting.\n"
   }
 
-  changes = proposal.changes.map(change => change_row(change, build.character))
+  changes = List.filled_by(proposal.changes.size, at => {
+    change_row(proposal.changes[at], adjusted(build.character, proposal.changes[..at]))
+  })
+
   "With {setting}, these changes restore {build.name}:\n"
     + unicode.format_table(changes, [])
     + "\nRechecked: all of {build.name}'s statistics match the old module.\n"
@@ -81,11 +84,13 @@ pub fn restoration(builds: [Build], proposal: Proposal, quirks: Quirks) -> Text 
     + unchanged_wearers(builds, proposal)
 }
 
+// `character` has had the earlier changes. A new effect is numbered too, since its place matters
+// while slot order is on.
 fn change_row(change: Change, character: Character) -> List<Text> {
+  item = character.item_named(change.item) else panic("only worn items are changed")
   match change.action {
-    :add(bonus) => ["  {change.item}", "new effect", describe_bonus(bonus)]
+    :add(bonus) => ["  {item.name}", "new effect {item.effects.size + 1}", describe_bonus(bonus)]
     :retune(position, amount) => {
-      item = character.item_named(change.item) else panic("only worn items are changed")
       effect = item.effects[position]
       was = Bonus { stat: effect.stat, kind: effect.kind, amount: effect.amount }
       now = Bonus { ..was, amount }
