@@ -6,6 +6,15 @@ import ./stacking { all_off, all_on }
 
 fn named(name: Name, effects: Effects) -> Item { Item { ..item(effects), name } }
 
+// Fills up the item with effects that are never active.
+fn with_room_for(room: Int, take worn: Item) -> Item {
+  while worn.effects.size < max_effects - room {
+    worn.effects.push(Effect { ..flat(:wit, 1), pieces: 9 })
+  }
+
+  worn
+}
+
 // With attributes of 32, mana starts at 56, and nothing is rounded.
 fn build(gear: [(Slot, Item)]) -> Build { Build { name: "Ann", character: wearing(gear, 32) } }
 
@@ -55,6 +64,16 @@ test "an effect isn't lowered if its rival would take over" {
   hat = named("Hat", [Effect { ..flat(:mana, 5), group: "aura" }])
   ring = named("Band", [Effect { ..flat(:mana, 210), group: "aura" }])
   expect changes_for([build([(:head, hat), (:left_ring, ring)])]) == [add_mana("Hat", -256)]
+}
+
+test "an effect is raised until it wraps if lowering it would lose its group" {
+  // The old mana is 56 + 56 + 12 = 124. With order off, +6 would give that, but the Hat's +10 takes
+  // over.
+  hat = named("Hat", [percent(:mana, 100), Effect { ..flat(:mana, 10), group: "aura" }])
+  ring = with_room_for(0, named("Band", [Effect { ..flat(:mana, 12), group: "aura" }]))
+  builds = [build([(:head, hat), (:left_ring, ring)])]
+  expect find_changes(builds, 0, Quirks { ..all_on, order: false }, ["Hat"])
+    == [retune("Band", 0, 134)]
 }
 
 test "two effects are changed if every single change skips the value" {
