@@ -1,6 +1,7 @@
 import random
 import ./adjustments { recheck }
 import ./equipment { Effect, Effects, Name, Slot }
+import ./model
 import ./samples { flat, item, percent, random_character, random_game, wearing }
 import ./stacking { all_off, all_on }
 
@@ -118,4 +119,50 @@ test "changes that are found pass the recheck, and leave the kept items alone" (
   expect recheck(generated.builds, chosen, changes, quirks) succeeds
   character = generated.builds[chosen].character
   expect changes.all(change => character.wears(change.item) and not kept.has(change.item))
+}
+
+// Returns a character whose three items all work on mana, often in one group.
+fn crowded_character(edit rng: random.Rng, reach: Amount) -> Character {
+  var gear = List<(Slot, Item)>()
+  for slot in [Slot.head, Slot.left_ring, Slot.feet] {
+    var effects = List<Effect>()
+    for _ in 0..rng.between(1, 3) {
+      effects.push(Effect {
+        stat: :mana,
+        kind: BonusKind.all[rng.below(2)],
+        amount: rng.between(-reach / 2, reach),
+        group: if rng.chance(0.6) { "aura" } else { none },
+      })
+    }
+
+    gear.push((slot, named(slot.name, effects)))
+  }
+
+  wearing(gear, u8(rng.below(256)))
+}
+
+// The value to find is one that a random change gives, so there's always an answer.
+test "where one amount gives the value, the search sets just one, and no farther than it has to" {
+  var rng = random.new(10)
+  reach = each(3, 60, 999)
+  quirks = Quirks { wrap: each(true, false), rounding: each(true, false), order: each(true, false) }
+  for _ in 0..100 {
+    character = crowded_character(edit rng, reach)
+    placed = copy rng.choice(model.active(character)) else continue
+    worn = character.gear[Int(placed.slot)] else panic("an active effect is worn")
+    stat = placed.effect.stat
+    planted = rng.between(-reach, reach)
+    changed = adjusted(character, [retune(worn.name, placed.position, planted)])
+    wanted = model.sheet(changed, quirks).get(stat)
+    if wanted == model.sheet(character, quirks).get(stat) { continue }
+
+    var search = Search { character, quirks, wearers: Map.of_pairs([(worn.name, 1)]) }
+    search.restore(stat, wanted)
+    expect model.sheet(adjusted(character, search.changes), quirks).get(stat) == wanted
+    expect search.changes.size == 1
+    :retune(position, amount) = search.changes[0].action else panic("an effect was added")
+    if position == placed.position {
+      expect (amount - placed.effect.amount).abs() <= (planted - placed.effect.amount).abs()
+    }
+  }
 }
