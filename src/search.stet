@@ -18,7 +18,7 @@ type Search {
 }
 
 // An effect whose amount the search may set. One that doesn't exist yet has an amount of 0.
-type Dial { item: Text, position: Size, bonus: Bonus, is_new: Bool }
+type Dial { item: Text, position: Size, bonus: Bonus, is_new: Bool, has_group: Bool = false }
 
 // Leaves the items named in `kept` as they are.
 pub fn find_changes(builds: [Build], chosen: Size, quirks: Quirks, kept: [Text]) -> List<Change> {
@@ -67,6 +67,7 @@ fn Search.dials(self, stat: Stat) -> List<Dial> {
       position: pick.position,
       bonus: pick.bonus(current),
       is_new: false,
+      has_group: pick.effect(current).group is not none,
     })
   }
 
@@ -93,11 +94,7 @@ fn Search.best_change(self, dials: [Dial], wanted: Int) -> Change? {
   var working = List<(Dial, Amount)>()
   for dial in dials {
     amount = @nearest_amount(dial, wanted) else continue
-
-    // The new amount may change which effect of a group is active.
-    if @value_with(@changes[..] + [dial.set_to(amount)], dial.bonus.stat) == wanted {
-      working.push((dial, amount))
-    }
+    working.push((dial, amount))
   }
 
   (dial, amount) = try working.min_by(
@@ -111,8 +108,8 @@ fn Search.best_change(self, dials: [Dial], wanted: Int) -> Change? {
   dial.set_to(amount)
 }
 
-// Returns the amount nearest to the dial's own that gives the wanted value, if the same effects
-// stay active. With wraparound on, more isn't always higher, so this tries them all.
+// Returns the amount nearest to the dial's own that gives the wanted value. With wraparound on,
+// more isn't always higher, so this tries them all.
 fn Search.nearest_amount(self, dial: Dial, wanted: Int) -> Amount? {
   stat = dial.bonus.stat
   current = adjusted(@character, @changes + [dial.set_to(dial.bonus.amount)])
@@ -123,18 +120,43 @@ fn Search.nearest_amount(self, dial: Dial, wanted: Int) -> Amount? {
   // A ring on both hands is active twice, and an item that doesn't work isn't active at all.
   var turned = List<Int>()
   for at, pick in picks {
-    if pick.position == dial.position and pick.item(current).name == dial.item { turned.push(at) }
+    if dial.is_picked(pick, current) { turned.push(at) }
   }
 
+  if turned.is_empty() { return none }
+
+  lowest_active = @lowest_active_amount(dial)
+  when_beaten = @value_with(@changes[..] + [dial.set_to(-max_amount)], stat)
   for distance in 1..=2 * max_amount {
     for direction in [-1, 1] {
       amount = Amount.of(dial.bonus.amount + direction * distance) else continue
       for at in turned { bonuses[at].amount = amount }
-      if stack(stat, start, bonuses, @quirks) == wanted { return amount }
+      value = if amount < lowest_active {
+        when_beaten
+      } else {
+        stack(stat, start, bonuses, @quirks)
+      }
+
+      if value == wanted { return amount }
     }
   }
 
   none
+}
+
+// Below this amount, a rival takes over the dial's group, and the value moves no further.
+fn Search.lowest_active_amount(self, dial: Dial) -> Amount {
+  if not dial.has_group { return -max_amount }
+  beaten_count = (2 * max_amount).partition_point(above_least => {
+    changed = adjusted(@character, @changes[..] + [dial.set_to(above_least - max_amount)])
+    not OldModule.select(changed).any(pick => dial.is_picked(pick, changed))
+  })
+
+  beaten_count - max_amount
+}
+
+fn Dial.is_picked(self, pick: Pick, character: Character) -> Bool {
+  pick.position == @position and pick.item(character).name == @item
 }
 
 fn Dial.set_to(self, amount: Amount) -> Change {
