@@ -84,6 +84,20 @@ test "two effects are changed if every single change skips the value" {
   expect changes_for(builds).size == 2
 }
 
+test "an empty item makes up for a kept one whose bonuses make every single change skip the value" {
+  ring = named("Band", [percent(:mana, 200), flat(:mana, 82)])
+  builds = [build([(:head, named("Hat", [])), (:left_ring, ring)])]
+  expect changes_for(builds, ["Band"]).map(change => change.item) == ["Hat", "Hat"]
+}
+
+test "a ring on both hands makes up an odd difference" {
+  // The old mana is 92. Without the quirks, it's 93.25.
+  ring = named("Band", [])
+  base = equipment.Attributes { might: 0, agility: 0, vigor: 223, wit: 25 }
+  character = Character { ..wearing([(:left_ring, ring), (:right_ring, ring)]), base }
+  expect changes_for([Build { name: "Ann", character }]) succeeds
+}
+
 test "a build that wears nothing can't be restored" {
   builds = [Build { name: "Ann", character: wearing([], 200) }]
   expect changes_for(builds) fails Stuck { stat: :health }
