@@ -180,3 +180,29 @@ test "where one amount gives the value, the search sets just one, and no farther
     }
   }
 }
+
+test "where a new flat bonus and a new percentage give the value, the search reaches it" {
+  var rng = random.new(11)
+  slots = each([Slot.body, Slot.body], [Slot.left_ring, Slot.right_ring])
+  quirks = Quirks { wrap: each(true, false), rounding: each(true, false), order: each(true, false) }
+  for reach in [60, 300, 999] {
+    for _ in 0..5 {
+      var character = crowded_character(edit rng, reach), planted = copy character
+      effects: Effects = [
+        flat(:mana, rng.between(-reach, reach)),
+        percent(:mana, rng.between(-reach, reach)),
+      ]
+      for slot in slots {
+        character.gear[Int(slot)] = with_room_for(2, named("Charm", []))
+        planted.gear[Int(slot)] = named("Charm", effects)
+      }
+
+      // Every other item is kept.
+      wanted = model.sheet(planted, quirks).get(:mana)
+      var search = Search { character, quirks, wearers: Map.of_pairs([("Charm", 1)]) }
+      search.restore(:mana, wanted)
+      expect model.sheet(adjusted(character, search.changes), quirks).get(:mana) == wanted
+      expect search.changes.all(change => change.item == "Charm")
+    }
+  }
+}
