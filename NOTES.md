@@ -34,5 +34,6 @@
 - `restore` sets the amounts of active effects, or adds an effect with no condition at the end of an
   item. Among items that as many builds wear, it prefers an existing effect, then a flat one, then
   the smallest difference. If no single change lands on the value, it weakens the largest first.
+  With nothing left to weaken, it adds a flat bonus and a percentage to one item.
 - A build is restored, or counted as affected, as it was saved: at its level, by day or night, and
   wounded or not. Those that wear a changed item but keep their sheets are listed separately.

@@ -37,15 +37,20 @@ pub fn find_changes(builds: [Build], chosen: Size, quirks: Quirks, kept: [Text])
 }
 
 // One change is usually enough. But large bonuses can make every single change skip over the value
-// or fall short of it, so those are weakened, by ever larger steps, until one lands.
+// or fall short of it, so those are weakened, by ever larger steps, until one lands. If
+// nothing is left to weaken, as when they're on kept items, it takes a pair of new effects.
 fn Search.restore(edit self, stat: Stat, wanted: Int) {
   var step = 1
   while @value_with(@changes, stat) != wanted {
     dials = @dials(stat)
     if @best_change(dials, wanted) is some(change) { return @record(change) }
 
-    largest = dials.filter(dial => dial.bonus.amount != 0).max_by(dial => dial.bonus.amount.abs())
-      else fail Stuck { stat }
+    nonzero = dials.filter(dial => dial.bonus.amount != 0)
+    largest = nonzero.max_by(dial => dial.bonus.amount.abs()) else {
+      pair = @new_pair(dials, wanted) else fail Stuck { stat }
+      return @changes.append(pair)
+    }
+
     amount = largest.bonus.amount
     @record(largest.set_to(amount.sign() * max(amount.abs() - step, 0)))
     step = min(2 * step, max_amount)
@@ -99,7 +104,7 @@ fn Search.best_change(self, dials: [Dial], wanted: Int) -> Change? {
 
   (dial, amount) = try working.min_by(
     ((dial, amount)) => (
-      @wearers.get(dial.item) else panic("dials are only on items that may be changed"),
+      @wearer_count(dial),
       dial.is_new,
       dial.bonus.kind == :percent,
       (amount - dial.bonus.amount).abs(),
@@ -112,36 +117,65 @@ fn Search.best_change(self, dials: [Dial], wanted: Int) -> Change? {
 // more isn't always higher, so this tries them all.
 fn Search.nearest_amount(self, dial: Dial, wanted: Int) -> Amount? {
   stat = dial.bonus.stat
-  current = adjusted(@character, @changes + [dial.set_to(dial.bonus.amount)])
-  start = starting_value(stat, current.base, select_loadout(current).sheet(@quirks), @quirks)
-  picks = OldModule.select(current).filter(pick => pick.effect(current).stat == stat)
-  var bonuses = picks.map(pick => pick.bonus(current))
-
-  // A ring on both hands is active twice, and an item that doesn't work isn't active at all.
-  var turned = List<Int>()
-  for at, pick in picks {
-    if dial.is_picked(pick, current) { turned.push(at) }
-  }
-
-  if turned.is_empty() { return none }
+  var trial = @trial(stat, [dial])
+  places = trial.places_of(dial)
+  if places.is_empty() { return none }
 
   lowest_active = @lowest_active_amount(dial)
   when_beaten = @value_with(@changes[..] + [dial.set_to(-max_amount)], stat)
-  for distance in 1..=2 * max_amount {
-    for direction in [-1, 1] {
-      amount = Amount.of(dial.bonus.amount + direction * distance) else continue
-      for at in turned { bonuses[at].amount = amount }
-      value = if amount < lowest_active {
-        when_beaten
-      } else {
-        stack(stat, start, bonuses, @quirks)
-      }
+  for amount in amounts_around(dial.bonus.amount) {
+    trial.set(places, amount)
+    value = if amount < lowest_active { when_beaten } else { trial.value() }
+    if value == wanted { return amount }
+  }
 
-      if value == wanted { return amount }
+  none
+}
+
+// Finds a new flat bonus and a new percentage that give the value together, on the item that the
+// fewest builds wear.
+fn Search.new_pair(self, dials: [Dial], wanted: Int) -> List<Change>? {
+  amounts = amounts_around(0)
+  roomy = dials.filter(
+    dial => dial.is_new and dial.bonus.kind == :flat and dial.position + 1 < max_effects
+  )
+  for flat in roomy.sorted_by(dial => @wearer_count(dial)) {
+    bonus = Bonus { ..flat.bonus, kind: :percent }
+    percent = Dial { ..flat, position: flat.position + 1, bonus }
+    var trial = @trial(bonus.stat, [flat, percent])
+    flat_places = trial.places_of(flat)
+    percent_places = trial.places_of(percent)
+    if flat_places.is_empty() { continue }
+
+    for flat_amount in amounts {
+      trial.set(flat_places, flat_amount)
+      for percent_amount in amounts {
+        trial.set(percent_places, percent_amount)
+        if trial.value() == wanted {
+          return [flat.set_to(flat_amount), percent.set_to(percent_amount)]
+        }
+      }
     }
   }
 
   none
+}
+
+// Lists every other amount, with the nearest first.
+fn amounts_around(center: Amount) -> List<Amount> {
+  var amounts = List<Amount>()
+  for distance in 1..=2 * max_amount {
+    for direction in [-1, 1] {
+      amount = Amount.of(center + direction * distance) else continue
+      amounts.push(amount)
+    }
+  }
+
+  amounts
+}
+
+fn Search.wearer_count(self, dial: Dial) -> Int {
+  @wearers.get(dial.item) else panic("dials are only on items that may be changed")
 }
 
 // Below this amount, a rival takes over the dial's group, and the value moves no further.
@@ -179,3 +213,38 @@ fn Search.record(edit self, change: Change) {
 
   if adjusted(@character, [change]) != @character { @changes.push(change) }
 }
+
+// One statistic's active bonuses, on which amounts can be tried without asking the old module.
+type Trial {
+  character: Character,
+  quirks: Quirks,
+  stat: Stat,
+  start: Int,
+  picks: List<Pick>,
+  bonuses: List<Bonus>,  // one for each pick
+}
+
+// Any of these dials that's new is added, with an amount of 0.
+fn Search.trial(self, stat: Stat, dials: [Dial]) -> Trial {
+  character = adjusted(@character, @changes + dials.map(dial => dial.set_to(dial.bonus.amount)))
+  start = starting_value(stat, character.base, select_loadout(character).sheet(@quirks), @quirks)
+  picks = OldModule.select(character).filter(pick => pick.effect(character).stat == stat)
+  bonuses = picks.map(pick => pick.bonus(character))
+  Trial { character, quirks: @quirks, stat, start, picks, bonuses }
+}
+
+// A ring on both hands is active twice, and an item that doesn't work isn't active at all.
+fn Trial.places_of(self, dial: Dial) -> List<Int> {
+  var places = List<Int>()
+  for at, pick in @picks {
+    if dial.is_picked(pick, @character) { places.push(at) }
+  }
+
+  places
+}
+
+fn Trial.set(edit self, places: [Int], amount: Amount) {
+  for at in places { @bonuses[at].amount = amount }
+}
+
+fn Trial.value(self) -> Int { stack(@stat, @start, @bonuses, @quirks) }
