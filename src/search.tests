@@ -98,6 +98,16 @@ test "a ring on both hands makes up an odd difference" {
   expect changes_for([Build { name: "Ann", character }]) succeeds
 }
 
+test "the last room for an effect goes to the statistic that has no other way" {
+  // Agility and health both wrap. Fewer builds wear the Hat, but only it can lower health.
+  ring = with_room_for(0, named("Band", [flat(:agility, 200)]))
+  hat = with_room_for(1, named("Hat", []))
+  ann = Build { name: "Ann", character: wearing([(:head, hat), (:left_ring, ring)], 132) }
+  health = Bonus { stat: :health, kind: :flat, amount: -256 }
+  expect changes_for([ann, build([(:left_ring, ring)])])
+    == [retune("Band", 0, -56), Change { item: "Hat", action: :add(health) }]
+}
+
 test "a build that wears nothing can't be restored" {
   builds = [Build { name: "Ann", character: wearing([], 200) }]
   expect changes_for(builds) fails Stuck { stat: :health }
