@@ -216,3 +216,22 @@ test "where a new flat bonus and a new percentage give the value, the search rea
     }
   }
 }
+
+test "a build with a flat bonus or room for each statistic is restored, whoever wears its items" {
+  var rng = random.new(12)
+  room = each(1, 2, 4)
+  quirks = Quirks { wrap: each(true, false), rounding: each(true, false), order: each(true, false) }
+  for _ in 0..2 {
+    flats = rng.sample(Stat.all, 9 - room).map(stat => flat(stat, rng.between(-300, 300)))
+    percents = rng.sample(Stat.all, 3).map(stat => percent(stat, rng.between(-50, 200)))
+    gear: List<(Slot, Item)> = [
+      (:head, with_room_for(room, named("Hat", []))),
+      (:body, with_room_for(0, named("Coat", flats))),
+      (:feet, with_room_for(0, named("Boots", percents))),
+    ]
+
+    ann = Build { name: "Ann", character: wearing(gear, u8(rng.below(256))) }
+    builds = [ann, build(rng.sample(gear, 2))]
+    expect recheck(builds, 0, find_changes(builds, 0, quirks, []), quirks) succeeds
+  }
+}
