@@ -34,6 +34,7 @@
 - `restore` sets the amounts of active effects, or adds an effect with no condition at the end of an
   item. Among items that as many builds wear, it prefers an existing effect, then a flat one, then
   the smallest difference. If no single change lands on the value, it weakens the largest first.
-  With nothing left to weaken, it adds a flat bonus and a percentage to one item.
+  With nothing left to weaken, it adds a flat bonus and a percentage to one item. If that all fails,
+  it starts again, and adds an effect only where the existing ones aren't enough.
 - A build is restored, or counted as affected, as it was saved: at its level, by day or night, and
   wounded or not. Those that wear a changed item but keep their sheets are listed separately.

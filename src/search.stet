@@ -2,7 +2,7 @@
 // the answer goes through `adjustments.recheck`.
 
 import ./adjustments { Action, Change, adjusted }
-import ./equipment { Amount, BonusKind, Character, Item, Stat, max_amount, max_effects }
+import ./equipment { Amount, BonusKind, Character, Item, Sheet, Stat, max_amount, max_effects }
 import ./game { Build }
 import ./old_module { OldModule, Pick, select_loadout }
 import ./stacking { Bonus, Quirks, stack, starting_value }
@@ -15,6 +15,7 @@ type Search {
   quirks: Quirks,
   wearers: Map<Text, Int>,  // for each item that may be changed, how many builds wear it
   changes: List<Change> = [],
+  may_add: Bool = true,
 }
 
 // An effect whose amount the search may set. One that doesn't exist yet has an amount of 0.
@@ -30,10 +31,28 @@ pub fn find_changes(builds: [Build], chosen: Size, quirks: Quirks, kept: [Text])
     }
   }
 
-  // A statistic never feeds an earlier one, so each stays restored while the next is worked on.
+  // The changes that it prefers may use up room that a later statistic needs.
   target = OldModule.sheet(character)
-  for stat in Stat.all { search.restore(stat, target.get(stat)) }
-  search.changes
+  (copy search).changes_for_sheet(target, saves_room: false) catch _ {
+    search.changes_for_sheet(target, saves_room: true)
+  }
+}
+
+// A statistic never feeds an earlier one, so each stays restored while the next is worked on.
+fn Search.changes_for_sheet(take self, target: Sheet, saves_room: Bool) -> List<Change> {
+  for stat in Stat.all {
+    if saves_room { @restore_without_adding(stat, target.get(stat)) }
+    @restore(stat, target.get(stat))
+  }
+
+  @changes
+}
+
+// Changes nothing if the existing effects aren't enough.
+fn Search.restore_without_adding(edit self, stat: Stat, wanted: Int) {
+  var attempt = Search { ..self, may_add: false }
+  attempt.restore(stat, wanted) catch _ { return }
+  @changes = attempt.changes
 }
 
 // One change is usually enough. But large bonuses can make every single change skip over the value
@@ -78,7 +97,7 @@ fn Search.dials(self, stat: Stat) -> List<Dial> {
 
   for kind in BonusKind.all {
     for worn in current.gear {
-      if worn is some(item) and item.effects.size < max_effects {
+      if @may_add and worn is some(item) and item.effects.size < max_effects {
         bonus = Bonus { stat, kind, amount: 0 }
         dials.push_unique(Dial {
           item: item.name,
