@@ -32,6 +32,14 @@ fn add_mana(name: Name, amount: Amount) -> Change {
   Change { item: name, action: :add(Bonus { stat: :mana, kind: :flat, amount }) }
 }
 
+fn expect_each_is_needed(character: Character, changes: [Change], quirks: Quirks) {
+  original = model.sheet(character, all_on)
+  expect model.sheet(adjusted(character, changes), quirks) == original
+  for at in 0..changes.size {
+    expect model.sheet(adjusted(character, changes[..at] + changes[at + 1..]), quirks) != original
+  }
+}
+
 fn band() -> Item { named("Band", [flat(:mana, 210)]) }
 
 test "a build that the fixes leave alone needs no changes" {
@@ -106,6 +114,17 @@ test "the last room for an effect goes to the statistic that has no other way" {
   health = Bonus { stat: :health, kind: :flat, amount: -256 }
   expect changes_for([ann, build([(:left_ring, ring)])])
     == [retune("Band", 0, -56), Change { item: "Hat", action: :add(health) }]
+}
+
+test "an effect that was weakened on the way is put back if that made no difference" {
+  hat = named("Hat", [
+    flat(:mana, -200),
+    percent(:mana, 200),
+    percent(:mana, 200),
+    percent(:mana, 100),
+  ])
+  builds = [build([(:head, hat)])]
+  expect_each_is_needed(builds[0].character, changes_for(builds), all_off)
 }
 
 test "a build that wears nothing can't be restored" {
