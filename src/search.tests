@@ -254,3 +254,14 @@ test "a build with a flat bonus or room for each statistic is restored, whoever 
     expect recheck(builds, 0, find_changes(builds, 0, quirks, []), quirks) succeeds
   }
 }
+
+// Without wraparound, large bonuses often take several changes to undo.
+test "leaving out any one of the changes misses the old sheet" {
+  var rng = random.new(13)
+  quirks = Quirks { wrap: false, rounding: each(true, false), order: each(true, false) }
+  for _ in 0..50 {
+    character = crowded_character(edit rng, 999)
+    changes = find_changes([Build { name: "Ann", character }], 0, quirks, [])
+    expect_each_is_needed(character, changes, quirks)
+  }
+}
