@@ -36,5 +36,6 @@
   the smallest difference. If no single change lands on the value, it weakens the largest first.
   With nothing left to weaken, it adds a flat bonus and a percentage to one item. If that all fails,
   it starts again, and adds an effect only where the existing ones aren't enough.
+- No change in a proposal can be left out by itself, but a shorter proposal may exist.
 - A build is restored, or counted as affected, as it was saved: at its level, by day or night, and
   wounded or not. Those that wear a changed item but keep their sheets are listed separately.

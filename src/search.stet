@@ -45,7 +45,17 @@ fn Search.changes_for_sheet(take self, target: Sheet, saves_room: Bool) -> List<
     @restore(stat, target.get(stat))
   }
 
+  // A bonus may have been weakened for nothing.
+  while @find_needless(target) is some(at) { _ = @changes.remove(at) }
   @changes
+}
+
+fn Search.find_needless(self, target: Sheet) -> Size? {
+  for at in 0..@changes.size {
+    if @sheet_with(@changes[..at] + @changes[at + 1..]) == target { return at }
+  }
+
+  none
 }
 
 // Changes nothing if the existing effects aren't enough.
@@ -60,7 +70,7 @@ fn Search.restore_without_adding(edit self, stat: Stat, wanted: Int) {
 // nothing is left to weaken, as when they're on kept items, it takes a pair of new effects.
 fn Search.restore(edit self, stat: Stat, wanted: Int) {
   var step = 1
-  while @value_with(@changes, stat) != wanted {
+  while @sheet_with(@changes).get(stat) != wanted {
     dials = @dials(stat)
     if @best_change(dials, wanted) is some(change) { return @record(change) }
 
@@ -76,8 +86,8 @@ fn Search.restore(edit self, stat: Stat, wanted: Int) {
   }
 }
 
-fn Search.value_with(self, changes: [Change], stat: Stat) -> Int {
-  select_loadout(adjusted(@character, changes)).sheet(@quirks).get(stat)
+fn Search.sheet_with(self, changes: [Change]) -> Sheet {
+  select_loadout(adjusted(@character, changes)).sheet(@quirks)
 }
 
 // Lists the statistic's active effects, and a new one of each kind on each item that has room.
@@ -141,7 +151,7 @@ fn Search.nearest_amount(self, dial: Dial, wanted: Int) -> Amount? {
   if places.is_empty() { return none }
 
   lowest_active = @lowest_active_amount(dial)
-  when_beaten = @value_with(@changes[..] + [dial.set_to(-max_amount)], stat)
+  when_beaten = @sheet_with(@changes[..] + [dial.set_to(-max_amount)]).get(stat)
   for amount in amounts_around(dial.bonus.amount) {
     trial.set(places, amount)
     value = if amount < lowest_active { when_beaten } else { trial.value() }
