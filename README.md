@@ -40,10 +40,17 @@ An item's effects are numbered from 1. A `new effect` has no condition or group,
 it after the item's other effects, which matters while `order` is on.
 
 `fixed` is the value with the quirks off, and `adjusted` is that after the changes. The search takes
-one statistic at a time, and prefers the items that the fewest builds wear. It may find nothing if
-the build's items have little or no room for a new effect.
+one statistic at a time, and prefers the items that the fewest builds wear. It can miss an answer if
+the items that it may change are short of room for new effects, as when two rivals in a group both
+have to go below 0. It can also miss one if kept items have more bonuses or penalties than one new
+flat bonus and one new percentage can make up for.
 
-The exit code is 1 if `restore` finds nothing, 2 for bad input, and 3 if the output was lost.
+Every command takes a build as it was saved: at its level, by day or night, and wounded or not.
+Changes that restore it at night may not suit it by day, so save a build for each state that you
+care about, and `restore` will list those that it affects.
+
+The exit code is 1 if `restore` finds nothing, 2 for bad input, and 3 if a report couldn't be
+written.
 
 ## The game
 
@@ -120,7 +127,11 @@ plain version of the rules above that shares no code with the C module or the re
 - That the C module selects the same bonuses (statistic, kind and amount) after two rings swap
   hands, which the proof about reordering needs in order to cover a swap.
 - That with every quirk off, an effect of 0 or more on an item lowers nothing, selection included.
-- That the search succeeds for a build that wears two items with no effects, and spares kept items.
+- That the search spares kept items, and proposes no change that could be left out.
+- That with nothing kept, the search succeeds for a build that wears two items with no effects, or
+  that has an ungrouped flat bonus, or room for one, for each statistic.
+- That the search reaches a value which one active effect can be set to give, or which a new flat
+  bonus and a new percentage give when the other items are kept.
 - Reading the command line and the game file, and printing. Each command's report is compared with
   the model. The changes that `restore` prints, new effects included, are made in the game file and
   tried, for each of the seven choices of `--off`.

@@ -66,8 +66,8 @@ fn Search.restore_without_adding(edit self, stat: Stat, wanted: Int) {
 }
 
 // One change is usually enough. But large bonuses can make every single change skip over the value
-// or fall short of it, so those are weakened, by ever larger steps, until one lands. If
-// nothing is left to weaken, as when they're on kept items, it takes a pair of new effects.
+// or fall short of it, so those are weakened, by ever larger steps, until one lands. If nothing
+// is left to weaken, as when they're on kept items, it takes a pair of new effects.
 fn Search.restore(edit self, stat: Stat, wanted: Int) {
   var step = 1
   while @sheet_with(@changes).get(stat) != wanted {
