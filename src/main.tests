@@ -9,12 +9,14 @@ import ./samples { random_game }
 
 const example: [u8] = embed "../examples/game.json"
 
-fn with_example(scene: fn()) {
+fn with_game(source: [u8], scene: fn()) {
   scenarios.run(main, autostart: false, () => {
-    scenarios.write_file("game.json", example)
+    scenarios.write_file("game.json", source)
     scene()
   })
 }
+
+fn with_example(scene: fn()) { with_game(example, scene) }
 
 fn printed(text: Str) -> CommandResult { CommandResult { stdout: text + "\n" } }
 
@@ -170,6 +172,29 @@ test "restore says where on its item a new effect goes" with scenarios {
     )
     expect run_command("restore hat.json Ann --off wrap").stdout.lines()[1]
       == "  Hat  new effect 2  -256 mana"
+  })
+}
+
+// The Moon Hat wraps a mana of 95 around to 39, but only at night.
+const moon_game = """
+  \{"items": [\{"name": "Moon Hat", "kind": "head",
+              "effects": [\{"stat": "mana", "amount": 200, "when": "night"}]},
+             \{"name": "Boots", "kind": "feet"}],
+   "builds": [\{"name": "Witch", "level": 9, "night": true,
+               "base": \{"might": 20, "agility": 20, "vigor": 20, "wit": 60},
+               "wears": \{"head": "Moon Hat", "feet": "Boots"}},
+              \{"name": "Seer", "level": 9,
+               "base": \{"might": 20, "agility": 20, "vigor": 20, "wit": 60},
+               "wears": \{"head": "Moon Hat"}}]}
+  """
+
+test "survey finds a quirk that matters only in a state that wasn't saved" with scenarios {
+  with_game(moon_game, () => {
+    expect run_command("survey game.json") == printed("""
+      Depends on  wrap  rounding  order
+        Witch     yes   -         -
+        Seer      yes   -         -
+      """)
   })
 }
 
