@@ -361,7 +361,7 @@ fn survey_answer(character: Character, quirk: stacking.Quirk) -> Text {
       order: mod.order and quirk != :order,
     }
 
-    model.sheet(character, fixed) != model.sheet(character, mod.quirks())
+    model.sheets(character, fixed) != model.sheets(character, mod.quirks())
   })
 
   if changed_under.has(unmodded) {
@@ -373,7 +373,7 @@ fn survey_answer(character: Character, quirk: stacking.Quirk) -> Text {
   }
 }
 
-test "survey gives the model's answers" with scenarios {
+test "survey gives the model's answers, over all four states" with scenarios {
   var seen = Set<Text>()
   with_random_games(15, each(3, 60), generated => {
     var expected: List<Text> = ["Depends on wrap rounding order"], has_hidden = false

@@ -64,6 +64,17 @@ pub fn sheet(character: Character, quirks: Quirks) -> Sheet {
   Sheet { values }
 }
 
+// Returns the character by day and then by night, each unhurt and then wounded.
+pub fn in_every_state(character: Character) -> List<Character> {
+  [(false, false), (false, true), (true, false), (true, true)].map(
+    ((is_night, is_wounded)) => Character { ..character, is_night, is_wounded }
+  )
+}
+
+pub fn sheets(character: Character, quirks: Quirks) -> List<Sheet> {
+  in_every_state(character).map(moment => sheet(moment, quirks))
+}
+
 // Every fraction in a derived statistic is some number of quarters.
 fn terms_in_quarters(
   stat: Stat,
