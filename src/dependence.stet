@@ -3,7 +3,7 @@
 import ./stacking { Loadout, Quirk, Quirks, all_on }
 
 pub type Dependence =
-  | direct  // Switching off just this quirk changes the sheet.
+  | direct  // Switching off just this quirk changes the sheet, in some state.
   | hidden  // It changes the sheet only once another quirk is off.
   | independent
 
@@ -18,18 +18,24 @@ const combinations = [
   Quirks { wrap: false, rounding: false, order: false },
 ]
 
-pub fn dependence(loadout: Loadout, quirk: Quirk) -> Dependence {
-  claim (result == :direct) == (loadout.sheet(all_on) != loadout.sheet(all_on.without(quirk)))
+// `loadouts` are a build's, one for each state.
+pub fn dependence(loadouts: [Loadout], quirk: Quirk) -> Dependence {
+  claim (result == :direct) == any loadout in loadouts {
+    loadout.sheet(all_on) != loadout.sheet(all_on.without(quirk))
+  }
+
   claim (result == :independent) == every quirks: Quirks {
-    loadout.sheet(quirks) == loadout.sheet(quirks.without(quirk))
+    every loadout in loadouts {
+      loadout.sheet(quirks) == loadout.sheet(quirks.without(quirk))
+    }
   }
 
   // No combination is left out of the list.
   prove every quirks: Quirks { combinations.has(quirks) }
-  if matters(loadout, quirk, all_on) { return :direct }
-  if combinations.any(quirks => matters(loadout, quirk, quirks)) { :hidden } else { :independent }
+  if matters(loadouts, quirk, all_on) { return :direct }
+  if combinations.any(quirks => matters(loadouts, quirk, quirks)) { :hidden } else { :independent }
 }
 
-fn matters(loadout: Loadout, quirk: Quirk, quirks: Quirks) -> Bool {
-  loadout.sheet(quirks) != loadout.sheet(quirks.without(quirk))
+fn matters(loadouts: [Loadout], quirk: Quirk, quirks: Quirks) -> Bool {
+  loadouts.any(loadout => loadout.sheet(quirks) != loadout.sheet(quirks.without(quirk)))
 }

@@ -56,6 +56,23 @@ pub data Character {
   gear: [Item?; 8],  // one for each Slot
 }
 
+// A build is its character in each of four states, whichever one it was saved in.
+pub data State { is_night: Bool, is_wounded: Bool }
+
+// These are in the order in which they're reported.
+pub const states = [
+  State { is_night: false, is_wounded: false },
+  State { is_night: false, is_wounded: true },
+  State { is_night: true, is_wounded: false },
+  State { is_night: true, is_wounded: true },
+]
+
+claim every state: State { states.has(state) }
+
+pub fn Character.in_state(self, state: State) -> Character {
+  Character { ..self, is_night: state.is_night, is_wounded: state.is_wounded }
+}
+
 pub fn Character.item_named(self, name: Str) -> read Item? {
   for worn in @gear {
     if worn is some(item) and item.name == name { return item }

@@ -1,6 +1,6 @@
 // The game's old equipment module, which is in legacy/. old_module.c answers the port.
 
-import ./equipment { Character, Effect, Item, Sheet, Slot }
+import ./equipment { Character, Effect, Item, Sheet, Slot, states }
 import ./stacking { Bonus, Loadout }
 
 // An active effect, by its item's slot and its position on that item.
@@ -35,6 +35,18 @@ pub fn select_loadout(character: Character) -> Loadout {
 
   bonuses = OldModule.select(character).map(pick => pick.bonus(character))
   Loadout { base: character.base, bonuses }
+}
+
+// Returns the character's loadout in each of `states`.
+pub fn select_loadouts(character: Character) -> List<Loadout> {
+  claim result.size == states.size
+  claim every at, state in states {
+    any select_loadout(asked) returned loadout {
+      asked == character.in_state(state) and result[at] == loadout
+    }
+  }
+
+  states.map(state => select_loadout(character.in_state(state)))
 }
 
 // The loadout has the character's attributes, and a bonus for each pick, in the same order.

@@ -5,7 +5,7 @@ import ./adjustments { Change, Outcome, Proposal, adjusted }
 import ./dependence { Dependence, dependence }
 import ./equipment { Character, Sheet, Stat }
 import ./game { Build }
-import ./old_module { OldModule, select_loadout }
+import ./old_module { OldModule, select_loadout, select_loadouts }
 import ./stacking { Bonus, Quirk, Quirks, all_off, all_on }
 
 pub fn sheet(build: Build, quirks: Quirks) -> Text {
@@ -53,8 +53,8 @@ pub fn survey(builds: [Build]) -> Text {
 
   var rows: List<List<Text>> = [header], has_hidden = false
   for build in builds {
-    loadout = select_loadout(build.character)
-    found = Quirk.all.map(quirk => dependence(loadout, quirk))
+    loadouts = select_loadouts(build.character)
+    found = Quirk.all.map(quirk => dependence(loadouts, quirk))
     has_hidden = has_hidden or found.has(:hidden)
     var row: List<Text> = ["  {build.name}"]
     for each in found { row.push(describe_dependence(each)) }
