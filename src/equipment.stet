@@ -69,6 +69,24 @@ pub const states = [
 
 claim every state: State { states.has(state) }
 
+// Which parts of the state make a difference to something.
+pub data Variation { by_time: Bool, by_wounds: Bool }
+
+// There's a value for each of `states`.
+pub fn Variation.of<T: Equal>(values: [T]) -> Variation {
+  require values.size == states.size
+
+  Variation {
+    by_time: values[0] != values[2] or values[1] != values[3],
+    by_wounds: values[0] != values[1] or values[2] != values[3],
+  }
+}
+
+// Says whether the state differs from an earlier one only in parts that make no difference.
+pub fn Variation.is_repeat(self, state: State) -> Bool {
+  (state.is_night and not @by_time) or (state.is_wounded and not @by_wounds)
+}
+
 pub fn Character.in_state(self, state: State) -> Character {
   Character { ..self, is_night: state.is_night, is_wounded: state.is_wounded }
 }

@@ -198,6 +198,33 @@ test "survey finds a quirk that matters only in a state that wasn't saved" with 
   })
 }
 
+test "compare has a block for each state that makes a difference" with scenarios {
+  with_game(moon_game, () => {
+    expect run_command("compare game.json Seer") == printed("""
+      Seer (day)    old    wrap off  rounding off  order off     all off
+        might        20           =             =          =           =
+        agility      20           =             =          =           =
+        vigor        20           =             =          =           =
+        wit          60           =             =          =           =
+        health       40           =             =          =           =
+        mana         95           =             =          =           =
+        attack       20           =             =          =           =
+        dodge        25           =             =          =           =
+        defense      17           =             =          =           =
+      Seer (night)  old    wrap off  rounding off  order off     all off
+        might        20           =             =          =           =
+        agility      20           =             =          =           =
+        vigor        20           =             =          =           =
+        wit          60           =             =          =           =
+        health       40           =             =          =           =
+        mana         39  295 (+256)             =          =  295 (+256)
+        attack       20           =             =          =           =
+        dodge        25           =             =          =           =
+        defense      17           =             =          =           =
+      """)
+  })
+}
+
 test "input that can't be used exits with 2" with scenarios {
   with_example(() => {
     expect run_command("sheet game.json Bard") == refused(2, "there's no build named Bard")
@@ -334,23 +361,54 @@ test "sheet prints the model's statistics and effects, whichever quirks are off"
   )
 }
 
-test "compare prints the model's value in every column" with scenarios {
-  columns = [mods[0], mods[1], mods[2], mods[6]]
+// `rows` has a build's lines for each of the model's states.
+fn block_lines(name: Str, columns: Str, rows: [List<Text>]) -> List<Text> {
+  [day, day_wounded, night, night_wounded] = rows else panic("there are four states")
+  labels: List<Text?> = match (
+    (day, day_wounded) == (night, night_wounded),
+    (day, night) == (day_wounded, night_wounded),
+  ) {
+    (true, true) => ["", none, none, none]
+    (true, false) => [" (unhurt)", " (wounded)", none, none]
+    (false, true) => [" (day)", none, " (night)", none]
+    (false, false) => [" (day, unhurt)", " (day, wounded)", " (night, unhurt)", " (night, wounded)"]
+  }
+
+  var lines = List<Text>()
+  for at, shown in labels {
+    if shown is some(label) and not rows[at].is_empty() {
+      lines.push("{name}{label} {columns}")
+      lines.extend(rows[at])
+    }
+  }
+
+  lines
+}
+
+fn comparison_lines(moment: Character) -> List<Text> {
+  original = model.sheet(moment, unmodded.quirks())
+  sheets = [mods[0], mods[1], mods[2], mods[6]].map(mod => model.sheet(moment, mod.quirks()))
+  Stat.all.map(stat => {
+    cells = sheets.map(fixed => difference_text(original.get(stat), fixed.get(stat)))
+    "{stat.name} {original.get(stat)} {cells.join(" ")}"
+  })
+}
+
+test "compare prints the model's value in every column, for every state" with scenarios {
+  var line_counts = Set<Int>()
   with_random_games(
     5,
     each(60, 999),
     generated => for build in generated.builds {
-      original = model.sheet(build.character, unmodded.quirks())
-      sheets = columns.map(mod => model.sheet(build.character, mod.quirks()))
-      var expected: List<Text> = ["{build.name} old wrap off rounding off order off all off"]
-      for stat in Stat.all {
-        cells = sheets.map(fixed => difference_text(original.get(stat), fixed.get(stat)))
-        expected.push("{stat.name} {original.get(stat)} {cells.join(" ")}")
-      }
-
+      rows = model.in_every_state(build.character).map(moment => comparison_lines(moment))
+      expected = block_lines(build.name, "old wrap off rounding off order off all off", rows)
       expect report_lines("compare game.json {build.name}") == expected
+      line_counts.add(expected.size)
     },
   )
+
+  // Builds with two blocks and with four have come up. Duelist, above, has one.
+  expect line_counts.has(20) and line_counts.has(40)
 }
 
 fn survey_answer(character: Character, quirk: stacking.Quirk) -> Text {

@@ -3,10 +3,12 @@
 import unicode
 import ./adjustments { Change, Outcome, Proposal, adjusted }
 import ./dependence { Dependence, dependence }
-import ./equipment { Character, Sheet, Stat }
+import ./equipment { Character, Stat, State, Variation, states }
 import ./game { Build }
 import ./old_module { OldModule, select_loadout, select_loadouts }
-import ./stacking { Bonus, Quirk, Quirks, all_off, all_on }
+import ./stacking { Bonus, Loadout, Quirk, Quirks, all_off, all_on }
+
+type Row = List<Text>
 
 pub fn sheet(build: Build, quirks: Quirks) -> Text {
   character = build.character
@@ -24,26 +26,57 @@ pub fn sheet(build: Build, quirks: Quirks) -> Text {
 
 // Sets a build's old sheet beside the sheet with each quirk off, and with all of them off.
 pub fn compare(build: Build) -> Text {
-  loadout = select_loadout(build.character)
+  var columns: List<Text> = ["old"]
+  for quirk in Quirk.all { columns.push("{quirk.name} off") }
+  columns.push("all off")
+
+  rows = select_loadouts(build.character).map(loadout => comparison_rows(loadout))
+  unicode.format_table(blocks(build.name, columns, rows), [
+    :left,
+    :right,
+    :right,
+    :right,
+    :right,
+    :right,
+  ])
+}
+
+fn comparison_rows(loadout: Loadout) -> List<Row> {
   original = loadout.sheet(all_on)
-  var header: List<Text> = [build.name, "old"], sheets = List<Sheet>()
-  for quirk in Quirk.all {
-    header.push("{quirk.name} off")
-    sheets.push(loadout.sheet(all_on.without(quirk)))
-  }
-
-  header.push("all off")
-  sheets.push(loadout.sheet(all_off))
-
-  var rows: List<List<Text>> = [header]
-  for stat in Stat.all {
+  sheets = Quirk.all.map(quirk => loadout.sheet(all_on.without(quirk))) + [loadout.sheet(all_off)]
+  Stat.all.map(stat => {
     was = original.get(stat)
-    var row: List<Text> = ["  {stat.name}", "{was}"]
+    var row: Row = ["  {stat.name}", "{was}"]
     for fixed in sheets { row.push(describe_difference(was, fixed.get(stat))) }
-    rows.push(row)
+    row
+  })
+}
+
+// Puts a build's rows for each of `states` under a heading. States share a block if they differ
+// only in a part that makes no difference to any of the rows.
+fn blocks(name: Str, columns: [Text], rows_by_state: [List<Row>]) -> List<Row> {
+  variation = Variation.of(rows_by_state)
+  var rows = List<Row>()
+  for at, state in states {
+    if variation.is_repeat(state) or rows_by_state[at].is_empty() { continue }
+    rows.push([heading(name, state, variation)] + columns)
+    rows.extend(rows_by_state[at])
   }
 
-  unicode.format_table(rows, [:left, :right, :right, :right, :right, :right])
+  rows
+}
+
+fn heading(name: Str, state: State, variation: Variation) -> Text {
+  var parts = List<Str>()
+  if variation.by_time {
+    parts.push(if state.is_night { "night" } else { "day" })
+  }
+
+  if variation.by_wounds {
+    parts.push(if state.is_wounded { "wounded" } else { "unhurt" })
+  }
+
+  if parts.is_empty() { name } else { "{name} ({parts.join(", ")})" }
 }
 
 // Lists the quirks that each build depends on.
