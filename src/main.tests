@@ -225,6 +225,28 @@ test "compare has a block for each state that makes a difference" with scenarios
   })
 }
 
+// Lowering the Lamp costs Miner mana only at night, when his Candle's stronger glow is out.
+test "restore lists a build that changes only in a state that wasn't saved" with scenarios {
+  lamp_game = """
+    \{"items": [\{"name": "Lamp", "kind": "amulet",
+                "effects": [\{"stat": "mana", "amount": 200, "group": "glow"}]},
+               \{"name": "Candle", "kind": "head",
+                "effects": [\{"stat": "mana", "amount": 210, "group": "glow", "when": "day"}]}],
+     "builds": [\{"name": "Witch", "level": 9, "wears": \{"amulet": "Lamp"},
+                 "base": \{"might": 20, "agility": 20, "vigor": 20, "wit": 60}},
+                \{"name": "Miner", "level": 9, "wears": \{"amulet": "Lamp", "head": "Candle"},
+                 "base": \{"might": 20, "agility": 20, "vigor": 20, "wit": 20}}]}
+    """
+  with_game(lamp_game, () => {
+    expect run_command("restore game.json Witch --off all").stdout.lines()[4..] == [
+      "They also affect 1 other build:",
+      "",
+      "Miner (night)  old  fixed  adjusted",
+      "  mana         235    235  0 (-235)",
+    ]
+  })
+}
+
 test "input that can't be used exits with 2" with scenarios {
   with_example(() => {
     expect run_command("sheet game.json Bard") == refused(2, "there's no build named Bard")
