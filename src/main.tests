@@ -526,26 +526,34 @@ fn follow_line(line: Str, modded: Game) -> Item? {
   item
 }
 
+fn change_lines(moment: Character, changed: Character, quirks: Quirks) -> List<Text> {
+  original = model.sheet(moment, unmodded.quirks())
+  before = model.sheet(moment, quirks)
+  after = model.sheet(changed, quirks)
+  Stat.all.filter(stat => after.get(stat) != before.get(stat)).map(stat => {
+    adjusted = difference_text(before.get(stat), after.get(stat))
+    "{stat.name} {original.get(stat)} {before.get(stat)} {adjusted}"
+  })
+}
+
 // What `restore` should say of the other builds, once the changes have turned `saved` into
 // `modded`.
 fn lines_on_others(saved: Game, modded: Game, chosen: Int, quirks: Quirks) -> List<Text> {
   var tables = List<Text>(), affected = 0, same = List<Text>()
   for at, build in saved.builds {
     if at == chosen { continue }
-    original = model.sheet(build.character, unmodded.quirks())
-    before = model.sheet(build.character, quirks)
-    after = model.sheet(modded.builds[at].character, quirks)
-    if after == before {
+    changed = modded.builds[at].character
+    if model.sheets(changed, quirks) == model.sheets(build.character, quirks) {
       if modded.builds[at] != build { same.push(build.name) }
       continue
     }
 
     affected += 1
-    tables.push("{build.name} old fixed adjusted")
-    for stat in Stat.all.filter(stat => after.get(stat) != before.get(stat)) {
-      adjusted = difference_text(before.get(stat), after.get(stat))
-      tables.push("{stat.name} {original.get(stat)} {before.get(stat)} {adjusted}")
-    }
+    rows = model.in_every_state(build.character).map(moment => {
+      change_lines(moment, Character { ..moment, gear: changed.gear }, quirks)
+    })
+
+    tables.append(block_lines(build.name, "old fixed adjusted", rows))
   }
 
   var lines: List<Text> = [
