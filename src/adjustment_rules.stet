@@ -1,7 +1,7 @@
 // What's proved about changes to items, and their recheck. Nothing here runs.
 
-import ./adjustments { Change, Outcome }
-import ./equipment { Character, Effect, Item }
+import ./adjustments { Change, Outcome, Outcomes, Scope }
+import ./equipment { Character, Effect, Item, states }
 import ./old_module { OldModule, select_loadout }
 import ./stacking { Quirks }
 
@@ -59,6 +59,29 @@ pub spec fn is_outcome(
     and (any select_loadout(asked) returned loadout {
       is_adjusted(asked, character, changes) and outcome.after == loadout.sheet(quirks)
     })
+}
+
+// Each outcome is the character's own in its state, at the same level and with the same gear.
+pub spec fn are_outcomes(
+  outcomes: Outcomes,
+  character: Character,
+  changes: [Change],
+  quirks: Quirks,
+) -> Bool {
+  every at, state in states {
+    is_outcome(
+      outcomes[at],
+      Character { ..character, is_night: state.is_night, is_wounded: state.is_wounded },
+      changes,
+      quirks,
+    )
+  }
+}
+
+pub spec fn is_restored(outcomes: Outcomes, scope: Scope) -> Bool {
+  every at, outcome in outcomes {
+    (scope is :only(state) and state != states[at]) or outcome.after == outcome.original
+  }
 }
 
 // A character who wears none of the changed items is left exactly as it was.

@@ -1,7 +1,7 @@
 // Changes to items, and the recheck that they have to pass before they're shown.
 
 import ./adjustment_rules as rules
-import ./equipment { Amount, Character, Effect, Item, Name, Sheet }
+import ./equipment { Amount, Character, Effect, Item, Name, Sheet, State, states }
 import ./game { Build }
 import ./old_module { OldModule, select_loadout }
 import ./stacking { Bonus, Quirks }
@@ -40,57 +40,84 @@ fn apply(action: Action, edit item: Item) {
   }
 }
 
-// One build's sheet in the old module, and in the fixed game before and after the changes.
+// The states in which the chosen build has to get its old sheet back.
+pub type Scope = every_state | only(State)
+
+pub fn Scope.has(self, state: State) -> Bool { self == :every_state or self == :only(state) }
+
+// A build's sheet in one state: in the old module, and in the fixed game before and after the
+// changes.
 pub data Outcome { original: Sheet, before: Sheet, after: Sheet }
+
+// One for each of `states`.
+pub type Outcomes = List<Outcome> where it.size == states.size
 
 // Changes that have passed the recheck. Only `recheck` can make one, and its claims say whose
 // sheets the outcomes hold.
 pub type Proposal {
   pub readonly changes: List<Change>,
-  pub readonly outcomes: List<Outcome>,  // one for each saved build
+  pub readonly outcomes: List<Outcomes>,  // for each saved build
   pub readonly chosen: Size,
+  pub readonly scope: Scope,
   pub readonly affected: List<Int>,  // positions in `outcomes`
 }
-  claim @chosen < @outcomes.size and @outcomes[@chosen].after == @outcomes[@chosen].original
+  claim @chosen < @outcomes.size and rules.is_restored(@outcomes[@chosen], @scope)
   claim every at in @affected { 0 <= at < @outcomes.size }
-  claim every at, outcome in @outcomes {
-    @affected.has(at) == (at != @chosen and outcome.after != outcome.before)
+  claim every at, own in @outcomes {
+    @affected.has(at) == (at != @chosen and any outcome in own { outcome.after != outcome.before })
   }
 
 pub data NotRestored {}
 
-// Works out every saved build from scratch. That includes the selection, since a new amount can
-// change which effect of a group is active.
-pub fn recheck(builds: [Build], chosen: Size, changes: [Change], quirks: Quirks) -> Proposal {
+// Works out every saved build from scratch, in every state. That includes the selection, since a
+// new amount can change which effect of a group is active.
+pub fn recheck(
+  builds: [Build],
+  chosen: Size,
+  changes: [Change],
+  quirks: Quirks,
+  scope: Scope,
+) -> Proposal {
   require chosen < builds.size
   claim if succeeds {
-    result.outcomes.size == builds.size and result.chosen == chosen and result.changes == changes
+    result.outcomes.size == builds.size
+      and result.chosen == chosen
+      and result.changes == changes
+      and result.scope == scope
   }
 
-  // Each outcome is that of its own build, under these quirks, before and after these changes.
+  // Each build's outcomes are its own, under these quirks, before and after these changes.
   claim if succeeds {
     every at, build in builds {
-      rules.is_outcome(result.outcomes[at], build.character, changes, quirks)
+      rules.are_outcomes(result.outcomes[at], build.character, changes, quirks)
     }
   }
 
   // Changes are refused only if they miss the chosen build's old sheet.
   claim if fails {
-    any outcome: Outcome {
-      rules.is_outcome(outcome, builds[chosen].character, changes, quirks)
-        and outcome.after != outcome.original
+    any own: Outcomes {
+      rules.are_outcomes(own, builds[chosen].character, changes, quirks)
+        and not rules.is_restored(own, scope)
     }
   }
 
-  outcomes = builds.map(build => outcome_of(build.character, changes, quirks))
-  if outcomes[chosen].after != outcomes[chosen].original { fail NotRestored {} }
-
-  var affected = List<Int>()
-  for at, outcome in outcomes {
-    if at != chosen and outcome.after != outcome.before { affected.push(at) }
+  outcomes = builds.map(build => outcomes_of(build.character, changes, quirks))
+  for at, outcome in outcomes[chosen] {
+    if scope.has(states[at]) and outcome.after != outcome.original { fail NotRestored {} }
   }
 
-  Proposal { changes, outcomes, chosen, affected }
+  var affected = List<Int>()
+  for at, own in outcomes {
+    if at != chosen and own.any(outcome => outcome.after != outcome.before) { affected.push(at) }
+  }
+
+  Proposal { changes, outcomes, chosen, scope, affected }
+}
+
+fn outcomes_of(character: Character, changes: [Change], quirks: Quirks) -> Outcomes {
+  claim rules.are_outcomes(result, character, changes, quirks)
+
+  states.map(state => outcome_of(character.in_state(state), changes, quirks))
 }
 
 fn outcome_of(character: Character, changes: [Change], quirks: Quirks) -> Outcome {

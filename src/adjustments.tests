@@ -1,4 +1,5 @@
-import ./equipment { Slot }
+import ./equipment { Condition, Slot }
+import ./model
 import ./samples { flat, item, percent, wearing }
 import ./stacking { all_off }
 
@@ -29,13 +30,14 @@ test "a change reaches both copies of a ring, and no other item" {
 
 test "changes that miss the old sheet are refused" {
   builds = [build([(:left_ring, band())])]
-  expect recheck(builds, 0, restoring(), all_off).affected == []
-  expect recheck(builds, 0, [], all_off) fails NotRestored {}
+  expect recheck(builds, 0, restoring(), all_off, :every_state).affected == []
+  expect recheck(builds, 0, [], all_off, :every_state) fails NotRestored {}
   expect recheck(
     builds,
     0,
     [Change { item: "Band", action: :retune(0, -45) }],
     all_off,
+    :every_state,
   ) fails NotRestored {}
 }
 
@@ -46,6 +48,7 @@ test "a change that hands a group to another effect is refused" {
     0,
     restoring(),
     all_off,
+    :every_state,
   ) fails NotRestored {}
 }
 
@@ -59,9 +62,23 @@ test "just the other builds whose sheets change are listed" {
     build([(:head, stronger), (:left_ring, band())]),
     build([(:head, weaker), (:left_ring, band())]),
   ]
-  proposal = recheck(builds, 1, restoring(), all_off)
+  proposal = recheck(builds, 1, restoring(), all_off, :every_state)
   expect proposal.affected == [0, 4]
 
-  last = proposal.outcomes[4]
+  last = proposal.outcomes[4][0]
   expect (last.original.get(:mana), last.before.get(:mana), last.after.get(:mana)) == (10, 266, 61)
+}
+
+test "changes that restore only some states are refused, unless just one of those is asked for" {
+  when = each(Condition.day, Condition.night, Condition.wounded)
+  state = each(states)
+  hat = item([Effect { ..flat(:health, 256), when }])
+  builds = [build([(:head, hat), (:left_ring, band())])]
+  expect recheck(builds, 0, restoring(), all_off, :every_state) fails NotRestored {}
+
+  if model.active(builds[0].character.in_state(state)).size == 2 {
+    expect recheck(builds, 0, restoring(), all_off, :only(state)) fails NotRestored {}
+  } else {
+    expect recheck(builds, 0, restoring(), all_off, :only(state)) succeeds
+  }
 }

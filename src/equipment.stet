@@ -87,6 +87,8 @@ pub fn Variation.is_repeat(self, state: State) -> Bool {
   (state.is_night and not @by_time) or (state.is_wounded and not @by_wounds)
 }
 
+pub fn Character.state(self) -> State { State { is_night: @is_night, is_wounded: @is_wounded } }
+
 pub fn Character.in_state(self, state: State) -> Character {
   Character { ..self, is_night: state.is_night, is_wounded: state.is_wounded }
 }

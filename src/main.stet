@@ -33,7 +33,7 @@ RestoreOptions is cli.Cli { off as "--off", keep as "--keep ITEM" }
 
 // A proposal is only ever shown with the builds and the quirks that it was rechecked against.
 claim before reports.restoration(builds, proposal, quirks) {
-  any adjustments.recheck(checked, _, _, under) returned passed {
+  any adjustments.recheck(checked, _, _, under, _) returned passed {
     checked == builds and under == quirks and passed == proposal
   }
 }
@@ -69,7 +69,8 @@ fn restore(loaded: Game, name: Str, options: RestoreOptions) -> Text {
 
   quirks = quirks_without(options.off)
   changes = search.find_changes(loaded.builds, chosen, quirks, options.keep)
-  proposal = adjustments.recheck(loaded.builds, chosen, changes, quirks)
+  scope = adjustments.Scope.only(loaded.builds[chosen].character.state())
+  proposal = adjustments.recheck(loaded.builds, chosen, changes, quirks, scope)
   reports.restoration(loaded.builds, proposal, quirks)
 }
 

@@ -114,10 +114,14 @@ test "restore lists the other builds that it affects" with scenarios {
       Rechecked: all of Duelist's statistics match the old module.
       They also affect 1 other build:
 
-      Berserker  old  fixed   adjusted
-        might     20    276  246 (-30)
-        health   130    258  243 (-15)
-        attack    28    268  240 (-28)
+      Berserker (unhurt)   old  fixed   adjusted
+        might               20    276  246 (-30)
+        health             130    258  243 (-15)
+        attack              23    215  192 (-23)
+      Berserker (wounded)  old  fixed   adjusted
+        might               20    276  246 (-30)
+        health             130    258  243 (-15)
+        attack              28    268  240 (-28)
       """)
   })
 }

@@ -135,17 +135,17 @@ fn change_row(change: Change, character: Character) -> List<Text> {
 fn affected_builds(builds: [Build], proposal: Proposal) -> Text {
   if proposal.affected.is_empty() { return "No other saved build is affected.\n" }
 
-  var rows = List<List<Text>>()
+  var rows = List<Row>()
   for at in proposal.affected {
-    rows.push([builds[at].name, "old", "fixed", "adjusted"])
-    rows.append(outcome_rows(proposal.outcomes[at]))
+    rows_by_state = proposal.outcomes[at].map(outcome => outcome_rows(outcome))
+    rows.append(blocks(builds[at].name, ["old", "fixed", "adjusted"], rows_by_state))
   }
 
   "They also affect {proposal.affected.size.with_noun("other build", "other builds")}:\n\n"
     + unicode.format_table(rows, [:left, :right, :right, :right])
 }
 
-fn outcome_rows(outcome: Outcome) -> List<List<Text>> {
+fn outcome_rows(outcome: Outcome) -> List<Row> {
   Stat.all.filter(stat => outcome.after.get(stat) != outcome.before.get(stat)).map(stat => {
     before = outcome.before.get(stat)
     after = describe_difference(before, outcome.after.get(stat))
@@ -153,15 +153,13 @@ fn outcome_rows(outcome: Outcome) -> List<List<Text>> {
   })
 }
 
-// These builds may feel the changes later, as when night falls or they gain a level.
+// These builds may feel the changes later, as when they gain a level.
 fn unchanged_wearers(builds: [Build], proposal: Proposal) -> Text {
   var names = ""
   for at, build in builds {
-    outcome = proposal.outcomes[at]
+    is_same = proposal.outcomes[at].all(outcome => outcome.after == outcome.before)
     is_wearer = proposal.changes.any(change => build.character.wears(change.item))
-    if is_wearer and at != proposal.chosen and outcome.after == outcome.before {
-      names.add("  {build.name}\n")
-    }
+    if is_wearer and at != proposal.chosen and is_same { names.add("  {build.name}\n") }
   }
 
   if names.is_empty() { return "" }

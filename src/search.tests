@@ -21,7 +21,7 @@ fn build(gear: [(Slot, Item)]) -> Build { Build { name: "Ann", character: wearin
 
 // Restores the first build.
 fn changes_for(builds: [Build], kept: [Text] = []) -> List<Change> {
-  recheck(builds, 0, find_changes(builds, 0, all_off, kept), all_off).changes
+  recheck(builds, 0, find_changes(builds, 0, all_off, kept), all_off, :every_state).changes
 }
 
 fn retune(name: Name, position: Size, amount: Amount) -> Change {
@@ -142,7 +142,7 @@ test "a build with room for new effects is always restored, whichever quirks are
     character.gear[Int(Slot.body)] = named("Coat", [])
     builds = [Build { name: "Ann", character }]
     changes = find_changes(builds, 0, quirks, [])
-    expect recheck(builds, 0, changes, quirks).affected == []
+    expect recheck(builds, 0, changes, quirks, :only(character.state())).affected == []
     expect changes.all(change => adjusted(character, [change]) != character)
     if quirks == all_on { expect changes == [] }
   }
@@ -159,8 +159,8 @@ test "changes that are found pass the recheck, and leave the kept items alone" (
   kept = rng.sample(generated.items.keys(), 4)
   chosen = rng.below(generated.builds.size)
   changes = find_changes(generated.builds, chosen, quirks, kept) catch _ { return }
-  expect recheck(generated.builds, chosen, changes, quirks) succeeds
   character = generated.builds[chosen].character
+  expect recheck(generated.builds, chosen, changes, quirks, :only(character.state())) succeeds
   expect changes.all(change => character.wears(change.item) and not kept.has(change.item))
 }
 
@@ -251,7 +251,7 @@ test "a build with a flat bonus or room for each statistic is restored, whoever 
 
     ann = Build { name: "Ann", character: wearing(gear, u8(rng.below(256))) }
     builds = [ann, build(rng.sample(gear, 2))]
-    expect recheck(builds, 0, find_changes(builds, 0, quirks, []), quirks) succeeds
+    expect recheck(builds, 0, find_changes(builds, 0, quirks, []), quirks, :every_state) succeeds
   }
 }
 
