@@ -16,12 +16,12 @@ pub spec fn effects_after(item: Item, changes: [Change]) -> [Effect] {
       effect = effects.get(position) else return effects
       effects.with_item_at(position, Effect { ..effect, amount })
     }
-    :add(bonus) => effects + [
+    :add(bonus, when) => effects + [
       Effect {
         stat: bonus.stat,
         kind: bonus.kind,
         amount: bonus.amount,
-        when: :always,
+        when,
         pieces: 0,
         group: none,
       },

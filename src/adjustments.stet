@@ -1,12 +1,12 @@
 // Changes to items, and the recheck that they have to pass before they're shown.
 
 import ./adjustment_rules as rules
-import ./equipment { Amount, Character, Effect, Item, Name, Sheet, State, states }
+import ./equipment { Amount, Character, Condition, Effect, Item, Name, Sheet, State, states }
 import ./game { Build }
 import ./old_module { OldModule, select_loadout }
 import ./stacking { Bonus, Quirks }
 
-pub type Action = retune(position: Size, amount: Amount) | add(Bonus)
+pub type Action = retune(position: Size, amount: Amount) | add(Bonus, Condition)
 
 // A change applies to every copy of its item, on every build.
 pub data Change { item: Name, action: Action }
@@ -35,8 +35,8 @@ fn adjust(edit item: Item, changes: [Change]) {
 fn apply(action: Action, edit item: Item) {
   match action {
     :retune(position, amount) => item.effects[position].amount = amount
-    :add(bonus) =>
-      item.effects.push(Effect { stat: bonus.stat, kind: bonus.kind, amount: bonus.amount })
+    :add(bonus, when) =>
+      item.effects.push(Effect { stat: bonus.stat, kind: bonus.kind, amount: bonus.amount, when })
   }
 }
 

@@ -1,4 +1,4 @@
-import ./equipment { Condition, Slot }
+import ./equipment { Slot }
 import ./model
 import ./samples { flat, item, percent, wearing }
 import ./stacking { all_off }
@@ -17,11 +17,14 @@ test "a change reaches both copies of a ring, and no other item" {
   hat = item([flat(:wit, 1)])
   changes = [
     Change { item: "Band", action: :retune(0, 7) },
-    Change { item: "Band", action: :add(Bonus { stat: :wit, kind: :percent, amount: 5 }) },
+    Change { item: "Band", action: :add(Bonus { stat: :wit, kind: :percent, amount: 5 }, :night) },
   ]
   changed = Item {
     ..band(),
-    effects: [Effect { ..flat(:mana, 7), group: "aura" }, percent(:wit, 5)],
+    effects: [
+      Effect { ..flat(:mana, 7), group: "aura" },
+      Effect { ..percent(:wit, 5), when: :night },
+    ],
   }
 
   expect adjusted(wearing([(:head, hat), (:left_ring, band()), (:right_ring, band())]), changes)

@@ -2,7 +2,7 @@
 import json
 import random
 import server/scenarios { CommandResult, run_command }
-import ./equipment { Amount, Character, Effect, Item, Slot, Stat }
+import ./equipment { Amount, Character, Condition, Effect, Item, Slot, Stat }
 import ./game { Build }
 import ./model
 import ./samples { random_game }
@@ -518,6 +518,14 @@ fn follow_line(line: Str, modded: Game) -> Item? {
   match words[1..] {
     ["new", "effect", number, amount, stat] =>
       item.effects.insert((try number.to_int()) - 1, try read_effect(amount, stat))
+    ["new", "effect", number, amount, stat, "when", condition] => {
+      effect = Effect {
+        ..(try read_effect(amount, stat)),
+        when: try Condition.from_name(condition),
+      }
+
+      item.effects.insert((try number.to_int()) - 1, effect)
+    }
     ["effect", number, _, _, "->", amount, stat] => {
       edit effect = item.effects[(try number.to_int()) - 1]
       was = effect_text(effect)

@@ -122,7 +122,10 @@ pub fn restoration(builds: [Build], proposal: Proposal, quirks: Quirks) -> Text 
 fn change_row(change: Change, character: Character) -> List<Text> {
   item = character.item_named(change.item) else panic("only worn items are changed")
   match change.action {
-    :add(bonus) => ["  {item.name}", "new effect {item.effects.size + 1}", describe_bonus(bonus)]
+    :add(bonus, when) => {
+      condition = if when == :always { "" } else { " when {when.name}" }
+      ["  {item.name}", "new effect {item.effects.size + 1}", describe_bonus(bonus) + condition]
+    }
     :retune(position, amount) => {
       effect = item.effects[position]
       was = Bonus { stat: effect.stat, kind: effect.kind, amount: effect.amount }

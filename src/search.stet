@@ -224,7 +224,7 @@ fn Dial.is_picked(self, pick: Pick, character: Character) -> Bool {
 
 fn Dial.set_to(self, amount: Amount) -> Change {
   action: Action = if @is_new {
-    :add(Bonus { ..@bonus, amount })
+    :add(Bonus { ..@bonus, amount }, :always)
   } else {
     :retune(@position, amount)
   }

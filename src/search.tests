@@ -29,7 +29,7 @@ fn retune(name: Name, position: Size, amount: Amount) -> Change {
 }
 
 fn add_mana(name: Name, amount: Amount) -> Change {
-  Change { item: name, action: :add(Bonus { stat: :mana, kind: :flat, amount }) }
+  Change { item: name, action: :add(Bonus { stat: :mana, kind: :flat, amount }, :always) }
 }
 
 fn expect_each_is_needed(character: Character, changes: [Change], quirks: Quirks) {
@@ -113,7 +113,7 @@ test "the last room for an effect goes to the statistic that has no other way" {
   ann = Build { name: "Ann", character: wearing([(:head, hat), (:left_ring, ring)], 132) }
   health = Bonus { stat: :health, kind: :flat, amount: -256 }
   expect changes_for([ann, build([(:left_ring, ring)])])
-    == [retune("Band", 0, -56), Change { item: "Hat", action: :add(health) }]
+    == [retune("Band", 0, -56), Change { item: "Hat", action: :add(health, :always) }]
 }
 
 test "an effect that was weakened on the way is put back if that made no difference" {
