@@ -229,6 +229,19 @@ test "compare has a block for each state that makes a difference" with scenarios
   })
 }
 
+// With no condition, the same effect would leave her with no mana by day.
+test "restore gives a new effect a condition where the other states need no change" with scenarios {
+  with_game(moon_game, () => {
+    expect run_command("restore game.json Witch --off all --keep 'Moon Hat'") == printed("""
+      With every quirk off, these changes restore Witch:
+        Boots  new effect 1  -256 mana when night
+
+      Rechecked: all of Witch's statistics match the old module in every state.
+      No other saved build is affected.
+      """)
+  })
+}
+
 // Lowering the Lamp costs Miner mana only at night, when his Candle's stronger glow is out.
 test "restore lists a build that changes only in a state that wasn't saved" with scenarios {
   lamp_game = """
