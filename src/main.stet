@@ -57,6 +57,7 @@ fn restore(loaded: Game, name: Str, options: RestoreOptions) -> Text {
         and builds == loaded.builds
         and quirks == quirks_without(options.off)
         and builds.get(proposal.chosen)?.name == name
+        and proposal.scope == :every_state
     }
   }
 

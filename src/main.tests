@@ -617,6 +617,8 @@ fn restore_by_hand(saved: Game, chosen: Int, mod: Mod) -> List<Text> {
     put_item(edit modded, item)
   }
 
+  expect model.sheets(modded.builds[chosen].character, mod.quirks())
+    == model.sheets(build.character, unmodded.quirks())
   expect lines[end + 1..] == lines_on_others(saved, modded, chosen, mod.quirks())
 
   save_game(modded)
