@@ -3,7 +3,8 @@
 import cli
 import io
 import system
-import ./adjustments
+import ./adjustments { Scope }
+import ./equipment { State }
 import ./game { Game }
 import ./reports
 import ./search
@@ -25,6 +26,7 @@ data SheetOptions {
 data RestoreOptions {
   off: List<Switch>,  // a quirk that the mod switches off
   keep: List<Text>,   // leave this item as it is
+  as_saved: Bool,     // restore the build only in the state that it was saved in
 } where not off.is_empty(), "say which quirks are off, as in --off all"
 
 Command is cli.Cli
@@ -51,13 +53,20 @@ fn load(file: cli.File) -> Game { Game.parse(io.read(file.path())) }
 
 fn restore(loaded: Game, name: Str, options: RestoreOptions) -> Text {
   // The report is about the named build, every saved build, and the quirks that `--off` leaves on.
+  // The build has its old sheet back in every state, or with `--as-saved`, in the saved one.
   claim if succeeds {
     any reports.restoration(builds, proposal, quirks) returned report {
       report == result
         and builds == loaded.builds
         and quirks == quirks_without(options.off)
         and builds.get(proposal.chosen)?.name == name
-        and proposal.scope == :every_state
+        and proposal.scope
+          == if options.as_saved {
+            saved = builds[proposal.chosen].character
+            Scope.only(State { is_night: saved.is_night, is_wounded: saved.is_wounded })
+          } else {
+            :every_state
+          }
     }
   }
 
@@ -69,8 +78,9 @@ fn restore(loaded: Game, name: Str, options: RestoreOptions) -> Text {
   }
 
   quirks = quirks_without(options.off)
-  changes = search.find_changes(loaded.builds, chosen, quirks, options.keep)
-  scope = adjustments.Scope.only(loaded.builds[chosen].character.state())
+  saved_state = loaded.builds[chosen].character.state()
+  scope: Scope = if options.as_saved { :only(saved_state) } else { :every_state }
+  changes = search.find_changes(loaded.builds, chosen, quirks, scope, options.keep)
   proposal = adjustments.recheck(loaded.builds, chosen, changes, quirks, scope)
   reports.restoration(loaded.builds, proposal, quirks)
 }
@@ -100,7 +110,10 @@ fn main() -> u8 {
     return match e {
       io.Error(error) => report_error(2, "{error}")
       game.Invalid(invalid) => report_error(2, invalid.message)
-      search.Stuck(stuck) => report_error(1, "found no item changes that restore {stuck.stat.name}")
+      search.Stuck(stuck) => {
+        hint = if stuck.scope == :every_state { " in every state (try --as-saved)" } else { "" }
+        report_error(1, "found no item changes that restore {stuck.stat.name}{hint}")
+      }
       adjustments.NotRestored(_) =>
         report_error(1, "the changes that were found failed their recheck")
     }

@@ -2,7 +2,7 @@
 import json
 import random
 import server/scenarios { CommandResult, run_command }
-import ./equipment { Amount, Character, Condition, Effect, Item, Slot, Stat }
+import ./equipment { Amount, Character, Condition, Effect, Item, Sheet, Slot, Stat }
 import ./game { Build }
 import ./model
 import ./samples { random_game }
@@ -97,7 +97,7 @@ test "restore prefers an item that no other build wears" with scenarios {
       With every quirk off, these changes restore Duelist:
         Rapier  new effect 2  -16% might
 
-      Rechecked: all of Duelist's statistics match the old module.
+      Rechecked: all of Duelist's statistics match the old module in every state.
       No other saved build is affected.
       """)
     expect run_command("restore game.json Duelist --off wrap")
@@ -111,7 +111,7 @@ test "restore lists the other builds that it affects" with scenarios {
       With every quirk off, these changes restore Duelist:
         Ring of Fury  effect 1  +50% might -> +34% might
 
-      Rechecked: all of Duelist's statistics match the old module.
+      Rechecked: all of Duelist's statistics match the old module in every state.
       They also affect 1 other build:
 
       Berserker (unhurt)   old  fixed   adjusted
@@ -146,7 +146,7 @@ test "restore lists several builds, and apart from them, wearers that stay the s
       With wrap off, these changes restore Bo:
         Band  effect 1  +210 mana -> -46 mana
 
-      Rechecked: all of Bo's statistics match the old module.
+      Rechecked: all of Bo's statistics match the old module in every state.
       They also affect 2 other builds:
 
       Ann     old  fixed   adjusted
@@ -158,6 +158,8 @@ test "restore lists several builds, and apart from them, wearers that stay the s
         Cy
       """)
     expect run_command("restore band.json Bo --off wrap --keep Band")
+      == refused(1, "found no item changes that restore mana in every state (try --as-saved)")
+    expect run_command("restore band.json Bo --off wrap --keep Band --as-saved")
       == refused(1, "found no item changes that restore mana")
   })
 }
@@ -242,6 +244,124 @@ test "restore gives a new effect a condition where the other states need no chan
   })
 }
 
+test "--as-saved restores a build in just the state that it was saved in" with scenarios {
+  with_game(moon_game, () => {
+    expect run_command("restore game.json Witch --off all --keep 'Moon Hat' --as-saved")
+      == printed("""
+        With every quirk off, these changes restore Witch:
+          Boots  new effect 1  -256 mana
+
+        Rechecked: all of Witch's statistics match the old module as it was saved.
+        No other saved build is affected.
+        """)
+    expect run_command("restore game.json Seer --off all --keep 'Moon Hat'")
+      == refused(1, "found no item changes that restore mana in every state (try --as-saved)")
+    expect run_command("restore game.json Seer --off all --keep 'Moon Hat' --as-saved")
+      == printed("With every quirk off, Seer keeps its old sheet. Nothing needs adjusting.")
+  })
+}
+
+test "restore sets an effect that isn't active in the saved state" with scenarios {
+  with_game(moon_game, () => {
+    expect run_command("restore game.json Seer --off all") == printed("""
+      With every quirk off, these changes restore Seer:
+        Moon Hat  effect 1  +200 mana -> -56 mana
+
+      Rechecked: all of Seer's statistics match the old module in every state.
+      They also affect 1 other build:
+
+      Witch (night)  old  fixed   adjusted
+        mana          39    295  39 (-256)
+      """)
+  })
+}
+
+test "each new effect gets the condition that it needs" with scenarios {
+  sun_game = """
+    \{"items": [\{"name": "Sun Hat", "kind": "head",
+                "effects": [\{"stat": "mana", "amount": 200, "when": "day"},
+                            \{"stat": "defense", "amount": 250, "when": "wounded"}]},
+               \{"name": "Boots", "kind": "feet"}],
+     "builds": [\{"name": "Priest", "level": 9, "night": true,
+                 "base": \{"might": 20, "agility": 20, "vigor": 20, "wit": 60},
+                 "wears": \{"head": "Sun Hat", "feet": "Boots"}}]}
+    """
+  with_game(sun_game, () => {
+    expect run_command("restore game.json Priest --off all --keep 'Sun Hat'") == printed("""
+      With every quirk off, these changes restore Priest:
+        Boots  new effect 1  -256 mana when day
+        Boots  new effect 2  -256 defense when wounded
+
+      Rechecked: all of Priest's statistics match the old module in every state.
+      No other saved build is affected.
+      """)
+  })
+}
+
+test "an affected build's headings name just the parts of the state that matter" with scenarios {
+  fury_game = """
+    \{"items": [\{"name": "Ring of Fury", "kind": "ring",
+                "effects": [\{"stat": "might", "kind": "percent", "amount": 50}]},
+               \{"name": "Iron Band", "kind": "ring", "effects": [\{"stat": "might", "amount": 20}]},
+               \{"name": "Fang", "kind": "weapon",
+                "effects": [\{"stat": "attack", "amount": 10, "when": "night"},
+                            \{"stat": "attack", "kind": "percent", "amount": 25,
+                             "when": "wounded"}]},
+               \{"name": "Scar", "kind": "amulet",
+                "effects": [\{"stat": "health", "amount": 9, "when": "wounded"}]}],
+     "builds": [\{"name": "Duelist", "level": 14,
+                 "base": \{"might": 40, "agility": 72, "vigor": 32, "wit": 24},
+                 "wears": \{"left_ring": "Ring of Fury", "right_ring": "Iron Band"}},
+                \{"name": "Stalker", "level": 14, "night": true,
+                 "base": \{"might": 50, "agility": 40, "vigor": 20, "wit": 8},
+                 "wears": \{"weapon": "Fang", "left_ring": "Ring of Fury"}},
+                \{"name": "Veteran", "level": 14,
+                 "base": \{"might": 30, "agility": 20, "vigor": 40, "wit": 8},
+                 "wears": \{"right_ring": "Ring of Fury", "amulet": "Scar"}},
+                \{"name": "Squire", "level": 2, "wounded": true,
+                 "base": \{"might": 20, "agility": 16, "vigor": 24, "wit": 8},
+                 "wears": \{"left_ring": "Ring of Fury"}}]}
+    """
+  with_game(fury_game, () => {
+    expect run_command("restore game.json Duelist --off all --keep 'Iron Band'") == printed("""
+      With every quirk off, these changes restore Duelist:
+        Ring of Fury  effect 1  +50% might -> +34% might
+
+      Rechecked: all of Duelist's statistics match the old module in every state.
+      They also affect 3 other builds:
+
+      Stalker (day, unhurt)     old  fixed  adjusted
+        might                    75     75   67 (-8)
+        health                   67     67   63 (-4)
+        attack                   66     66   60 (-6)
+      Stalker (day, wounded)    old  fixed  adjusted
+        might                    75     75   67 (-8)
+        health                   67     67   63 (-4)
+        attack                   82     82   75 (-7)
+      Stalker (night, unhurt)   old  fixed  adjusted
+        might                    75     75   67 (-8)
+        health                   67     67   63 (-4)
+        attack                   76     76   70 (-6)
+      Stalker (night, wounded)  old  fixed  adjusted
+        might                    75     75   67 (-8)
+        health                   67     67   63 (-4)
+        attack                   95     95   87 (-8)
+      Veteran (unhurt)          old  fixed  adjusted
+        might                    45     45   40 (-5)
+        health                   82     82   80 (-2)
+        attack                   38     38   35 (-3)
+      Veteran (wounded)         old  fixed  adjusted
+        might                    45     45   40 (-5)
+        health                   91     91   89 (-2)
+        attack                   38     38   35 (-3)
+      Squire                    old  fixed  adjusted
+        might                    30     30   26 (-4)
+        health                   51     51   49 (-2)
+        attack                   26     26   23 (-3)
+      """)
+  })
+}
+
 // Lowering the Lamp costs Miner mana only at night, when his Candle's stronger glow is out.
 test "restore lists a build that changes only in a state that wasn't saved" with scenarios {
   lamp_game = """
@@ -307,8 +427,9 @@ fn build_json(build: Build) -> Text {
 }
 
 // Returns the lines that a command prints, without the padding that the tests above check.
-fn report_lines(command: Str) -> List<Text> {
-  result = run_command(command)
+fn report_lines(command: Str) -> List<Text> { lines_of(run_command(command)) }
+
+fn lines_of(result: CommandResult) -> List<Text> {
   expect (result.exit_code, result.stderr) == (0, "")
   result.stdout.lines()
     .filter(line => not line.is_blank())
@@ -501,12 +622,15 @@ fn put_item(edit modded: Game, item: Item) {
   }
 }
 
-// Has every build wear two items with no effects, so that there's room to restore any of them.
-fn with_room(generated: Game) -> Game {
+// Has every build wear items with no effects: as many as it takes to be sure of restoring it.
+fn with_room(generated: Game, as_saved: Bool) -> Game {
   var roomy = generated
-  hat = Item { name: "Hat", kind: :head }
-  coat = Item { name: "Coat", kind: :body }
-  for (slot, item) in [(Slot.head, hat), (Slot.body, coat)] {
+  empty = [
+    (Slot.head, Item { name: "Hat", kind: :head }),
+    (Slot.body, Item { name: "Coat", kind: :body }),
+    (Slot.feet, Item { name: "Boots", kind: :feet }),
+  ]
+  for (slot, item) in empty[..if as_saved { 2 } else { 3 }] {
     roomy.items[item.name] = item
     for edit build in roomy.builds { build.character.gear[Int(slot)] = item }
   }
@@ -596,20 +720,43 @@ fn lines_on_others(saved: Game, modded: Game, chosen: Int, quirks: Quirks) -> Li
   lines + same
 }
 
+fn judged_sheets(character: Character, quirks: Quirks, as_saved: Bool) -> List<Sheet> {
+  if as_saved { [model.sheet(character, quirks)] } else { model.sheets(character, quirks) }
+}
+
 // Runs `restore`, makes the changes in the game file, and returns the report.
-fn restore_by_hand(saved: Game, chosen: Int, mod: Mod) -> List<Text> {
+fn restore_by_hand(saved: Game, chosen: Int, mod: Mod, as_saved: Bool) -> List<Text> {
   build = saved.builds[chosen]
-  original = model.sheet(build.character, unmodded.quirks())
+  originals = judged_sheets(build.character, unmodded.quirks(), as_saved)
   save_game(saved)
-  lines = report_lines("restore game.json {build.name} {mod.flags}")
-  if model.sheet(build.character, mod.quirks()) == original {
+  result = run_command(
+    "restore game.json {build.name} {mod.flags} {if as_saved { "--as-saved" } else { "" }}"
+  )
+  if not as_saved and result.exit_code == 1 {
+    // Only a build that wears a wounded effect may be refused when it has this much room.
+    expect build.character.gear.any(
+      worn => worn is some(item) and item.effects.any(effect => effect.when == :wounded)
+    )
+    expect Stat.all.any(stat => {
+      result == refused(
+        1,
+        "found no item changes that restore {stat.name} in every state (try --as-saved)",
+      )
+    })
+
+    return []
+  }
+
+  lines = lines_of(result)
+  if judged_sheets(build.character, mod.quirks(), as_saved) == originals {
     expect lines
       == ["With {mod.wording}, {build.name} keeps its old sheet. Nothing needs adjusting."]
     return lines
   }
 
   expect lines[0] == "With {mod.wording}, these changes restore {build.name}:"
-  end = lines.find("Rechecked: all of {build.name}'s statistics match the old module.")
+  extent = if as_saved { "as it was saved" } else { "in every state" }
+  end = lines.find("Rechecked: all of {build.name}'s statistics match the old module {extent}.")
     else panic("the changes are followed by the recheck")
   var modded = copy saved
   for line in lines[1..end] {
@@ -617,11 +764,11 @@ fn restore_by_hand(saved: Game, chosen: Int, mod: Mod) -> List<Text> {
     put_item(edit modded, item)
   }
 
-  expect model.sheets(modded.builds[chosen].character, mod.quirks())
-    == model.sheets(build.character, unmodded.quirks())
+  expect judged_sheets(modded.builds[chosen].character, mod.quirks(), as_saved) == originals
   expect lines[end + 1..] == lines_on_others(saved, modded, chosen, mod.quirks())
 
   save_game(modded)
+  original = model.sheet(build.character, unmodded.quirks())
   expect report_lines("sheet game.json {build.name} {mod.flags}")[1..10]
     == Stat.all.map(stat => "{stat.name} {original.get(stat)}")
   lines
@@ -630,13 +777,15 @@ fn restore_by_hand(saved: Game, chosen: Int, mod: Mod) -> List<Text> {
 test "the printed changes restore the build, and affect just those listed, whichever quirks are off"
     with scenarios {
   mod = each(mods)
+  as_saved = each(true, false)
   var rng = random.new(9), lines = List<Text>()
   scenarios.run(
     main,
     autostart: false,
     () => for reach in [20, 60, 999] {
       for chosen in 0..6 {
-        lines.append(restore_by_hand(with_room(random_game(edit rng, reach)), chosen, mod))
+        roomy = with_room(random_game(edit rng, reach), as_saved)
+        lines.append(restore_by_hand(roomy, chosen, mod, as_saved))
       }
     },
   )
@@ -645,4 +794,6 @@ test "the printed changes restore the build, and affect just those listed, which
   for part in [" new effect ", " -> ", " old fixed adjusted", "their sheets stay the same"] {
     expect lines.any(line => line.contains(part))
   }
+
+  expect lines.any(line => line.contains(" when ")) == not as_saved
 }

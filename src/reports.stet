@@ -110,9 +110,10 @@ pub fn restoration(builds: [Build], proposal: Proposal, quirks: Quirks) -> Text 
     change_row(proposal.changes[at], adjusted(build.character, proposal.changes[..at]))
   })
 
+  extent = if proposal.scope == :every_state { "in every state" } else { "as it was saved" }
   "With {setting}, these changes restore {build.name}:\n"
     + unicode.format_table(changes, [])
-    + "\nRechecked: all of {build.name}'s statistics match the old module.\n"
+    + "\nRechecked: all of {build.name}'s statistics match the old module {extent}.\n"
     + affected_builds(builds, proposal)
     + unchanged_wearers(builds, proposal)
 }

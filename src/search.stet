@@ -1,30 +1,52 @@
 // Searches for item changes that give a build its old sheet back. Nothing here is trusted, since
 // the answer goes through `adjustments.recheck`.
 
-import ./adjustments { Action, Change, adjusted }
-import ./equipment { Amount, BonusKind, Character, Item, Sheet, Stat, max_amount, max_effects }
+import ./adjustments { Action, Change, Scope, adjusted }
+import ./equipment {
+  Amount, BonusKind, Character, Condition, Item, Sheet, Stat, State, Variation, max_amount,
+  max_effects, states,
+}
 import ./game { Build }
 import ./old_module { OldModule, Pick, select_loadout }
 import ./stacking { Bonus, Quirks, stack, starting_value }
 
 // The search found no changes that restore this statistic.
-pub data Stuck { stat: Stat }
+pub data Stuck { stat: Stat, scope: Scope }
 
 type Search {
   character: Character,  // the chosen build, before any change
   quirks: Quirks,
+  scope: Scope,
   wearers: Map<Text, Int>,  // for each item that may be changed, how many builds wear it
   changes: List<Change> = [],
   may_add: Bool = true,
 }
 
+// What one statistic has to come to. States that are alike for it share a target.
+type Goal { stat: Stat, variation: Variation, targets: List<Target> }
+
+type Target { state: State, start: Int, wanted: Int }
+
 // An effect whose amount the search may set. One that doesn't exist yet has an amount of 0.
-type Dial { item: Text, position: Size, bonus: Bonus, is_new: Bool, has_group: Bool = false }
+type Dial {
+  item: Text,
+  position: Size,
+  bonus: Bonus,
+  when: Condition,
+  is_new: Bool,
+  has_group: Bool = false,
+}
 
 // Leaves the items named in `kept` as they are.
-pub fn find_changes(builds: [Build], chosen: Size, quirks: Quirks, kept: [Text]) -> List<Change> {
+pub fn find_changes(
+  builds: [Build],
+  chosen: Size,
+  quirks: Quirks,
+  scope: Scope,
+  kept: [Text],
+) -> List<Change> {
   character = builds[chosen].character
-  var search = Search { character, quirks, wearers: Map() }
+  var search = Search { character, quirks, scope, wearers: Map() }
   for worn in character.gear {
     if worn is some(item) and not kept.has(item.name) {
       search.wearers[item.name] = builds.count(build => build.character.wears(item.name))
@@ -32,51 +54,93 @@ pub fn find_changes(builds: [Build], chosen: Size, quirks: Quirks, kept: [Text])
   }
 
   // The changes that it prefers may use up room that a later statistic needs.
-  target = OldModule.sheet(character)
-  (copy search).changes_for_sheet(target, saves_room: false) catch _ {
-    search.changes_for_sheet(target, saves_room: true)
+  originals = states.map(state => OldModule.sheet(character.in_state(state)))
+  (copy search).changes_for_sheets(originals, saves_room: false) catch _ {
+    search.changes_for_sheets(originals, saves_room: true)
   }
 }
 
 // A statistic never feeds an earlier one, so each stays restored while the next is worked on.
-fn Search.changes_for_sheet(take self, target: Sheet, saves_room: Bool) -> List<Change> {
+fn Search.changes_for_sheets(take self, originals: [Sheet], saves_room: Bool) -> List<Change> {
   for stat in Stat.all {
-    if saves_room { @restore_without_adding(stat, target.get(stat)) }
-    @restore(stat, target.get(stat))
+    goal = @goal(stat, originals.map(sheet => sheet.get(stat)))
+    if saves_room { @restore_without_adding(goal) }
+    @restore(goal)
   }
 
   // A bonus may have been weakened for nothing.
-  while @find_needless(target) is some(at) { _ = @changes.remove(at) }
+  while @find_needless(originals) is some(at) { _ = @changes.remove(at) }
   @changes
 }
 
-fn Search.find_needless(self, target: Sheet) -> Size? {
+fn Search.find_needless(self, originals: [Sheet]) -> Size? {
   for at in 0..@changes.size {
-    if @sheet_with(@changes[..at] + @changes[at + 1..]) == target { return at }
+    if @is_restored_by(@changes[..at] + @changes[at + 1..], originals) { return at }
   }
 
   none
 }
 
+fn Search.is_restored_by(self, changes: [Change], originals: [Sheet]) -> Bool {
+  for at, state in states {
+    if @scope.has(state) and @sheet_with(changes, state) != originals[at] { return false }
+  }
+
+  true
+}
+
+// `wanted` has a value for each of `states`.
+fn Search.goal(self, stat: Stat, wanted: [Int]) -> Goal {
+  targets = List.filled_by(states.size, at => {
+    start = starting_value(stat, @character.base, @sheet_with(@changes, states[at]), @quirks)
+    Target { state: states[at], start, wanted: wanted[at] }
+  })
+
+  if @scope is :only(state) {
+    variation = Variation { by_time: false, by_wounds: false }
+    return Goal { stat, variation, targets: targets.filter(target => target.state == state) }
+  }
+
+  // An effect that makes no difference yet may do so once an amount has changed.
+  var variation = Variation.of(targets.map(target => (target.start, target.wanted)))
+  for worn in @character.gear {
+    item = worn else continue
+    for effect in item.effects.filter(effect => effect.stat == stat) {
+      if effect.when is :day | :night { variation.by_time = true }
+      if effect.when == :wounded { variation.by_wounds = true }
+    }
+  }
+
+  Goal { stat, variation, targets: targets.filter(target => not variation.is_repeat(target.state)) }
+}
+
+// Lists the conditions that a new effect could have any use for.
+fn Goal.conditions(self) -> List<Condition> {
+  Condition.all.filter(when => match when {
+    :always => true
+    :day | :night => @variation.by_time
+    :wounded => @variation.by_wounds
+  })
+}
+
 // Changes nothing if the existing effects aren't enough.
-fn Search.restore_without_adding(edit self, stat: Stat, wanted: Int) {
+fn Search.restore_without_adding(edit self, goal: Goal) {
   var attempt = Search { ..self, may_add: false }
-  attempt.restore(stat, wanted) catch _ { return }
+  attempt.restore(goal) catch _ { return }
   @changes = attempt.changes
 }
 
-// One change is usually enough. But large bonuses can make every single change skip over the value
-// or fall short of it, so those are weakened, by ever larger steps, until one lands. If nothing
-// is left to weaken, as when they're on kept items, it takes a pair of new effects.
-fn Search.restore(edit self, stat: Stat, wanted: Int) {
+// One change is usually enough, or one for each target. But large bonuses can make every change
+// skip over a value or fall short of it, so those are weakened, by ever larger steps, until the
+// changes land. If nothing is left to weaken, as when they're on kept items, it takes a pair of new
+// effects.
+fn Search.restore(edit self, goal: Goal) {
   var step = 1
-  while @sheet_with(@changes).get(stat) != wanted {
-    dials = @dials(stat)
-    if @best_change(dials, wanted) is some(change) { return @record(change) }
-
+  while not @land(goal) {
+    dials = @dials(goal)
     nonzero = dials.filter(dial => dial.bonus.amount != 0)
     largest = nonzero.max_by(dial => dial.bonus.amount.abs()) else {
-      pair = @new_pair(dials, wanted) else fail Stuck { stat }
+      pair = @new_pair(dials, goal) else fail Stuck { stat: goal.stat, scope: @scope }
       return @changes.append(pair)
     }
 
@@ -86,35 +150,66 @@ fn Search.restore(edit self, stat: Stat, wanted: Int) {
   }
 }
 
-fn Search.sheet_with(self, changes: [Change]) -> Sheet {
-  select_loadout(adjusted(@character, changes)).sheet(@quirks)
+// Meets the goal with at most one change for each target, or else changes nothing. A percentage
+// that suits one target can put the next out of reach, so a second try leaves percentages alone.
+fn Search.land(edit self, goal: Goal) -> Bool {
+  @land_by(BonusKind.all, goal) or (goal.targets.size > 1 and @land_by([:flat], goal))
 }
 
-// Lists the statistic's active effects, and a new one of each kind on each item that has room.
-fn Search.dials(self, stat: Stat) -> List<Dial> {
+fn Search.land_by(edit self, kinds: [BonusKind], goal: Goal) -> Bool {
+  var attempt = copy self
+  for at, target in goal.targets {
+    if attempt.sheet_with(attempt.changes, target.state).get(goal.stat) == target.wanted {
+      continue
+    }
+
+    dials = attempt.dials(goal).filter(dial => kinds.has(dial.bonus.kind))
+    attempt.record(attempt.best_change(dials, goal, at) else return false)
+  }
+
+  @changes = attempt.changes
+  true
+}
+
+fn Search.character_with(self, changes: [Change], state: State) -> Character {
+  adjusted(@character.in_state(state), changes)
+}
+
+fn Search.sheet_with(self, changes: [Change], state: State) -> Sheet {
+  select_loadout(@character_with(changes, state)).sheet(@quirks)
+}
+
+// Lists the build's own effects on the statistic that are active for any target, and a new one of
+// each kind and condition on each item that has room.
+fn Search.dials(self, goal: Goal) -> List<Dial> {
+  stat = goal.stat
   current = adjusted(@character, @changes)
+  picks = goal.targets.flat_map(target => OldModule.select(current.in_state(target.state)))
   var dials = List<Dial>()
-  for pick in OldModule.select(current) {
-    item = pick.item(current).name
+  for pick in picks.sorted_by(pick => (Int(pick.slot), pick.position)) {
+    if pick.position >= pick.item(@character).effects.size { continue }
     dials.push_unique(Dial {
-      item,
+      item: pick.item(current).name,
       position: pick.position,
       bonus: pick.bonus(current),
+      when: pick.effect(current).when,
       is_new: false,
       has_group: pick.effect(current).group is not none,
     })
   }
 
   for kind in BonusKind.all {
-    for worn in current.gear {
-      if @may_add and worn is some(item) and item.effects.size < max_effects {
-        bonus = Bonus { stat, kind, amount: 0 }
-        dials.push_unique(Dial {
-          item: item.name,
-          position: item.effects.size,
-          bonus,
-          is_new: true,
-        })
+    for when in goal.conditions() {
+      for worn in current.gear {
+        if @may_add and worn is some(item) and item.effects.size < max_effects {
+          dials.push_unique(Dial {
+            item: item.name,
+            position: item.effects.size,
+            bonus: Bonus { stat, kind, amount: 0 },
+            when,
+            is_new: true,
+          })
+        }
       }
     }
   }
@@ -122,48 +217,50 @@ fn Search.dials(self, stat: Stat) -> List<Dial> {
   dials.filter(dial => dial.bonus.stat == stat and @wearers.has(dial.item))
 }
 
-// Prefers the item that the fewest builds wear, then an effect that it already has, then a flat
-// bonus, and then the smallest difference.
-fn Search.best_change(self, dials: [Dial], wanted: Int) -> Change? {
-  var working = List<(Dial, Amount)>()
-  for dial in dials {
-    amount = @nearest_amount(dial, wanted) else continue
-    working.push((dial, amount))
-  }
+// An amount for a dial, and how many targets in a row it meets, from the first.
+type Landing { dial: Dial, amount: Amount, met: Size }
 
-  (dial, amount) = try working.min_by(
-    ((dial, amount)) => (
-      @wearer_count(dial),
-      dial.is_new,
-      dial.bonus.kind == :percent,
-      (amount - dial.bonus.amount).abs(),
+// Finds a change that meets the target at `next` and those before it, and as many after it as any
+// does. Then it prefers the item that the fewest builds wear, then an effect that it already has,
+// then a flat bonus, and then the smallest difference.
+fn Search.best_change(self, dials: [Dial], goal: Goal, next: Size) -> Change? {
+  landings = dials.filter_map(dial => @best_landing(dial, goal, next))
+  best = try landings.min_by(
+    landing => (
+      -landing.met,
+      @wearer_count(landing.dial),
+      landing.dial.is_new,
+      landing.dial.bonus.kind == :percent,
+      (landing.amount - landing.dial.bonus.amount).abs(),
     )
   )
-  dial.set_to(amount)
+  best.dial.set_to(best.amount)
 }
 
-// Returns the amount nearest to the dial's own that gives the wanted value. With wraparound on,
-// more isn't always higher, so this tries them all.
-fn Search.nearest_amount(self, dial: Dial, wanted: Int) -> Amount? {
-  stat = dial.bonus.stat
-  var trial = @trial(stat, [dial])
-  places = trial.places_of(dial)
-  if places.is_empty() { return none }
+// Of the amounts that meet the most targets, returns the nearest to the dial's own. With wraparound
+// on, more isn't always higher, so this tries them all.
+fn Search.best_landing(self, dial: Dial, goal: Goal, next: Size) -> Landing? {
+  var first = @sweep(dial, goal.stat, goal.targets[next])
+  if first.places.is_empty() { return none }
+  amounts = amounts_around(dial.bonus.amount).filter(amount => first.lands(amount))
+  if amounts.is_empty() { return none }
 
-  lowest_active = @lowest_active_amount(dial)
-  when_beaten = @sheet_with(@changes[..] + [dial.set_to(-max_amount)]).get(stat)
-  for amount in amounts_around(dial.bonus.amount) {
-    trial.set(places, amount)
-    value = if amount < lowest_active { when_beaten } else { trial.value() }
-    if value == wanted { return amount }
+  var sweeps = goal.targets.map(target => @sweep(dial, goal.stat, target))
+  var best: Landing? = none
+  for amount in amounts {
+    var met = 0
+    while met < sweeps.size and sweeps[met].lands(amount) { met += 1 }
+    if met > (best?.met else next) { best = Landing { dial, amount, met } }
+    if met == sweeps.size { break }
   }
 
-  none
+  best
 }
 
-// Finds a new flat bonus and a new percentage that give the value together, on the item that the
-// fewest builds wear.
-fn Search.new_pair(self, dials: [Dial], wanted: Int) -> List<Change>? {
+// Finds a new flat bonus and a new percentage that meet a goal's one target together, on the item
+// that the fewest builds wear.
+fn Search.new_pair(self, dials: [Dial], goal: Goal) -> List<Change>? {
+  [target] = goal.targets else return none
   amounts = amounts_around(0)
   roomy = dials.filter(
     dial => dial.is_new and dial.bonus.kind == :flat and dial.position + 1 < max_effects
@@ -171,7 +268,7 @@ fn Search.new_pair(self, dials: [Dial], wanted: Int) -> List<Change>? {
   for flat in roomy.sorted_by(dial => @wearer_count(dial)) {
     bonus = Bonus { ..flat.bonus, kind: :percent }
     percent = Dial { ..flat, position: flat.position + 1, bonus }
-    var trial = @trial(bonus.stat, [flat, percent])
+    var trial = @trial(goal.stat, target, [flat.set_to(0), percent.set_to(0)])
     flat_places = trial.places_of(flat)
     percent_places = trial.places_of(percent)
     if flat_places.is_empty() { continue }
@@ -180,7 +277,7 @@ fn Search.new_pair(self, dials: [Dial], wanted: Int) -> List<Change>? {
       trial.set(flat_places, flat_amount)
       for percent_amount in amounts {
         trial.set(percent_places, percent_amount)
-        if trial.value() == wanted {
+        if trial.value() == target.wanted {
           return [flat.set_to(flat_amount), percent.set_to(percent_amount)]
         }
       }
@@ -207,24 +304,13 @@ fn Search.wearer_count(self, dial: Dial) -> Int {
   @wearers.get(dial.item) else panic("dials are only on items that may be changed")
 }
 
-// Below this amount, a rival takes over the dial's group, and the value moves no further.
-fn Search.lowest_active_amount(self, dial: Dial) -> Amount {
-  if not dial.has_group { return -max_amount }
-  beaten_count = (2 * max_amount).partition_point(above_least => {
-    changed = adjusted(@character, @changes[..] + [dial.set_to(above_least - max_amount)])
-    not OldModule.select(changed).any(pick => dial.is_picked(pick, changed))
-  })
-
-  beaten_count - max_amount
-}
-
 fn Dial.is_picked(self, pick: Pick, character: Character) -> Bool {
   pick.position == @position and pick.item(character).name == @item
 }
 
 fn Dial.set_to(self, amount: Amount) -> Change {
   action: Action = if @is_new {
-    :add(Bonus { ..@bonus, amount }, :always)
+    :add(Bonus { ..@bonus, amount }, @when)
   } else {
     :retune(@position, amount)
   }
@@ -243,23 +329,22 @@ fn Search.record(edit self, change: Change) {
   if adjusted(@character, [change]) != @character { @changes.push(change) }
 }
 
-// One statistic's active bonuses, on which amounts can be tried without asking the old module.
+// One statistic's active bonuses in one state, on which amounts can be tried without asking the old
+// module.
 type Trial {
   character: Character,
   quirks: Quirks,
   stat: Stat,
-  start: Int,
+  target: Target,
   picks: List<Pick>,
   bonuses: List<Bonus>,  // one for each pick
 }
 
-// Any of these dials that's new is added, with an amount of 0.
-fn Search.trial(self, stat: Stat, dials: [Dial]) -> Trial {
-  character = adjusted(@character, @changes + dials.map(dial => dial.set_to(dial.bonus.amount)))
-  start = starting_value(stat, character.base, select_loadout(character).sheet(@quirks), @quirks)
+fn Search.trial(self, stat: Stat, target: Target, further: [Change]) -> Trial {
+  character = @character_with(@changes + further, target.state)
   picks = OldModule.select(character).filter(pick => pick.effect(character).stat == stat)
   bonuses = picks.map(pick => pick.bonus(character))
-  Trial { character, quirks: @quirks, stat, start, picks, bonuses }
+  Trial { character, quirks: @quirks, stat, target, picks, bonuses }
 }
 
 // A ring on both hands is active twice, and an item that doesn't work isn't active at all.
@@ -276,4 +361,38 @@ fn Trial.set(edit self, places: [Int], amount: Amount) {
   for at in places { @bonuses[at].amount = amount }
 }
 
-fn Trial.value(self) -> Int { stack(@stat, @start, @bonuses, @quirks) }
+fn Trial.value(self) -> Int { stack(@stat, @target.start, @bonuses, @quirks) }
+
+// A trial of one dial. Below `lowest_active`, a rival takes over its group, and the value moves no
+// further.
+type Sweep {
+  trial: Trial,
+  places: List<Int>,
+  lowest_active: Amount = -max_amount,
+  lands_when_beaten: Bool = false,
+}
+
+// It starts from the highest amount, since a dial that's beaten in this state may take over.
+fn Search.sweep(self, dial: Dial, stat: Stat, target: Target) -> Sweep {
+  trial = @trial(stat, target, [dial.set_to(max_amount)])
+  places = trial.places_of(dial)
+  if not dial.has_group or places.is_empty() { return Sweep { trial, places } }
+
+  beaten_count = (2 * max_amount).partition_point(above_least => {
+    @trial(stat, target, [dial.set_to(above_least - max_amount)]).places_of(dial).is_empty()
+  })
+
+  when_beaten = @trial(stat, target, [dial.set_to(-max_amount)]).value()
+  Sweep {
+    trial,
+    places,
+    lowest_active: beaten_count - max_amount,
+    lands_when_beaten: when_beaten == target.wanted,
+  }
+}
+
+fn Sweep.lands(edit self, amount: Amount) -> Bool {
+  if amount < @lowest_active { return @lands_when_beaten }
+  @trial.set(@places, amount)
+  @trial.value() == @trial.target.wanted
+}

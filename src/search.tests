@@ -21,7 +21,13 @@ fn build(gear: [(Slot, Item)]) -> Build { Build { name: "Ann", character: wearin
 
 // Restores the first build.
 fn changes_for(builds: [Build], kept: [Text] = []) -> List<Change> {
-  recheck(builds, 0, find_changes(builds, 0, all_off, kept), all_off, :every_state).changes
+  recheck(
+    builds,
+    0,
+    find_changes(builds, 0, all_off, :every_state, kept),
+    all_off,
+    :every_state,
+  ).changes
 }
 
 fn retune(name: Name, position: Size, amount: Amount) -> Change {
@@ -33,10 +39,10 @@ fn add_mana(name: Name, amount: Amount) -> Change {
 }
 
 fn expect_each_is_needed(character: Character, changes: [Change], quirks: Quirks) {
-  original = model.sheet(character, all_on)
-  expect model.sheet(adjusted(character, changes), quirks) == original
+  original = model.sheets(character, all_on)
+  expect model.sheets(adjusted(character, changes), quirks) == original
   for at in 0..changes.size {
-    expect model.sheet(adjusted(character, changes[..at] + changes[at + 1..]), quirks) != original
+    expect model.sheets(adjusted(character, changes[..at] + changes[at + 1..]), quirks) != original
   }
 }
 
@@ -61,7 +67,7 @@ test "kept items and items that don't work aren't changed" {
   crown = Item { ..named("Crown", []), level: 99 }
   builds = [build([(:head, crown), (:left_ring, band()), (:feet, named("Boots", []))])]
   expect changes_for(builds, ["Band"]) == [add_mana("Boots", -256)]
-  expect changes_for(builds, ["Band", "Boots"]) fails Stuck { stat: :mana }
+  expect changes_for(builds, ["Band", "Boots"]) fails Stuck { stat: :mana, .. }
 }
 
 test "a ring on both hands counts twice" {
@@ -81,7 +87,7 @@ test "an effect is raised until it wraps if lowering it would lose its group" {
   hat = named("Hat", [percent(:mana, 100), Effect { ..flat(:mana, 10), group: "aura" }])
   ring = with_room_for(0, named("Band", [Effect { ..flat(:mana, 12), group: "aura" }]))
   builds = [build([(:head, hat), (:left_ring, ring)])]
-  expect find_changes(builds, 0, Quirks { ..all_on, order: false }, ["Hat"])
+  expect find_changes(builds, 0, Quirks { ..all_on, order: false }, :every_state, ["Hat"])
     == [retune("Band", 0, 134)]
 }
 
@@ -129,10 +135,10 @@ test "an effect that was weakened on the way is put back if that made no differe
 
 test "a build that wears nothing can't be restored" {
   builds = [Build { name: "Ann", character: wearing([], 200) }]
-  expect changes_for(builds) fails Stuck { stat: :health }
+  expect changes_for(builds) fails Stuck { stat: :health, .. }
 }
 
-test "a build with room for new effects is always restored, whichever quirks are off" {
+test "a build with room for new effects is always restored as it was saved, whichever quirks are off" {
   var rng = random.new(3)
   reach = each(3, 60, 999)
   quirks = Quirks { wrap: each(true, false), rounding: each(true, false), order: each(true, false) }
@@ -141,8 +147,9 @@ test "a build with room for new effects is always restored, whichever quirks are
     character.gear[Int(Slot.head)] = named("Hat", [])
     character.gear[Int(Slot.body)] = named("Coat", [])
     builds = [Build { name: "Ann", character }]
-    changes = find_changes(builds, 0, quirks, [])
-    expect recheck(builds, 0, changes, quirks, :only(character.state())).affected == []
+    scope = Scope.only(character.state())
+    changes = find_changes(builds, 0, quirks, scope, [])
+    expect recheck(builds, 0, changes, quirks, scope).affected == []
     expect changes.all(change => adjusted(character, [change]) != character)
     if quirks == all_on { expect changes == [] }
   }
@@ -152,15 +159,17 @@ test "a build with room for new effects is always restored, whichever quirks are
 test "changes that are found pass the recheck, and leave the kept items alone" (
   seed: u32,
   quirks: Quirks,
+  as_saved: Bool,
 ) {
   var rng = random.new(seed)
   reach = [3, 60, 999][rng.below(3)]
   generated = random_game(edit rng, reach)
   kept = rng.sample(generated.items.keys(), 4)
   chosen = rng.below(generated.builds.size)
-  changes = find_changes(generated.builds, chosen, quirks, kept) catch _ { return }
   character = generated.builds[chosen].character
-  expect recheck(generated.builds, chosen, changes, quirks, :only(character.state())) succeeds
+  scope: Scope = if as_saved { :only(character.state()) } else { :every_state }
+  changes = find_changes(generated.builds, chosen, quirks, scope, kept) catch _ { return }
+  expect recheck(generated.builds, chosen, changes, quirks, scope) succeeds
   expect changes.all(change => character.wears(change.item) and not kept.has(change.item))
 }
 
@@ -199,8 +208,14 @@ test "where one amount gives the value, the search sets just one, and no farther
     wanted = model.sheet(changed, quirks).get(stat)
     if wanted == model.sheet(character, quirks).get(stat) { continue }
 
-    var search = Search { character, quirks, wearers: Map.of_pairs([(worn.name, 1)]) }
-    search.restore(stat, wanted)
+    var search = Search {
+      character,
+      quirks,
+      scope: :every_state,
+      wearers: Map.of_pairs([(worn.name, 1)]),
+    }
+
+    search.restore(search.goal(stat, [wanted; 4]))
     expect model.sheet(adjusted(character, search.changes), quirks).get(stat) == wanted
     expect search.changes.size == 1
     :retune(position, amount) = search.changes[0].action else panic("an effect was added")
@@ -228,8 +243,14 @@ test "where a new flat bonus and a new percentage give the value, the search rea
 
       // Every other item is kept.
       wanted = model.sheet(planted, quirks).get(:mana)
-      var search = Search { character, quirks, wearers: Map.of_pairs([("Charm", 1)]) }
-      search.restore(:mana, wanted)
+      var search = Search {
+        character,
+        quirks,
+        scope: :every_state,
+        wearers: Map.of_pairs([("Charm", 1)]),
+      }
+
+      search.restore(search.goal(:mana, [wanted; 4]))
       expect model.sheet(adjusted(character, search.changes), quirks).get(:mana) == wanted
       expect search.changes.all(change => change.item == "Charm")
     }
@@ -251,7 +272,13 @@ test "a build with a flat bonus or room for each statistic is restored, whoever 
 
     ann = Build { name: "Ann", character: wearing(gear, u8(rng.below(256))) }
     builds = [ann, build(rng.sample(gear, 2))]
-    expect recheck(builds, 0, find_changes(builds, 0, quirks, []), quirks, :every_state) succeeds
+    expect recheck(
+      builds,
+      0,
+      find_changes(builds, 0, quirks, :every_state, []),
+      quirks,
+      :every_state,
+    ) succeeds
   }
 }
 
@@ -261,7 +288,7 @@ test "leaving out any one of the changes misses the old sheet" {
   quirks = Quirks { wrap: false, rounding: each(true, false), order: each(true, false) }
   for _ in 0..50 {
     character = crowded_character(edit rng, 999)
-    changes = find_changes([Build { name: "Ann", character }], 0, quirks, [])
+    changes = find_changes([Build { name: "Ann", character }], 0, quirks, :every_state, [])
     expect_each_is_needed(character, changes, quirks)
   }
 }
