@@ -776,6 +776,7 @@ fn restore_by_hand(saved: Game, chosen: Int, mod: Mod, as_saved: Bool) -> List<T
 
 test "the printed changes restore the build, and affect just those listed, whichever quirks are off"
     with scenarios {
+  set_time_limit(120s)
   mod = each(mods)
   as_saved = each(true, false)
   var rng = random.new(9), lines = List<Text>()

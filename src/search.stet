@@ -1,7 +1,7 @@
 // Searches for item changes that give a build its old sheet back. Nothing here is trusted, since
 // the answer goes through `adjustments.recheck`.
 
-part trials
+part combinations, trials
 
 import ./adjustments { Action, Change, Scope, adjusted }
 import ./equipment {
@@ -132,24 +132,28 @@ fn Search.restore_without_adding(edit self, goal: Goal) {
   @changes = attempt.changes
 }
 
-// One change is usually enough, or one for each target. But large bonuses can make every change
-// skip over a value or fall short of it, so those are weakened, by ever larger steps, until the
-// changes land. If nothing is left to weaken, as when they're on kept items, it takes a pair of new
-// effects.
+// One change is usually enough, or one for each target, and four targets may take a percentage too.
+// But large bonuses can make every change skip over a value or fall short of it, so those are
+// weakened, by ever larger steps, until the changes land. If nothing is left to weaken, as when
+// they're on kept items, it takes flat bonuses and a percentage together.
+//
+// For two targets that comes last, so that with nothing kept they need room for just two effects.
 fn Search.restore(edit self, goal: Goal) {
+  if @land(goal) or (goal.targets.size == 4 and @combine(goal)) { return }
+
   var step = 1
-  while not @land(goal) {
+  loop {
     dials = @dials(goal)
     nonzero = dials.filter(dial => dial.bonus.amount != 0)
-    largest = nonzero.max_by(dial => dial.bonus.amount.abs()) else {
-      pair = @new_pair(dials, goal) else fail Stuck { stat: goal.stat, scope: @scope }
-      return @changes.append(pair)
-    }
-
+    largest = nonzero.max_by(dial => dial.bonus.amount.abs()) else break
     amount = largest.bonus.amount
     @record(largest.set_to(amount.sign() * max(amount.abs() - step, 0)))
     step = min(2 * step, max_amount)
+    if @land(goal) { return }
   }
+
+  if goal.targets.size > 1 and @combine(goal) { return }
+  @changes.append(@new_pair(@dials(goal), goal) else fail Stuck { stat: goal.stat, scope: @scope })
 }
 
 // Meets the goal with at most one change for each target, or else changes nothing. A percentage
@@ -279,7 +283,7 @@ fn Search.new_pair(self, dials: [Dial], goal: Goal) -> List<Change>? {
       trial.set(flat_places, flat_amount)
       for percent_amount in amounts {
         trial.set(percent_places, percent_amount)
-        if trial.value() == target.wanted {
+        if trial.is_met() {
           return [flat.set_to(flat_amount), percent.set_to(percent_amount)]
         }
       }
@@ -289,10 +293,10 @@ fn Search.new_pair(self, dials: [Dial], goal: Goal) -> List<Change>? {
   none
 }
 
-// Lists every other amount, with the nearest first.
-fn amounts_around(center: Amount) -> List<Amount> {
+// Lists the other amounts within reach, with the nearest first.
+fn amounts_around(center: Amount, reach: Int = 2 * max_amount) -> List<Amount> {
   var amounts = List<Amount>()
-  for distance in 1..=2 * max_amount {
+  for distance in 1..=reach {
     for direction in [-1, 1] {
       amount = Amount.of(center + direction * distance) else continue
       amounts.push(amount)

@@ -161,6 +161,7 @@ test "changes that are found pass the recheck, and leave the kept items alone" (
   quirks: Quirks,
   as_saved: Bool,
 ) {
+  set_time_limit(120s)
   var rng = random.new(seed)
   reach = [3, 60, 999][rng.below(3)]
   generated = random_game(edit rng, reach)
@@ -291,4 +292,65 @@ test "leaving out any one of the changes misses the old sheet" {
     changes = find_changes([Build { name: "Ann", character }], 0, quirks, :every_state, [])
     expect_each_is_needed(character, changes, quirks)
   }
+}
+
+fn only(when: Condition, effect: Effect) -> Effect { Effect { ..effect, when } }
+
+test "a percentage makes up for rounding that shows only when wounded at night" {
+  // The old mana is 56, 57, 100 and 101. Without the quirks, the last is 103.
+  ring = named("Band", [only(:wounded, percent(:mana, 3)), only(:night, flat(:mana, 44))])
+  builds = [build([(:left_ring, ring), (:feet, named("Boots", []))])]
+  changes = changes_for(builds, ["Band"])
+  expect changes.any(change => change.action is :add(Bonus { kind: :percent, .. }, _))
+  expect_each_is_needed(builds[0].character, changes, all_off)
+}
+
+test "a wound that lowers a statistic by day and raises it at night is beyond the search" {
+  // The old mana is 56, 6, 26 and 232, of which the last has wrapped.
+  ring = named("Band", [only(:wounded, flat(:mana, -50)), only(:night, flat(:mana, -30))])
+  builds = [build([(:left_ring, ring), (:feet, named("Boots", []))])]
+  expect changes_for(builds, ["Band"]) fails Stuck { stat: :mana, .. }
+}
+
+test "kept percentages by day and by night are made up for together" {
+  ring =
+    named("Band", [percent(:mana, 200), only(:day, flat(:mana, 82)), only(:night, flat(:mana, 7))])
+  builds = [build([(:left_ring, ring), (:feet, named("Boots", []))])]
+  expect_each_is_needed(builds[0].character, changes_for(builds, ["Band"]), all_off)
+}
+
+// Returns a character whose items each have up to three modest effects, some with a condition.
+fn ordinary_character(edit rng: random.Rng) -> Character {
+  var gear = List<(Slot, Item)>()
+  for slot in rng.sample(Slot.all, 6) {
+    var effects = List<Effect>()
+    for _ in 0..rng.between(0, 3) {
+      effects.push(Effect {
+        stat: Stat.all[rng.below(9)],
+        kind: BonusKind.all[rng.below(2)],
+        amount: rng.between(-10, 40),
+        when: if rng.chance(0.4) { :always } else { Condition.all[rng.below(4)] },
+      })
+    }
+
+    gear.push((slot, named(slot.name, effects)))
+  }
+
+  wearing(gear, u8(rng.between(10, 100)))
+}
+
+test "at least 147 of 150 ordinary builds are restored in every state" {
+  set_time_limit(120s)
+  var rng = random.new(14), refused = 0
+  for _ in 0..150 {
+    character = ordinary_character(edit rng)
+    changes = changes_for([Build { name: "Ann", character }]) catch Stuck(_) {
+      refused += 1
+      continue
+    }
+
+    expect_each_is_needed(character, changes, all_off)
+  }
+
+  expect refused <= 3
 }

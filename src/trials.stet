@@ -36,6 +36,8 @@ fn Trial.set(edit self, places: [Int], amount: Amount) {
 
 fn Trial.value(self) -> Int { stack(@stat, @target.start, @bonuses, @quirks) }
 
+fn Trial.is_met(self) -> Bool { @value() == @target.wanted }
+
 // A trial of one dial. Below `lowest_active`, a rival takes over its group, and the value moves no
 // further.
 type Sweep {
@@ -55,17 +57,12 @@ fn Search.sweep(self, dial: Dial, stat: Stat, target: Target) -> Sweep {
     @trial(stat, target, [dial.set_to(above_least - max_amount)]).places_of(dial).is_empty()
   })
 
-  when_beaten = @trial(stat, target, [dial.set_to(-max_amount)]).value()
-  Sweep {
-    trial,
-    places,
-    lowest_active: beaten_count - max_amount,
-    lands_when_beaten: when_beaten == target.wanted,
-  }
+  lands_when_beaten = @trial(stat, target, [dial.set_to(-max_amount)]).is_met()
+  Sweep { trial, places, lowest_active: beaten_count - max_amount, lands_when_beaten }
 }
 
 fn Sweep.lands(edit self, amount: Amount) -> Bool {
   if amount < @lowest_active { return @lands_when_beaten }
   @trial.set(@places, amount)
-  @trial.value() == @trial.target.wanted
+  @trial.is_met()
 }
