@@ -354,3 +354,95 @@ test "at least 147 of 150 ordinary builds are restored in every state" {
 
   expect refused <= 3
 }
+
+test "one change for a statistic beats two on an item that fewer builds wear" {
+  // Mana wraps once in every state, but the Hat's effects can each mend only half of them.
+  hat = with_room_for(0, named("Hat", [only(:day, flat(:mana, 1)), only(:night, flat(:mana, 2))]))
+  builds = [build([(:head, hat), (:left_ring, band())]), build([(:left_ring, band())])]
+  expect changes_for(builds) == [retune("Band", 0, -46)]
+}
+
+test "two changes prefer the item that fewer builds wear, and then effects that it has" {
+  ring = named("Band", [only(:day, flat(:mana, 210)), only(:night, flat(:mana, 500))])
+  ann = build([(:head, named("Hat", [])), (:left_ring, ring)])
+  expect changes_for([ann]) == [retune("Band", 0, -46), retune("Band", 1, -12)]
+  expect changes_for([ann, build([(:left_ring, ring)])]).map(change => change.item)
+    == ["Hat", "Hat"]
+}
+
+// The values to find are those that a random change gives, so there's always an answer.
+test "where one change gives the values in all four states, the search makes just one" {
+  var rng = random.new(15)
+  reach = each(3, 60, 999)
+  quirks = Quirks { wrap: each(true, false), rounding: each(true, false), order: each(true, false) }
+  for _ in 0..40 {
+    var character = crowded_character(edit rng, reach)
+    for edit worn in character.gear {
+      if edit worn is some(item) {
+        for edit effect in item.effects { effect.when = Condition.all[rng.below(4)] }
+      }
+    }
+
+    active = model.in_every_state(character).flat_map(moment => model.active(moment))
+    placed = active[rng.below(active.size)]
+    amount = rng.between(-reach, reach)
+    action: Action = if rng.chance(0.5) {
+      :retune(placed.position, amount)
+    } else {
+      :add(Bonus { stat: :mana, kind: placed.effect.kind, amount }, Condition.all[rng.below(4)])
+    }
+
+    planted = Change { item: placed.slot.name, action }
+    wanted = mana_in_every_state(adjusted(character, [planted]), quirks)
+    wearers: Map<Text, Int> = Map.of_pairs([(planted.item, 1)])
+    var search = Search { character, quirks, scope: :every_state, wearers }
+    search.restore(search.goal(:mana, wanted))
+    expect mana_in_every_state(adjusted(character, search.changes), quirks) == wanted
+    expect search.changes.size <= 1
+  }
+}
+
+fn mana_in_every_state(character: Character, quirks: Quirks) -> List<Int> {
+  model.sheets(character, quirks).map(sheet => sheet.get(:mana))
+}
+
+test "a build with no conditional effect gets the same changes as it does as it was saved" {
+  var rng = random.new(16)
+  quirks = Quirks { wrap: each(true, false), rounding: each(true, false), order: each(true, false) }
+  for reach in [60, 300, 999] {
+    character = Character { ..crowded_character(edit rng, reach), is_night: true, is_wounded: true }
+    builds = [Build { name: "Ann", character }]
+    expect find_changes(builds, 0, quirks, :every_state, [])
+      == find_changes(builds, 0, quirks, :only(character.state()), [])
+  }
+}
+
+// Every other item is full, mostly of percentages, so nearly every statistic needs new effects. An
+// empty ring on both hands can't add an odd amount.
+test "a build with three items with no effects, and no wounded effect, is always restored" {
+  set_time_limit(120s)
+  var rng = random.new(17)
+  ring_slots: List<Slot> = each([Slot.left_ring], [Slot.left_ring, Slot.right_ring])
+  quirks = Quirks { wrap: each(true, false), rounding: each(true, false), order: each(true, false) }
+  for reach in [20, 300, 999] {
+    var character = random_character(edit rng, reach)
+    for at, slot in Slot.all {
+      effects = List.filled_by(max_effects, _ => Effect {
+        stat: Stat.all[rng.below(9)],
+        kind: if rng.chance(0.8) { :percent } else { :flat },
+        amount: rng.between(-reach, reach),
+        when: Condition.all[rng.below(3)],
+        group: if rng.chance(0.2) { "aura" } else { none },
+      })
+
+      character.gear[at] = named(slot.name, effects)
+    }
+
+    character.gear[Int(Slot.head)] = named("Hat", [])
+    character.gear[Int(Slot.feet)] = named("Boots", [])
+    for slot in ring_slots { character.gear[Int(slot)] = named("Band", []) }
+    builds = [Build { name: "Ann", character }, build([(:left_ring, named("Band", []))])]
+    changes = find_changes(builds, 0, quirks, :every_state, [])
+    expect model.sheets(adjusted(character, changes), quirks) == model.sheets(character, all_on)
+  }
+}
