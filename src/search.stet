@@ -5,7 +5,7 @@ part combinations, trials
 
 import ./adjustments { Action, Change, Scope, adjusted }
 import ./equipment {
-  Amount, BonusKind, Character, Condition, Item, Sheet, Stat, State, Variation, max_amount,
+  Amount, BonusKind, Character, Condition, Item, Sheet, Slot, Stat, State, Variation, max_amount,
   max_effects, states,
 }
 import ./game { Build }
@@ -22,6 +22,7 @@ type Search {
   wearers: Map<Text, Int>,  // for each item that may be changed, how many builds wear it
   changes: List<Change> = [],
   may_add: Bool = true,
+  ring_to_fill: Text? = none,  // one on both hands, whose room is used before the others'
 }
 
 // What one statistic has to come to. States that are alike for it share a target.
@@ -58,8 +59,17 @@ pub fn find_changes(
   // The changes that it prefers may use up room that a later statistic needs.
   originals = states.map(state => OldModule.sheet(character.in_state(state)))
   (copy search).changes_for_sheets(originals, saves_room: false) catch _ {
-    search.changes_for_sheets(originals, saves_room: true)
+    (copy search).changes_for_sheets(originals, saves_room: true) catch stuck {
+      search.ring_to_fill = search.ring_on_both_hands() else fail stuck
+      search.changes_for_sheets(originals, saves_room: false) catch _ { fail stuck }
+    }
   }
+}
+
+fn Search.ring_on_both_hands(self) -> Text? {
+  left = try @character.gear[Int(Slot.left_ring)]
+  right = try @character.gear[Int(Slot.right_ring)]
+  if left.name == right.name and @wearers.has(left.name) { left.name } else { none }
 }
 
 // A statistic never feeds an earlier one, so each stays restored while the next is worked on.
@@ -127,7 +137,8 @@ fn Goal.conditions(self) -> List<Condition> {
 
 // Changes nothing if the existing effects aren't enough.
 fn Search.restore_without_adding(edit self, goal: Goal) {
-  var attempt = Search { ..self, may_add: false }
+  var attempt = copy self
+  attempt.may_add = false
   attempt.restore(goal) catch _ { return }
   @changes = attempt.changes
 }
@@ -159,17 +170,39 @@ fn Search.restore(edit self, goal: Goal) {
 // Meets the goal with at most one change for each target, or else changes nothing. A percentage
 // that suits one target can put the next out of reach, so a second try leaves percentages alone.
 fn Search.land(edit self, goal: Goal) -> Bool {
-  @land_by(BonusKind.all, goal) or (goal.targets.size > 1 and @land_by([:flat], goal))
+  if goal.targets.size == 2 and @ring_to_fill is some(ring) and @has_room(ring) {
+    return @land_with_ring(ring, goal)
+  }
+
+  @land_by(goal, (_, _) => true)
+    or (goal.targets.size > 1 and @land_by(goal, (_, dial) => dial.bonus.kind == :flat))
 }
 
-fn Search.land_by(edit self, kinds: [BonusKind], goal: Goal) -> Bool {
+fn Search.has_room(self, name: Str) -> Bool {
+  adjusted(@character, @changes).item_named(name) is some(item) and item.effects.size < max_effects
+}
+
+// A ring on both hands adds only even amounts, but one of two new flat bonuses can always be even.
+// If the first target's isn't, then the second's is, or else the difference between them is.
+fn Search.land_with_ring(edit self, ring: Str, goal: Goal) -> Bool {
+  if @land_by(goal, (at, dial) => dial.is_new_flat() and (at > 0 or dial.item == ring)) {
+    return true
+  }
+
+  [Condition.day, Condition.always].any(when => @land_by(goal, (at, dial) => {
+    dial.is_new_flat() and if at == 0 { dial.when == when } else { dial.item == ring }
+  }))
+}
+
+// `allows` says whether a dial may be set for the target at that position.
+fn Search.land_by(edit self, goal: Goal, allows: fn(Int, Dial) -> Bool) -> Bool {
   var attempt = copy self
   for at, target in goal.targets {
     if attempt.sheet_with(attempt.changes, target.state).get(goal.stat) == target.wanted {
       continue
     }
 
-    dials = attempt.dials(goal).filter(dial => kinds.has(dial.bonus.kind))
+    dials = attempt.dials(goal).filter(dial => allows(at, dial))
     attempt.record(attempt.best_change(dials, goal, at) else return false)
   }
 
@@ -268,9 +301,7 @@ fn Search.best_landing(self, dial: Dial, goal: Goal, next: Size) -> Landing? {
 fn Search.new_pair(self, dials: [Dial], goal: Goal) -> List<Change>? {
   [target] = goal.targets else return none
   amounts = amounts_around(0)
-  roomy = dials.filter(
-    dial => dial.is_new and dial.bonus.kind == :flat and dial.position + 1 < max_effects
-  )
+  roomy = dials.filter(dial => dial.is_new_flat() and dial.position + 1 < max_effects)
   for flat in roomy.sorted_by(dial => @wearer_count(dial)) {
     bonus = Bonus { ..flat.bonus, kind: :percent }
     percent = Dial { ..flat, position: flat.position + 1, bonus }
@@ -309,6 +340,8 @@ fn amounts_around(center: Amount, reach: Int = 2 * max_amount) -> List<Amount> {
 fn Search.wearer_count(self, dial: Dial) -> Int {
   @wearers.get(dial.item) else panic("dials are only on items that may be changed")
 }
+
+fn Dial.is_new_flat(self) -> Bool { @is_new and @bonus.kind == :flat }
 
 fn Dial.is_picked(self, pick: Pick, character: Character) -> Bool {
   pick.position == @position and pick.item(character).name == @item

@@ -446,3 +446,42 @@ test "a build with three items with no effects, and no wounded effect, is always
     expect model.sheets(adjusted(character, changes), quirks) == model.sheets(character, all_on)
   }
 }
+
+test "a ring on both hands takes its share of new effects, if the other items would run out" {
+  // Every statistic needs a new effect by day and another by night, and defense's are odd.
+  by_day = [238, 230, 113, 118, 356, 301, 317, 208, 308]
+  by_night = [398, 365, 335, 308, 190, 283, 87, 337, 397]
+  var effects = List<Effect>()
+  for at, stat in Stat.all {
+    group: Name? = if stat == :defense { "aura" } else { none }
+    effects.push(Effect { ..percent(stat, by_day[at]), when: :day, group })
+    effects.push(Effect { ..percent(stat, by_night[at]), when: :night, group })
+  }
+
+  shared: List<(Slot, Item)> = [
+    (:weapon, named("Sword", effects[..8])),
+    (:shield, named("Shield", effects[8..16])),
+    (:body, with_room_for(0, named("Coat", effects[16..]))),
+    (:left_ring, named("Band", [])),
+    (:right_ring, named("Band", [])),
+  ]
+  gear = shared + [(Slot.head, named("Hat", [])), (Slot.feet, named("Boots", []))]
+  base = equipment.Attributes { might: 204, agility: 216, vigor: 223, wit: 232 }
+  character = Character { ..wearing(gear), base }
+  quirks = Quirks { ..all_off, rounding: true }
+  builds = [Build { name: "Ann", character }, build(shared)]
+  expect_each_is_needed(character, find_changes(builds, 0, quirks, :every_state, []), quirks)
+}
+
+test "with a ring on both hands, any values by day and night take just one other effect" {
+  ring = named("Band", [])
+  character = wearing([(:head, named("Hat", [])), (:left_ring, ring), (:right_ring, ring)], 32)
+  wearers: Map<Text, Int> = Map.of_pairs([("Hat", 1), ("Band", 2)])
+  quirks = Quirks { ..all_on, wrap: each(true, false), order: false }
+  (day, night) = (each(0, 55, 56, 254, 255), each(1, 2, 253))
+  var search = Search { character, quirks, scope: :every_state, wearers, ring_to_fill: "Band" }
+  search.restore(search.goal(:mana, [day, day, night, night]))
+  expect mana_in_every_state(adjusted(character, search.changes), quirks)
+    == [day, day, night, night]
+  expect search.changes.count(change => change.item == "Hat") <= 1
+}
