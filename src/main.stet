@@ -104,8 +104,18 @@ fn report_error(exit_code: u8, message: Str) -> u8 {
   io.report(exit_code, "bonuses: {system.unquoted_line(message)}")
 }
 
+// Returns the exit code. All output goes through here, so that losing any of it gives 3.
+fn print(text: Str) -> u8 {
+  io.write_stdout(text) catch e { return report_error(3, "the output is incomplete: {e}") }
+  0
+}
+
 fn main() -> u8 {
-  command = cli.read<Command>("bonuses") catch e { return cli.report(e) }
+  command = cli.read<Command>("bonuses", prints_help: false) catch e {
+    if e.reason != :help { return cli.report(e) }
+    return print(e.help.map(line => "{line}\n").join(""))
+  }
+
   report = run(command) catch e {
     return match e {
       io.Error(error) => report_error(2, "{error}")
@@ -119,6 +129,5 @@ fn main() -> u8 {
     }
   }
 
-  io.write_stdout(report) catch e { return report_error(3, "the output is incomplete: {e}") }
-  0
+  print(report)
 }
