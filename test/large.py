@@ -67,6 +67,27 @@ def test_largest():
     assert "Rechecked" in run("restore", "large.json", "build9999", "--off", "all")
 
 
+# Every full item has conditional effects. build0 wears three empty items and no wounded effect, so
+# it has to be restored.
+def test_largest_with_conditions():
+    game = make_game(build_count=10_000, items_per_kind=3)
+    for item in game["items"]:
+        item["effects"][0]["when"] = rng.choice(["day", "night"])
+    for slot in ["head", "body", "feet"]:
+        game["items"].append({"name": f"plain_{slot}", "kind": slot})
+        game["builds"][0]["wears"][slot] = f"plain_{slot}"
+    for item in game["items"]:
+        if "effects" in item and item["name"] not in game["builds"][0]["wears"].values():
+            item["effects"][1]["when"] = "wounded"
+
+    save("states.json", game)
+    assert run("survey", "states.json").count("  build") == 10_000
+    assert "build0 (night) " in run("compare", "states.json", "build0")
+    report = run("restore", "states.json", "build0", "--off", "all")
+    assert "match the old module in every state." in report
+    assert report.count(" (night, wounded) ") > 1_000
+
+
 def test_printed_changes():
     game = make_game(build_count=30, items_per_kind=20)
     save("before.json", game)
@@ -101,3 +122,4 @@ def test_impossible():
 test_largest()
 test_impossible()
 test_printed_changes()
+test_largest_with_conditions()
