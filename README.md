@@ -21,36 +21,59 @@ folder tmp/main.foreign beside it.
     tmp/main compare examples/game.json Duelist             # its sheets with each quirk off
     tmp/main sheet examples/game.json Duelist --off order   # one sheet, and its active effects
 
-`--off` takes a quirk or `all`, and can be repeated. `restore` proposes item changes, and leaves
-alone any item that you name with `--keep`. It never writes to the game file.
+A build is its character in all four **states**, day or night, unhurt or wounded, at its saved
+level. Only `sheet` shows just the state that was saved. `survey` says `yes` if switching a quirk
+off changes the sheet in any state, and otherwise `hidden` if it does once another quirk is off.
+
+`--off` takes a quirk or `all`, and can be repeated. `restore` proposes item changes that give the
+old sheet back in every state, and leaves alone any item that you name with `--keep`. It never
+writes to the game file.
 
     $ tmp/main restore examples/game.json Duelist --off all --keep Rapier
     With every quirk off, these changes restore Duelist:
       Ring of Fury  effect 1  +50% might -> +34% might
 
-    Rechecked: all of Duelist's statistics match the old module.
+    Rechecked: all of Duelist's statistics match the old module in every state.
     They also affect 1 other build:
 
-    Berserker  old  fixed   adjusted
-      might     20    276  246 (-30)
-      health   130    258  243 (-15)
-      attack    28    268  240 (-28)
+    Berserker (unhurt)   old  fixed   adjusted
+      might               20    276  246 (-30)
+      health             130    258  243 (-15)
+      attack              23    215  192 (-23)
+    Berserker (wounded)  old  fixed   adjusted
+      might               20    276  246 (-30)
+      health             130    258  243 (-15)
+      attack              28    268  240 (-28)
 
-An item's effects are numbered from 1. A `new effect` has no condition or group, and its number puts
-it after the item's other effects, which matters while `order` is on.
+An item's effects are numbered from 1. A `new effect` has no group, and may have a condition, as in
+`-256 mana when night`. Its number puts it after the item's other effects, which matters while
+`order` is on.
 
-`fixed` is the value with the quirks off, and `adjusted` is that after the changes. The search takes
-one statistic at a time, and prefers the items that the fewest builds wear. It can miss an answer if
-the items that it may change are short of room for new effects, as when two rivals in a group both
-have to go below 0. It can also miss one if kept items have more bonuses or penalties than one new
-flat bonus and one new percentage can make up for.
+`fixed` is the value with the quirks off, and `adjusted` is that after the changes. This table and
+`compare` show a block for each state. A heading names only the parts of the state that make a
+difference to that build's rows, and a block with no rows is left out.
 
-Every command takes a build as it was saved: at its level, by day or night, and wounded or not.
-Changes that restore it at night may not suit it by day, so save a build for each state that you
-care about, and `restore` will list those that it affects.
+With `--as-saved`, `restore` gives the old sheet back only in the state that was saved, so changes
+that suit a build at night may ruin it by day. Other builds are still checked in every state.
 
-The exit code is 1 if `restore` finds nothing, 2 for bad input, and 3 if a report couldn't be
-written.
+The exit code is 1 if `restore` finds nothing, 2 for bad input, and 3 if the output was lost.
+
+### What the search can miss
+
+The search takes one statistic at a time, and prefers the items that the fewest builds wear. With
+nothing kept, it always succeeds for a build that wears three different working items with no
+effects, and no `wounded` effect. Otherwise it can miss an answer in these cases:
+
+- A statistic varies both by time and by wounds, and it takes more than flat bonuses and one
+  percentage to match all four states. The usual cause is wraparound in some states only, so that a
+  wound raises the old value by day and lowers it at night. About 1 ordinary build in 40 is refused
+  for this, and more if its statistics are often near 255.
+- Such a statistic has to be 0 in some state, or needs a percentage that leaves little of it. Then
+  many amounts suit one state, and the search tries only a few of them on the others.
+- The items that it may change are short of room for new effects, as when two rivals in a group
+  both have to go below 0. One statistic can take four new effects.
+- Kept items have more bonuses or penalties than new flat bonuses, one for each condition, and one
+  new percentage can make up for.
 
 ## The game
 
@@ -100,21 +123,26 @@ character can have. The proofs start from the effects that the C module selected
   percentage. `wrap` changes nothing if, without it, the start and the flat bonuses stay within a
   byte at each step, and the statistic ends from 1 to 255. With `wrap` off, `rounding` moves it by
   at most 1 for each percentage.
-- A build is classed as not depending on a quirk exactly when switching it off changes nothing,
-  whichever other quirks are on.
+- A build is classed as not depending on a quirk exactly when switching it off changes nothing for
+  any of its four sets of active effects, whichever other quirks are on. Those are the ones that the
+  C module selected for its character in each state. That `survey` prints that class for the right
+  build is only tested.
 
-This is **checked on every run** of `restore`: each saved build is worked out again, selection
-included, and the changes are refused unless the chosen build's new sheet equals the C module's own.
-These are **proved** of that recheck:
+This is **checked on every run** of `restore`: each saved build is worked out again in all four
+states, selection included. The changes are refused unless the chosen build's new sheet equals the C
+module's own in every state, or with `--as-saved`, in the saved one. These are **proved** of that
+recheck:
 
 - It's made for the build that you named, against every build that was loaded, with the quirks that
-  `--off` leaves on. The report is made from its result.
-- Each build's three sheets are its own: the C module's, and the rewrite's under those quirks before
-  and after the changes. The rewrite stacks just the effects that the C module picked.
+  `--off` leaves on, and for every state unless you gave `--as-saved`. The report is made from its
+  result.
+- Each build's three sheets in each state are its own: the C module's, and the rewrite's under those
+  quirks before and after the changes. The rewrite stacks just the effects that the C module picked.
 - A change sets or adds just the effect that it describes, on every worn copy of its item. A
   character who wears none of the changed items is left as it was.
-- The changes are refused only if they miss the old sheet. If they pass, the affected builds are
-  exactly the other builds whose sheets differ before and after.
+- The changes are refused only if they miss the old sheet in a state that's asked for. If they pass,
+  the affected builds are exactly the other builds whose sheets differ before and after, in any
+  state.
 
 Those proofs take the C module's answers as they come, without knowing that it gives the same answer
 twice, and they stop before the report is put into words.
@@ -128,11 +156,16 @@ plain version of the rules above that shares no code with the C module or the re
   hands, which the proof about reordering needs in order to cover a swap.
 - That with every quirk off, an effect of 0 or more on an item lowers nothing, selection included.
 - That the search spares kept items, and proposes no change that could be left out.
-- That with nothing kept, the search succeeds for a build that wears two items with no effects, or
-  that has an ungrouped flat bonus, or room for one, for each statistic.
-- That the search reaches a value which one active effect can be set to give, or which a new flat
-  bonus and a new percentage give when the other items are kept.
+- That with nothing kept, the search succeeds for a build that wears three items with no effects,
+  and no `wounded` effect, and for at least 147 of 150 ordinary builds. With `--as-saved`, two such
+  items are enough. With no conditional effects, so is an ungrouped flat bonus, or room for one, for
+  each statistic.
+- That the search makes just one change where one gives a statistic's values in all four states. In
+  a single state, it reaches a value which a new flat bonus and a new percentage give when the other
+  items are kept.
+- That a build with no conditional effect gets the same changes with and without `--as-saved`.
 - Reading the command line and the game file, and printing. Each command's report is compared with
   the model. The changes that `restore` prints, new effects included, are made in the game file and
-  tried, for each of the seven choices of `--off`.
-- That each command works on a game of 10,000 builds, where it takes about a second.
+  tried, for each of the seven choices of `--off`, with and without `--as-saved`.
+- That each report and each help exits with 3 on a full disk or a closed pipe.
+- That each command works on a game of 10,000 builds, where it takes a second or two.
