@@ -302,7 +302,8 @@ test "an affected build's headings name just the parts of the state that matter"
   fury_game = """
     \{"items": [\{"name": "Ring of Fury", "kind": "ring",
                 "effects": [\{"stat": "might", "kind": "percent", "amount": 50}]},
-               \{"name": "Iron Band", "kind": "ring", "effects": [\{"stat": "might", "amount": 20}]},
+               \{"name": "Iron Band", "kind": "ring",
+                "effects": [\{"stat": "might", "amount": 20}]},
                \{"name": "Fang", "kind": "weapon",
                 "effects": [\{"stat": "attack", "amount": 10, "when": "night"},
                             \{"stat": "attack", "kind": "percent", "amount": 25,

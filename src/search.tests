@@ -138,7 +138,7 @@ test "a build that wears nothing can't be restored" {
   expect changes_for(builds) fails Stuck { stat: :health, .. }
 }
 
-test "a build with room for new effects is always restored as it was saved, whichever quirks are off" {
+test "a build with room for new effects is always restored as saved, whichever quirks are off" {
   var rng = random.new(3)
   reach = each(3, 60, 999)
   quirks = Quirks { wrap: each(true, false), rounding: each(true, false), order: each(true, false) }
