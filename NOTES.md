@@ -11,10 +11,13 @@ A build is its character in all four states, day or night, unhurt or wounded, at
 3. With every quirk off, a bonus that becomes active never lowers a statistic, and none is below 0.
 4. If `survey` says that a build doesn't depend on a quirk, fixing that quirk changes its sheet in
    no state.
-5. Unless I ask for `--as-saved`, an adjustment that I'm offered gives my build its old sheet back,
-   exactly, in every state. If I do, it gives it back exactly in the saved state.
-6. Every other saved build whose sheet that adjustment changes in any state is listed, and no other
-   is.
+5. Unless I ask for `--as-saved`, the one set of changes that I'm offered gives every favorite its
+   old sheet back, exactly, in every state. If I do, it gives each back exactly in its saved state.
+6. Those changes alter no protected build's sheet in any state, even with `--as-saved`.
+7. Every other saved build whose sheet they change in any state is listed, and no other is.
+8. The game that `--write` saves is the one that was rechecked: with those quirks off, every build
+   has the sheets that the report promised.
+9. No existing file is ever changed.
 
 ## Other rules
 - Names are matched exactly, including case. They can't be blank or have a control character.
@@ -35,8 +38,8 @@ A build is its character in all four states, day or night, unhurt or wounded, at
 - With `wrap` on and `rounding` off, a percentage is taken of the wrapped value with its fraction,
   and the finished statistic is rounded down before it wraps. So -0.5 becomes 255.
 - `restore` gives back the old sheet exactly, even where wraparound had made a statistic worse.
-- `restore` may miss changes that exist, in the cases that README.md lists. It then suggests
-  `--as-saved`, without checking that that would succeed.
+- `restore` may miss changes that exist, in the cases that README.md lists. It then names a build
+  and a statistic, and suggests `--as-saved` without checking that that would succeed.
 - `restore` sets the amounts of effects that are active in any state, or adds an effect at the end
   of an item. One change for a statistic beats several. Among items that as many builds wear, it
   prefers an existing effect, then a flat one, then the smallest difference, then no condition.
@@ -48,6 +51,15 @@ A build is its character in all four states, day or night, unhurt or wounded, at
   enough. Last, it tries using the room on a ring that's on both hands first. Either may take
   several changes for a statistic where one would do.
 - With `--as-saved`, `restore` sets only effects that are active in the saved state, and adds none
-  with a condition. It doesn't say what becomes of the chosen build in its other states.
+  with a condition. It doesn't say what becomes of a favorite in its other states.
 - No change in a proposal can be left out by itself, but a shorter proposal may exist.
 - Builds that wear a changed item but keep their sheets in every state are listed separately.
+- The order of the names given to `restore` makes no difference, and a name given twice counts once.
+  An unknown name, or a build that's both a favorite and protected, exits with 2.
+- `restore` may change any item that a favorite or a protected build wears, unless it's kept. It
+  succeeds whenever each favorite can be restored alone, keeping the items that the others wear.
+- The report names builds in the game file's order, and lists changes by item in that order, and
+  then by effect number. A favorite or a protected build is in neither list of other builds.
+- `--write` saves the whole game, even with no changes. If the file exists, `restore` exits with 2,
+  and if it can't be written whole, with 3. Then, or if the search fails, there's no report and no
+  new file.
