@@ -1,6 +1,6 @@
 // What's proved about changes to items, and their recheck. Nothing here runs.
 
-import ./adjustments { Change, Outcome, Outcomes, Scope }
+import ./adjustments { Change, Outcome, Outcomes, Role, Scope }
 import ./equipment { Character, Effect, Item, states }
 import ./old_module { OldModule, select_loadout }
 import ./stacking { Quirks }
@@ -81,6 +81,14 @@ pub spec fn are_outcomes(
 pub spec fn is_restored(outcomes: Outcomes, scope: Scope) -> Bool {
   every at, outcome in outcomes {
     (scope is :only(state) and state != states[at]) or outcome.after == outcome.original
+  }
+}
+
+pub spec fn is_served(outcomes: Outcomes, role: Role) -> Bool {
+  match role {
+    :favorite(scope) => is_restored(outcomes, scope)
+    :protected => every outcome in outcomes { outcome.after == outcome.before }
+    :other => true
   }
 }
 

@@ -40,10 +40,13 @@ fn apply(action: Action, edit item: Item) {
   }
 }
 
-// The states in which the chosen build has to get its old sheet back.
+// The states in which a favorite has to get its old sheet back.
 pub type Scope = every_state | only(State)
 
 pub fn Scope.has(self, state: State) -> Bool { self == :every_state or self == :only(state) }
+
+// What the changes owe a saved build. A protected one keeps the sheets that it has without them.
+pub type Role = favorite(Scope) | protected | other
 
 // A build's sheet in one state: in the old module, and in the fixed game before and after the
 // changes.
@@ -57,33 +60,25 @@ pub type Outcomes = List<Outcome> where it.size == states.size
 pub type Proposal {
   pub readonly changes: List<Change>,
   pub readonly outcomes: List<Outcomes>,  // for each saved build
-  pub readonly chosen: Size,
-  pub readonly scope: Scope,
-  pub readonly affected: List<Int>,  // positions in `outcomes`
+  pub readonly roles: List<Role>,         // for each saved build
+  pub readonly affected: List<Int>,       // positions in `outcomes`
 }
-  claim @chosen < @outcomes.size and rules.is_restored(@outcomes[@chosen], @scope)
+  claim @roles.size == @outcomes.size
+  claim every at, own in @outcomes { rules.is_served(own, @roles[at]) }
   claim every at in @affected { 0 <= at < @outcomes.size }
   claim every at, own in @outcomes {
-    @affected.has(at) == (at != @chosen and any outcome in own { outcome.after != outcome.before })
+    @affected.has(at)
+      == (@roles[at] == :other and any outcome in own { outcome.after != outcome.before })
   }
 
 pub data NotRestored {}
 
 // Works out every saved build from scratch, in every state. That includes the selection, since a
 // new amount can change which effect of a group is active.
-pub fn recheck(
-  builds: [Build],
-  chosen: Size,
-  changes: [Change],
-  quirks: Quirks,
-  scope: Scope,
-) -> Proposal {
-  require chosen < builds.size
+pub fn recheck(builds: [Build], roles: [Role], changes: [Change], quirks: Quirks) -> Proposal {
+  require roles.size == builds.size
   claim if succeeds {
-    result.outcomes.size == builds.size
-      and result.chosen == chosen
-      and result.changes == changes
-      and result.scope == scope
+    result.outcomes.size == builds.size and result.roles == roles and result.changes == changes
   }
 
   // Each build's outcomes are its own, under these quirks, before and after these changes.
@@ -93,25 +88,45 @@ pub fn recheck(
     }
   }
 
-  // Changes are refused only if they miss the chosen build's old sheet.
+  // Changes are refused only if they miss a favorite's old sheet, or alter a protected build's.
   claim if fails {
-    any own: Outcomes {
-      rules.are_outcomes(own, builds[chosen].character, changes, quirks)
-        and not rules.is_restored(own, scope)
+    any at, build in builds {
+      any own: Outcomes {
+        rules.are_outcomes(own, build.character, changes, quirks)
+          and not rules.is_served(own, roles[at])
+      }
     }
   }
 
   outcomes = builds.map(build => outcomes_of(build.character, changes, quirks))
-  for at, outcome in outcomes[chosen] {
-    if scope.has(states[at]) and outcome.after != outcome.original { fail NotRestored {} }
+  for at, own in outcomes {
+    if not serves(own, roles[at]) { fail NotRestored {} }
   }
 
   var affected = List<Int>()
   for at, own in outcomes {
-    if at != chosen and own.any(outcome => outcome.after != outcome.before) { affected.push(at) }
+    if roles[at] == :other and own.any(outcome => outcome.after != outcome.before) {
+      affected.push(at)
+    }
   }
 
-  Proposal { changes, outcomes, chosen, scope, affected }
+  Proposal { changes, outcomes, roles, affected }
+}
+
+fn serves(outcomes: Outcomes, role: Role) -> Bool {
+  claim result == rules.is_served(outcomes, role)
+
+  for at, outcome in outcomes {
+    is_wrong = match role {
+      :favorite(scope) => scope.has(states[at]) and outcome.after != outcome.original
+      :protected => outcome.after != outcome.before
+      :other => false
+    }
+
+    if is_wrong { return false }
+  }
+
+  true
 }
 
 fn outcomes_of(character: Character, changes: [Change], quirks: Quirks) -> Outcomes {

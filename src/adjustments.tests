@@ -1,6 +1,6 @@
 import ./equipment { Slot }
 import ./model
-import ./samples { flat, item, percent, wearing }
+import ./samples { favoring, flat, item, percent, wearing }
 import ./stacking { all_off }
 
 // With attributes of 32, nothing is rounded.
@@ -33,14 +33,13 @@ test "a change reaches both copies of a ring, and no other item" {
 
 test "changes that miss the old sheet are refused" {
   builds = [build([(:left_ring, band())])]
-  expect recheck(builds, 0, restoring(), all_off, :every_state).affected == []
-  expect recheck(builds, 0, [], all_off, :every_state) fails NotRestored {}
+  expect recheck(builds, favoring(builds), restoring(), all_off).affected == []
+  expect recheck(builds, favoring(builds), [], all_off) fails NotRestored {}
   expect recheck(
     builds,
-    0,
+    favoring(builds),
     [Change { item: "Band", action: :retune(0, -45) }],
     all_off,
-    :every_state,
   ) fails NotRestored {}
 }
 
@@ -48,10 +47,9 @@ test "a change that hands a group to another effect is refused" {
   rival = item([Effect { ..flat(:mana, 5), group: "aura" }])
   expect recheck(
     [build([(:head, rival), (:left_ring, band())])],
-    0,
+    [:favorite(:every_state)],
     restoring(),
     all_off,
-    :every_state,
   ) fails NotRestored {}
 }
 
@@ -65,7 +63,7 @@ test "just the other builds whose sheets change are listed" {
     build([(:head, stronger), (:left_ring, band())]),
     build([(:head, weaker), (:left_ring, band())]),
   ]
-  proposal = recheck(builds, 1, restoring(), all_off, :every_state)
+  proposal = recheck(builds, favoring(builds, 1), restoring(), all_off)
   expect proposal.affected == [0, 4]
 
   last = proposal.outcomes[4][0]
@@ -77,11 +75,44 @@ test "changes that restore only some states are refused, unless just one of thos
   state = each(states)
   hat = item([Effect { ..flat(:health, 256), when }])
   builds = [build([(:head, hat), (:left_ring, band())])]
-  expect recheck(builds, 0, restoring(), all_off, :every_state) fails NotRestored {}
+  expect recheck(builds, favoring(builds), restoring(), all_off) fails NotRestored {}
 
   if model.active(builds[0].character.in_state(state)).size == 2 {
-    expect recheck(builds, 0, restoring(), all_off, :only(state)) fails NotRestored {}
+    expect recheck(
+      builds,
+      favoring(builds, 0, :only(state)),
+      restoring(),
+      all_off,
+    ) fails NotRestored {}
   } else {
-    expect recheck(builds, 0, restoring(), all_off, :only(state)) succeeds
+    expect recheck(builds, favoring(builds, 0, :only(state)), restoring(), all_off) succeeds
   }
+}
+
+test "changes are refused unless they restore every favorite" {
+  hat = item([flat(:mana, 250)])
+  builds = [build([(:left_ring, band())]), build([(:right_ring, band())]), build([(:head, hat)])]
+  favorite = Role.favorite(:every_state)
+  expect recheck(builds, [favorite, favorite, :other], restoring(), all_off).affected == []
+  expect recheck(builds, [favorite, :other, favorite], restoring(), all_off) fails NotRestored {}
+}
+
+test "a protected build keeps the sheet that it has with the quirks off, and not its old one" {
+  hat = item([flat(:mana, 250)])
+  builds = [build([(:left_ring, band())]), build([(:right_ring, band())]), build([(:head, hat)])]
+  favorite = Role.favorite(:every_state)
+  expect recheck(builds, [favorite, :other, :protected], restoring(), all_off).affected == [1]
+  expect recheck(builds, [favorite, :protected, :other], restoring(), all_off) fails NotRestored {}
+}
+
+test "a protected build is checked in every state, even if the favorite isn't" {
+  when = each(Condition.day, Condition.night, Condition.wounded)
+  builds = [
+    build([(:left_ring, band())]),
+    build([(:head, item([Effect { ..flat(:wit, 1), when }]))]),
+  ]
+  roles: List<Role> = [:favorite(:only(states[0])), :protected]
+  harmful = Change { item: "Trinket", action: :retune(0, 2) }
+  expect recheck(builds, roles, restoring(), all_off) succeeds
+  expect recheck(builds, roles, restoring() + [harmful], all_off) fails NotRestored {}
 }

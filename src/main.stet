@@ -3,7 +3,7 @@
 import cli
 import io
 import system
-import ./adjustments { Scope }
+import ./adjustments { Role, Scope }
 import ./equipment { State }
 import ./game { Game }
 import ./reports
@@ -35,7 +35,7 @@ RestoreOptions is cli.Cli { off as "--off", keep as "--keep ITEM" }
 
 // A proposal is only ever shown with the builds and the quirks that it was rechecked against.
 claim before reports.restoration(builds, proposal, quirks) {
-  any adjustments.recheck(checked, _, _, under, _) returned passed {
+  any adjustments.recheck(checked, _, _, under) returned passed {
     checked == builds and under == quirks and passed == proposal
   }
 }
@@ -59,14 +59,17 @@ fn restore(loaded: Game, name: Str, options: RestoreOptions) -> Text {
       report == result
         and builds == loaded.builds
         and quirks == quirks_without(options.off)
-        and builds.get(proposal.chosen)?.name == name
-        and proposal.scope
-          == if options.as_saved {
-            saved = builds[proposal.chosen].character
-            Scope.only(State { is_night: saved.is_night, is_wounded: saved.is_wounded })
-          } else {
-            :every_state
-          }
+        and any at, build in builds {
+          build.name == name
+            and proposal.roles[at] == :favorite(
+              if options.as_saved {
+                saved = build.character
+                Scope.only(State { is_night: saved.is_night, is_wounded: saved.is_wounded })
+              } else {
+                :every_state
+              }
+            )
+        }
     }
   }
 
@@ -81,7 +84,9 @@ fn restore(loaded: Game, name: Str, options: RestoreOptions) -> Text {
   saved_state = loaded.builds[chosen].character.state()
   scope: Scope = if options.as_saved { :only(saved_state) } else { :every_state }
   changes = search.find_changes(loaded.builds, chosen, quirks, scope, options.keep)
-  proposal = adjustments.recheck(loaded.builds, chosen, changes, quirks, scope)
+  var roles = List.filled(loaded.builds.size, Role.other)
+  roles[chosen] = :favorite(scope)
+  proposal = adjustments.recheck(loaded.builds, roles, changes, quirks)
   reports.restoration(loaded.builds, proposal, quirks)
 }
 

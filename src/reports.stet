@@ -100,7 +100,8 @@ pub fn survey(builds: [Build]) -> Text {
 
 // Lists a proposal's changes, and what they do to the other builds.
 pub fn restoration(builds: [Build], proposal: Proposal, quirks: Quirks) -> Text {
-  build = builds[proposal.chosen]
+  chosen = proposal.roles.find_where(role => role is :favorite(_)) else panic("there's a favorite")
+  build = builds[chosen]
   setting = describe_quirks(quirks)
   if proposal.changes.is_empty() {
     return "With {setting}, {build.name} keeps its old sheet. Nothing needs adjusting.\n"
@@ -110,7 +111,12 @@ pub fn restoration(builds: [Build], proposal: Proposal, quirks: Quirks) -> Text 
     change_row(proposal.changes[at], adjusted(build.character, proposal.changes[..at]))
   })
 
-  extent = if proposal.scope == :every_state { "in every state" } else { "as it was saved" }
+  extent = if proposal.roles[chosen] == :favorite(:every_state) {
+    "in every state"
+  } else {
+    "as it was saved"
+  }
+
   "With {setting}, these changes restore {build.name}:\n"
     + unicode.format_table(changes, [])
     + "\nRechecked: all of {build.name}'s statistics match the old module {extent}.\n"
@@ -163,7 +169,7 @@ fn unchanged_wearers(builds: [Build], proposal: Proposal) -> Text {
   for at, build in builds {
     is_same = proposal.outcomes[at].all(outcome => outcome.after == outcome.before)
     is_wearer = proposal.changes.any(change => build.character.wears(change.item))
-    if is_wearer and at != proposal.chosen and is_same { names.add("  {build.name}\n") }
+    if is_wearer and proposal.roles[at] == :other and is_same { names.add("  {build.name}\n") }
   }
 
   if names.is_empty() { return "" }

@@ -1,6 +1,7 @@
 // Items and characters for the other tests.
 
 import random
+import ./adjustments { Role, Scope }
 import ./equipment {
   Amount, Attributes, BonusKind, Character, Condition, Effect, Effects, Item, ItemKind, Name, Slot,
   Stat,
@@ -19,6 +20,11 @@ pub fn wearing(gear: [(Slot, Item)], attribute: u8 = 10) -> Character {
   var character = Character { level: 10, base, gear: [none; 8] }
   for (slot, worn) in gear { character.gear[Int(slot)] = worn }
   character
+}
+
+// Returns the roles of builds of which just one is a favorite, and none is protected.
+pub fn favoring(builds: [Build], chosen: Size = 0, scope: Scope = :every_state) -> List<Role> {
+  List.filled_by(builds.size, at => if at == chosen { Role.favorite(scope) } else { Role.other })
 }
 
 // There are few names, so that sets fill up and groups compete.

@@ -2,7 +2,7 @@ import random
 import ./adjustments { recheck }
 import ./equipment { Effect, Effects, Name, Slot }
 import ./model
-import ./samples { flat, item, percent, random_character, random_game, wearing }
+import ./samples { favoring, flat, item, percent, random_character, random_game, wearing }
 import ./stacking { all_off, all_on }
 
 fn named(name: Name, effects: Effects) -> Item { Item { ..item(effects), name } }
@@ -23,10 +23,9 @@ fn build(gear: [(Slot, Item)]) -> Build { Build { name: "Ann", character: wearin
 fn changes_for(builds: [Build], kept: [Text] = []) -> List<Change> {
   recheck(
     builds,
-    0,
+    favoring(builds),
     find_changes(builds, 0, all_off, :every_state, kept),
     all_off,
-    :every_state,
   ).changes
 }
 
@@ -149,7 +148,7 @@ test "a build with room for new effects is always restored as saved, whichever q
     builds = [Build { name: "Ann", character }]
     scope = Scope.only(character.state())
     changes = find_changes(builds, 0, quirks, scope, [])
-    expect recheck(builds, 0, changes, quirks, scope).affected == []
+    expect recheck(builds, favoring(builds, 0, scope), changes, quirks).affected == []
     expect changes.all(change => adjusted(character, [change]) != character)
     if quirks == all_on { expect changes == [] }
   }
@@ -170,7 +169,12 @@ test "changes that are found pass the recheck, and leave the kept items alone" (
   character = generated.builds[chosen].character
   scope: Scope = if as_saved { :only(character.state()) } else { :every_state }
   changes = find_changes(generated.builds, chosen, quirks, scope, kept) catch _ { return }
-  expect recheck(generated.builds, chosen, changes, quirks, scope) succeeds
+  expect recheck(
+    generated.builds,
+    favoring(generated.builds, chosen, scope),
+    changes,
+    quirks,
+  ) succeeds
   expect changes.all(change => character.wears(change.item) and not kept.has(change.item))
 }
 
@@ -275,10 +279,9 @@ test "a build with a flat bonus or room for each statistic is restored, whoever 
     builds = [ann, build(rng.sample(gear, 2))]
     expect recheck(
       builds,
-      0,
+      favoring(builds),
       find_changes(builds, 0, quirks, :every_state, []),
       quirks,
-      :every_state,
     ) succeeds
   }
 }
