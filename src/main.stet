@@ -83,9 +83,9 @@ fn restore(loaded: Game, name: Str, options: RestoreOptions) -> Text {
   quirks = quirks_without(options.off)
   saved_state = loaded.builds[chosen].character.state()
   scope: Scope = if options.as_saved { :only(saved_state) } else { :every_state }
-  changes = search.find_changes(loaded.builds, chosen, quirks, scope, options.keep)
   var roles = List.filled(loaded.builds.size, Role.other)
   roles[chosen] = :favorite(scope)
+  changes = search.find_changes(loaded.builds, roles, quirks, options.keep)
   proposal = adjustments.recheck(loaded.builds, roles, changes, quirks)
   reports.restoration(loaded.builds, proposal, quirks)
 }
@@ -103,6 +103,11 @@ fn run(command: Command) -> Text {
     }
     :restore(file, name, options) => restore(load(file), name, options)
   }
+}
+
+fn describe_stuck(stuck: search.Stuck) -> Text {
+  hint = if stuck.role == :favorite(:every_state) { " in every state (try --as-saved)" } else { "" }
+  "{stuck.build}: found no item changes that restore {stuck.stat.name}{hint}"
 }
 
 fn report_error(exit_code: u8, message: Str) -> u8 {
@@ -125,10 +130,7 @@ fn main() -> u8 {
     return match e {
       io.Error(error) => report_error(2, "{error}")
       game.Invalid(invalid) => report_error(2, invalid.message)
-      search.Stuck(stuck) => {
-        hint = if stuck.scope == :every_state { " in every state (try --as-saved)" } else { "" }
-        report_error(1, "found no item changes that restore {stuck.stat.name}{hint}")
-      }
+      search.Stuck(stuck) => report_error(1, describe_stuck(stuck))
       adjustments.NotRestored(_) =>
         report_error(1, "the changes that were found failed their recheck")
     }

@@ -158,9 +158,9 @@ test "restore lists several builds, and apart from them, wearers that stay the s
         Cy
       """)
     expect run_command("restore band.json Bo --off wrap --keep Band")
-      == refused(1, "found no item changes that restore mana in every state (try --as-saved)")
+      == refused(1, "Bo: found no item changes that restore mana in every state (try --as-saved)")
     expect run_command("restore band.json Bo --off wrap --keep Band --as-saved")
-      == refused(1, "found no item changes that restore mana")
+      == refused(1, "Bo: found no item changes that restore mana")
   })
 }
 
@@ -255,7 +255,7 @@ test "--as-saved restores a build in just the state that it was saved in" with s
         No other saved build is affected.
         """)
     expect run_command("restore game.json Seer --off all --keep 'Moon Hat'")
-      == refused(1, "found no item changes that restore mana in every state (try --as-saved)")
+      == refused(1, "Seer: found no item changes that restore mana in every state (try --as-saved)")
     expect run_command("restore game.json Seer --off all --keep 'Moon Hat' --as-saved")
       == printed("With every quirk off, Seer keeps its old sheet. Nothing needs adjusting.")
   })
@@ -739,10 +739,8 @@ fn restore_by_hand(saved: Game, chosen: Int, mod: Mod, as_saved: Bool) -> List<T
       worn => worn is some(item) and item.effects.any(effect => effect.when == :wounded)
     )
     expect Stat.all.any(stat => {
-      result == refused(
-        1,
-        "found no item changes that restore {stat.name} in every state (try --as-saved)",
-      )
+      message = "{build.name}: found no item changes that restore {stat.name}"
+      result == refused(1, "{message} in every state (try --as-saved)")
     })
 
     return []

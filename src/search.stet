@@ -1,22 +1,27 @@
-// Searches for item changes that give a build its old sheet back. Nothing here is trusted, since
-// the answer goes through `adjustments.recheck`.
+// Searches for item changes that give the favorites their old sheets back. Nothing here is trusted,
+// since the answer goes through `adjustments.recheck`.
+//
+// This file works on one build at a time, and party.stet puts several together.
 
-part combinations, trials
+part combinations, party, trials
 
-import ./adjustments { Action, Change, Scope, adjusted }
+import ./adjustments { Action, Change, Role, Scope, adjusted }
 import ./equipment {
   Amount, BonusKind, Character, Condition, Item, Sheet, Slot, Stat, State, Variation, max_amount,
   max_effects, states,
 }
 import ./game { Build }
-import ./old_module { OldModule, Pick, select_loadout }
+import ./old_module { OldModule, Pick, select_loadout, select_loadouts }
 import ./stacking { Bonus, Quirks, stack, starting_value }
 
-// The search found no changes that restore this statistic.
-pub data Stuck { stat: Stat, scope: Scope }
+// The search found no changes that give this build's statistic the values that its role calls for.
+pub data Stuck { build: Text, role: Role, stat: Stat }
+
+// The search for one build has failed, on the items that it was given.
+type OutOfReach { stat: Stat }
 
 type Search {
-  character: Character,  // the chosen build, before any change
+  character: Character,  // before any change
   quirks: Quirks,
   scope: Scope,
   wearers: Map<Text, Int>,  // for each item that may be changed, how many builds wear it
@@ -40,28 +45,17 @@ type Dial {
   has_group: Bool = false,
 }
 
-// Leaves the items named in `kept` as they are.
-pub fn find_changes(
-  builds: [Build],
-  chosen: Size,
-  quirks: Quirks,
-  scope: Scope,
-  kept: [Text],
-) -> List<Change> {
-  character = builds[chosen].character
-  var search = Search { character, quirks, scope, wearers: Map() }
-  for worn in character.gear {
-    if worn is some(item) and not kept.has(item.name) {
-      search.wearers[item.name] = builds.count(build => build.character.wears(item.name))
-    }
-  }
+// There's a role for each build. This leaves the items named in `kept` as they are.
+pub fn find_changes(builds: [Build], roles: [Role], quirks: Quirks, kept: [Text]) -> List<Change> {
+  Party.of(builds, roles, quirks, kept).changes_apart()
+}
 
-  // The changes that it prefers may use up room that a later statistic needs.
-  originals = states.map(state => OldModule.sheet(character.in_state(state)))
-  (copy search).changes_for_sheets(originals, saves_room: false) catch _ {
-    (copy search).changes_for_sheets(originals, saves_room: true) catch stuck {
-      search.ring_to_fill = search.ring_on_both_hands() else fail stuck
-      search.changes_for_sheets(originals, saves_room: false) catch _ { fail stuck }
+// The changes that it prefers may use up room that a later statistic needs.
+fn Search.changes_alone(take self, originals: [Sheet]) -> List<Change> {
+  (copy self).changes_for_sheets(originals, saves_room: false) catch _ {
+    (copy self).changes_for_sheets(originals, saves_room: true) catch stuck {
+      @ring_to_fill = @ring_on_both_hands() else fail stuck
+      @changes_for_sheets(originals, saves_room: false) catch _ { fail stuck }
     }
   }
 }
@@ -164,7 +158,7 @@ fn Search.restore(edit self, goal: Goal) {
   }
 
   if goal.targets.size > 1 and @combine(goal) { return }
-  @changes.append(@new_pair(@dials(goal), goal) else fail Stuck { stat: goal.stat, scope: @scope })
+  @changes.append(@new_pair(@dials(goal), goal) else fail OutOfReach { stat: goal.stat })
 }
 
 // Meets the goal with at most one change for each target, or else changes nothing. A percentage

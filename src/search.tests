@@ -24,7 +24,7 @@ fn changes_for(builds: [Build], kept: [Text] = []) -> List<Change> {
   recheck(
     builds,
     favoring(builds),
-    find_changes(builds, 0, all_off, :every_state, kept),
+    find_changes(builds, favoring(builds), all_off, kept),
     all_off,
   ).changes
 }
@@ -86,7 +86,7 @@ test "an effect is raised until it wraps if lowering it would lose its group" {
   hat = named("Hat", [percent(:mana, 100), Effect { ..flat(:mana, 10), group: "aura" }])
   ring = with_room_for(0, named("Band", [Effect { ..flat(:mana, 12), group: "aura" }]))
   builds = [build([(:head, hat), (:left_ring, ring)])]
-  expect find_changes(builds, 0, Quirks { ..all_on, order: false }, :every_state, ["Hat"])
+  expect find_changes(builds, favoring(builds), Quirks { ..all_on, order: false }, ["Hat"])
     == [retune("Band", 0, 134)]
 }
 
@@ -147,7 +147,7 @@ test "a build with room for new effects is always restored as saved, whichever q
     character.gear[Int(Slot.body)] = named("Coat", [])
     builds = [Build { name: "Ann", character }]
     scope = Scope.only(character.state())
-    changes = find_changes(builds, 0, quirks, scope, [])
+    changes = find_changes(builds, favoring(builds, 0, scope), quirks, [])
     expect recheck(builds, favoring(builds, 0, scope), changes, quirks).affected == []
     expect changes.all(change => adjusted(character, [change]) != character)
     if quirks == all_on { expect changes == [] }
@@ -168,7 +168,15 @@ test "changes that are found pass the recheck, and leave the kept items alone" (
   chosen = rng.below(generated.builds.size)
   character = generated.builds[chosen].character
   scope: Scope = if as_saved { :only(character.state()) } else { :every_state }
-  changes = find_changes(generated.builds, chosen, quirks, scope, kept) catch _ { return }
+  changes = find_changes(
+    generated.builds,
+    favoring(generated.builds, chosen, scope),
+    quirks,
+    kept,
+  ) catch _ {
+    return
+  }
+
   expect recheck(
     generated.builds,
     favoring(generated.builds, chosen, scope),
@@ -280,7 +288,7 @@ test "a build with a flat bonus or room for each statistic is restored, whoever 
     expect recheck(
       builds,
       favoring(builds),
-      find_changes(builds, 0, quirks, :every_state, []),
+      find_changes(builds, favoring(builds), quirks, []),
       quirks,
     ) succeeds
   }
@@ -292,7 +300,8 @@ test "leaving out any one of the changes misses the old sheet" {
   quirks = Quirks { wrap: false, rounding: each(true, false), order: each(true, false) }
   for _ in 0..50 {
     character = crowded_character(edit rng, 999)
-    changes = find_changes([Build { name: "Ann", character }], 0, quirks, :every_state, [])
+    builds = [Build { name: "Ann", character }]
+    changes = find_changes(builds, favoring(builds), quirks, [])
     expect_each_is_needed(character, changes, quirks)
   }
 }
@@ -415,8 +424,8 @@ test "a build with no conditional effect gets the same changes as it does as it 
   for reach in [60, 300, 999] {
     character = Character { ..crowded_character(edit rng, reach), is_night: true, is_wounded: true }
     builds = [Build { name: "Ann", character }]
-    expect find_changes(builds, 0, quirks, :every_state, [])
-      == find_changes(builds, 0, quirks, :only(character.state()), [])
+    expect find_changes(builds, favoring(builds), quirks, [])
+      == find_changes(builds, favoring(builds, 0, :only(character.state())), quirks, [])
   }
 }
 
@@ -445,7 +454,7 @@ test "a build with three items with no effects, and no wounded effect, is always
     character.gear[Int(Slot.feet)] = named("Boots", [])
     for slot in ring_slots { character.gear[Int(slot)] = named("Band", []) }
     builds = [Build { name: "Ann", character }, build([(:left_ring, named("Band", []))])]
-    changes = find_changes(builds, 0, quirks, :every_state, [])
+    changes = find_changes(builds, favoring(builds), quirks, [])
     expect model.sheets(adjusted(character, changes), quirks) == model.sheets(character, all_on)
   }
 }
@@ -473,7 +482,7 @@ test "a ring on both hands takes its share of new effects, if the other items wo
   character = Character { ..wearing(gear), base }
   quirks = Quirks { ..all_off, rounding: true }
   builds = [Build { name: "Ann", character }, build(shared)]
-  expect_each_is_needed(character, find_changes(builds, 0, quirks, :every_state, []), quirks)
+  expect_each_is_needed(character, find_changes(builds, favoring(builds), quirks, []), quirks)
 }
 
 test "with a ring on both hands, any values by day and night take just one other effect" {
@@ -487,4 +496,102 @@ test "with a ring on both hands, any values by day and night take just one other
   expect mana_in_every_state(adjusted(character, search.changes), quirks)
     == [day, day, night, night]
   expect search.changes.count(change => change.item == "Hat") <= 1
+}
+
+const favorite = Role.favorite(:every_state)
+
+fn called(name: Name, gear: [(Slot, Item)]) -> Build { Build { ..build(gear), name } }
+
+// Returns the changes, once the model has found that they give each build what its role calls for.
+fn checked_changes(
+  builds: [Build],
+  roles: [Role],
+  quirks: Quirks = all_off,
+  kept: [Text] = [],
+) -> List<Change> {
+  changes = find_changes(builds, roles, quirks, kept)
+  expect is_served_in_model(builds, roles, changes, quirks)
+  for at, change in changes {
+    expect not kept.has(change.item)
+    expect not is_served_in_model(builds, roles, changes[..at] + changes[at + 1..], quirks)
+  }
+
+  changes
+}
+
+fn is_served_in_model(builds: [Build], roles: [Role], changes: [Change], quirks: Quirks) -> Bool {
+  for at, build in builds {
+    was = build.character
+    now = adjusted(was, changes)
+    is_served = match roles[at] {
+      :favorite(:every_state) => model.sheets(now, quirks) == model.sheets(was, all_on)
+      :favorite(:only(state)) =>
+        model.sheet(now.in_state(state), quirks) == model.sheet(was.in_state(state), all_on)
+      :protected => model.sheets(now, quirks) == model.sheets(was, quirks)
+      :other => true
+    }
+
+    if not is_served { return false }
+  }
+
+  true
+}
+
+test "an item that a protected build wears is spared, even if fewer builds wear it" {
+  boots = named("Boots", [])
+  builds = [
+    called("Ann", [(:left_ring, band()), (:feet, boots)]),
+    called("Bo", [(:left_ring, band())]),
+    called("Cy", [(:feet, boots)]),
+    called("Di", [(:feet, boots)]),
+  ]
+  expect checked_changes(builds, [favorite, :other, :other, :other]) == [retune("Band", 0, -46)]
+  expect checked_changes(builds, [favorite, :protected, :other, :other])
+    == [add_mana("Boots", -256)]
+}
+
+test "a refusal names the favorite that couldn't be restored" {
+  builds = [
+    called("Ann", [(:left_ring, band())]),
+    Build { name: "Bo", character: wearing([], 200) },
+  ]
+  expect find_changes(builds, [favorite, favorite], all_off, []) fails Stuck {
+    build: "Bo",
+    stat: :health,
+    ..,
+  }
+}
+
+// Each of the first three builds has two items to itself, and shares the rest.
+test "favorites are restored whenever each can be alone, keeping what the others wear" {
+  set_time_limit(120s)
+  var rng = random.new(18), served = 0
+  as_saved = each(true, false)
+  quirks = Quirks { wrap: each(true, false), rounding: false, order: each(true, false) }
+  for reach in [3, 20, 60, 60, 300, 999] {
+    var builds = random_game(edit rng, reach).builds
+    for edit build in builds[..3] {
+      build.character.gear[Int(Slot.head)] = named("{build.name}'s Hat", [])
+      build.character.gear[Int(Slot.feet)] = named("{build.name}'s Boots", [])
+    }
+
+    scopes: List<Scope> = builds.map(build => {
+      if as_saved { Scope.only(build.character.state()) } else { Scope.every_state }
+    })
+
+    is_restored_alone = [0, 1, 2].all(chosen => {
+      others = builds[..chosen] + builds[chosen + 1..4]
+      kept = others.flat_map(build => build.character.gear.filter_map(worn => copy worn?.name))
+      roles = favoring(builds, chosen, scopes[chosen])
+      _ = find_changes(builds, roles, quirks, kept) catch _ { return false }
+      true
+    })
+
+    if not is_restored_alone { continue }
+    roles = scopes[..3].map(scope => Role.favorite(scope)) + [Role.protected, :other, :other]
+    expect checked_changes(builds, roles, quirks) succeeds
+    served += 1
+  }
+
+  expect served > 0
 }

@@ -116,7 +116,7 @@ def test_impossible():
     command = [os.environ["PROGRAM"], "restore", "full.json", "build0", "--off", "all"]
     result = subprocess.run(command, capture_output=True, text=True)
     assert (result.returncode, result.stdout) == (1, "")
-    message = "bonuses: found no item changes that restore wit"
+    message = "bonuses: build0: found no item changes that restore wit"
     assert result.stderr == f"{message} in every state (try --as-saved)\n"
 
 
