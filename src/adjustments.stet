@@ -1,8 +1,10 @@
 // Changes to items, and the recheck that they have to pass before they're shown.
 
 import ./adjustment_rules as rules
-import ./equipment { Amount, Character, Condition, Effect, Item, Name, Sheet, State, states }
-import ./game { Build }
+import ./equipment {
+  Amount, Character, Condition, Effect, Item, Name, Sheet, State, max_effects, states,
+}
+import ./game { Build, Game }
 import ./old_module { OldModule, select_loadout }
 import ./stacking { Bonus, Quirks }
 
@@ -38,6 +40,14 @@ fn apply(action: Action, edit item: Item) {
     :add(bonus, when) =>
       item.effects.push(Effect { stat: bonus.stat, kind: bonus.kind, amount: bonus.amount, when })
   }
+}
+
+// Sorts changes by item, as in the game file, and then by effect. New effects keep their order.
+pub fn in_file_order(changes: [Change], game: Game) -> List<Change> {
+  changes.sorted_by(change => {
+    item = game.items.position(change.item) else panic("only the game's items are changed")
+    (item, if change.action is :retune(position, _) { position } else { max_effects })
+  })
 }
 
 // The states in which a favorite has to get its old sheet back.

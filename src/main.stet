@@ -85,7 +85,8 @@ fn restore(loaded: Game, name: Str, options: RestoreOptions) -> Text {
   scope: Scope = if options.as_saved { :only(saved_state) } else { :every_state }
   var roles = List.filled(loaded.builds.size, Role.other)
   roles[chosen] = :favorite(scope)
-  changes = search.find_changes(loaded.builds, roles, quirks, options.keep)
+  found = search.find_changes(loaded.builds, roles, quirks, options.keep)
+  changes = adjustments.in_file_order(found, loaded)
   proposal = adjustments.recheck(loaded.builds, roles, changes, quirks)
   reports.restoration(loaded.builds, proposal, quirks)
 }

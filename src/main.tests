@@ -298,6 +298,27 @@ test "each new effect gets the condition that it needs" with scenarios {
   })
 }
 
+// The search takes might first and defense last.
+test "changes are listed by item, in the file's order, and then by effect" with scenarios {
+  gear_game = """
+    \{"items": [\{"name": "Ring", "kind": "ring",
+                "effects": [\{"stat": "defense", "amount": 250}, \{"stat": "wit", "amount": 250}]},
+               \{"name": "Hat", "kind": "head", "effects": [\{"stat": "might", "amount": 250}]},
+               \{"name": "Coat", "kind": "body", "effects": [\{"stat": "vigor", "amount": 250}]}],
+     "builds": [\{"name": "Ann", "level": 9,
+                 "base": \{"might": 20, "agility": 20, "vigor": 20, "wit": 60},
+                 "wears": \{"head": "Hat", "body": "Coat", "left_ring": "Ring"}}]}
+    """
+  with_game(gear_game, () => {
+    expect run_command("restore game.json Ann --off wrap --keep Coat").stdout.lines()[1..5] == [
+      "  Ring  effect 1      +250 defense -> -6 defense",
+      "  Ring  effect 2      +250 wit -> -6 wit",
+      "  Hat   effect 1      +250 might -> -6 might",
+      "  Hat   new effect 2  -256 vigor",
+    ]
+  })
+}
+
 test "an affected build's headings name just the parts of the state that matter" with scenarios {
   fury_game = """
     \{"items": [\{"name": "Ring of Fury", "kind": "ring",
