@@ -24,7 +24,7 @@ pub fn adjusted(character: Character, changes: [Change]) -> Character {
   changed
 }
 
-fn adjust(edit item: Item, changes: [Change]) {
+pub fn adjust(edit item: Item, changes: [Change]) {
   claim rules.is_adjusted_item(item, old item, changes)
 
   for at, change in changes {

@@ -5,7 +5,7 @@ import io
 import system
 import ./adjustments { Role, Scope }
 import ./equipment { State }
-import ./game { Game }
+import ./game { Build, Game }
 import ./reports
 import ./search
 import ./stacking { Quirks }
@@ -15,7 +15,9 @@ type Command =
   | sheet(game: cli.File, build: Text, SheetOptions)  // print a build's statistics and effects
   | survey(game: cli.File)  // list the quirks that each build depends on
   | compare(game: cli.File, build: Text)  // compare a build's sheets with each quirk off
-  | restore(game: cli.File, build: Text, RestoreOptions)  // propose changes to a build's items
+  | restore(game: cli.File, build: Favorites, RestoreOptions)  // propose changes to builds' items
+
+type Favorites = List<Text> where not it.is_empty()
 
 type Switch = wrap | rounding | order | all
 
@@ -24,19 +26,23 @@ data SheetOptions {
 }
 
 data RestoreOptions {
-  off: List<Switch>,  // a quirk that the mod switches off
-  keep: List<Text>,   // leave this item as it is
-  as_saved: Bool,     // restore the build only in the state that it was saved in
+  off: List<Switch>,    // a quirk that the mod switches off
+  keep: List<Text>,     // leave this item as it is
+  protect: List<Text>,  // leave this build's sheets as they are with those quirks off
+  as_saved: Bool,       // restore each build only in the state that it was saved in
 } where not off.is_empty(), "say which quirks are off, as in --off all"
 
 Command is cli.Cli
 SheetOptions is cli.Cli { off as "--off" }
-RestoreOptions is cli.Cli { off as "--off", keep as "--keep ITEM" }
+
+RestoreOptions is cli.Cli {
+  off as "--off", keep as "--keep ITEM", protect as "--protect BUILD"
+}
 
 // A proposal is only ever shown with the builds and the quirks that it was rechecked against.
-claim before reports.restoration(builds, proposal, quirks) {
+claim before reports.restoration(loaded, proposal, quirks) {
   any adjustments.recheck(checked, _, _, under) returned passed {
-    checked == builds and under == quirks and passed == proposal
+    checked == loaded.builds and under == quirks and passed == proposal
   }
 }
 
@@ -51,29 +57,54 @@ fn quirks_without(off: [Switch]) -> Quirks {
 
 fn load(file: cli.File) -> Game { Game.parse(io.read(file.path())) }
 
-fn restore(loaded: Game, name: Str, options: RestoreOptions) -> Text {
-  // The report is about the named build, every saved build, and the quirks that `--off` leaves on.
-  // The build has its old sheet back in every state, or with `--as-saved`, in the saved one.
+// A build is a favorite if it's named as one, and then it's restored in every state, or with
+// `--as-saved`, in its own saved state.
+spec fn is_role(role: Role, build: Build, favorites: [Text], options: RestoreOptions) -> Bool {
+  saved = State { is_night: build.character.is_night, is_wounded: build.character.is_wounded }
+  (role is :favorite(_)) == favorites.has(build.name)
+    and (role == :protected) == options.protect.has(build.name)
+    and if role is :favorite(scope) {
+      scope == if options.as_saved { Scope.only(saved) } else { Scope.every_state }
+    }
+}
+
+fn role_of(build: Build, favorites: [Text], options: RestoreOptions) -> Role {
+  claim if succeeds { is_role(result, build, favorites, options) }
+
+  match (favorites.has(build.name), options.protect.has(build.name)) {
+    (true, true) => fail game.Invalid {
+      message: "{build.name} can't be both a favorite and protected",
+    }
+    (true, false) =>
+      :favorite(if options.as_saved { :only(build.character.state()) } else { :every_state })
+    (false, true) => :protected
+    (false, false) => :other
+  }
+}
+
+fn restore(loaded: Game, favorites: [Text], options: RestoreOptions) -> Text {
+  // The report is about every saved build, in the role that the command line gives it, and the
+  // quirks that `--off` leaves on.
   claim if succeeds {
-    any reports.restoration(builds, proposal, quirks) returned report {
+    any reports.restoration(reported, proposal, quirks) returned report {
       report == result
-        and builds == loaded.builds
+        and reported.builds == loaded.builds
         and quirks == quirks_without(options.off)
-        and any at, build in builds {
-          build.name == name
-            and proposal.roles[at] == :favorite(
-              if options.as_saved {
-                saved = build.character
-                Scope.only(State { is_night: saved.is_night, is_wounded: saved.is_wounded })
-              } else {
-                :every_state
-              }
-            )
+        and proposal.roles.size == loaded.builds.size
+        and every at, build in loaded.builds {
+          is_role(proposal.roles[at], build, favorites, options)
         }
     }
   }
 
-  chosen = loaded.find_build(name)
+  // No name is passed over.
+  claim if succeeds {
+    every name in favorites + options.protect {
+      any build in loaded.builds { build.name == name }
+    }
+  }
+
+  for name in favorites + options.protect { _ = loaded.find_build(name) }
   for item in options.keep {
     if not loaded.items.has(item) {
       fail game.Invalid { message: "there's no item named {item}" }
@@ -81,14 +112,11 @@ fn restore(loaded: Game, name: Str, options: RestoreOptions) -> Text {
   }
 
   quirks = quirks_without(options.off)
-  saved_state = loaded.builds[chosen].character.state()
-  scope: Scope = if options.as_saved { :only(saved_state) } else { :every_state }
-  var roles = List.filled(loaded.builds.size, Role.other)
-  roles[chosen] = :favorite(scope)
+  roles = loaded.builds.map(build => role_of(build, favorites, options))
   found = search.find_changes(loaded.builds, roles, quirks, options.keep)
   changes = adjustments.in_file_order(found, loaded)
   proposal = adjustments.recheck(loaded.builds, roles, changes, quirks)
-  reports.restoration(loaded.builds, proposal, quirks)
+  reports.restoration(loaded, proposal, quirks)
 }
 
 fn run(command: Command) -> Text {
@@ -102,13 +130,18 @@ fn run(command: Command) -> Text {
       loaded = load(file)
       reports.compare(loaded.builds[loaded.find_build(name)])
     }
-    :restore(file, name, options) => restore(load(file), name, options)
+    :restore(file, favorites, options) => restore(load(file), favorites, options)
   }
 }
 
 fn describe_stuck(stuck: search.Stuck) -> Text {
-  hint = if stuck.role == :favorite(:every_state) { " in every state (try --as-saved)" } else { "" }
-  "{stuck.build}: found no item changes that restore {stuck.stat.name}{hint}"
+  aim = match stuck.role {
+    :favorite(:every_state) => "{stuck.stat.name} in every state (try --as-saved)"
+    :favorite(:only(_)) => "{stuck.stat.name}"
+    :protected | :other => "the favorites and leave its {stuck.stat.name} as it is"
+  }
+
+  "{stuck.build}: found no item changes that restore {aim}"
 }
 
 fn report_error(exit_code: u8, message: Str) -> u8 {

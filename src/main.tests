@@ -406,6 +406,87 @@ test "restore lists a build that changes only in a state that wasn't saved" with
   })
 }
 
+// The Cursed Idol wraps Hexer's and Warlock's might, but not Knight's.
+const idol_game = """
+  \{"items": [\{"name": "Boots", "kind": "feet"},
+             \{"name": "Moon Hat", "kind": "head",
+              "effects": [\{"stat": "mana", "amount": 200, "when": "night"}]},
+             \{"name": "Cursed Idol", "kind": "amulet",
+              "effects": [\{"stat": "wit", "amount": 20}, \{"stat": "might", "amount": -12}]},
+             \{"name": "Cloak", "kind": "body"}],
+   "builds": [\{"name": "Hexer", "level": 18, "wears": \{"amulet": "Cursed Idol"},
+               "base": \{"might": 8, "agility": 24, "vigor": 20, "wit": 64}},
+              \{"name": "Warlock", "level": 18, "wears": \{"amulet": "Cursed Idol"},
+               "base": \{"might": 4, "agility": 24, "vigor": 20, "wit": 56}},
+              \{"name": "Knight", "level": 12, "wears": \{"amulet": "Cursed Idol", "feet": "Boots"},
+               "base": \{"might": 60, "agility": 24, "vigor": 20, "wit": 16}},
+              \{"name": "Witch", "level": 9, "night": true,
+               "wears": \{"head": "Moon Hat", "body": "Cloak"},
+               "base": \{"might": 20, "agility": 24, "vigor": 20, "wit": 64}},
+              \{"name": "Seer", "level": 9, "wears": \{"head": "Moon Hat"},
+               "base": \{"might": 20, "agility": 24, "vigor": 20, "wit": 64}}]}
+  """
+
+test "with --as-saved, each favorite is restored in its own saved state" with scenarios {
+  with_game(idol_game, () => {
+    expect run_command("restore game.json Seer Witch --off all --as-saved") == printed("""
+      With every quirk off, these changes restore Witch and Seer:
+        Cloak  new effect 1  -256 mana
+
+      Rechecked: all of Witch's statistics match the old module as it was saved.
+      Rechecked: all of Seer's statistics match the old module as it was saved.
+      No other saved build is affected.
+      """)
+  })
+}
+
+test "protected builds are rechecked after the favorites, in the file's order" with scenarios {
+  with_game(idol_game, () => {
+    protect = "--protect Seer --protect Hexer --protect Seer"
+    expect run_command("restore game.json Witch Witch --off all {protect}") == printed("""
+      With every quirk off, these changes restore Witch:
+        Cloak  new effect 1  -256 mana when night
+
+      Rechecked: all of Witch's statistics match the old module in every state.
+      Rechecked: Hexer is unaffected in every state.
+      Rechecked: Seer is unaffected in every state.
+      No other saved build is affected.
+      """)
+  })
+}
+
+test "nothing is said to be rechecked if nothing needs adjusting" with scenarios {
+  with_example(() => {
+    expect run_command("restore game.json Duelist Squire --off wrap --protect Hexer") == printed(
+      "With wrap off, Squire and Duelist keep their old sheets. Nothing needs adjusting."
+    )
+    expect run_command("restore game.json Hexer Squire Berserker --off order") == printed(
+      "With order off, Squire, Berserker and Hexer keep their old sheets. Nothing needs adjusting."
+    )
+  })
+}
+
+test "a favorite is refused if restoring it would spoil a protected build" with scenarios {
+  with_game(idol_game, () => {
+    expect run_command("restore game.json Hexer --off all --protect Knight --keep Boots")
+      == refused(
+        1,
+        "Hexer: found no item changes that restore might in every state (try --as-saved)",
+      )
+  })
+}
+
+test "each name has to be a build's, and a favorite can't be protected" with scenarios {
+  with_game(idol_game, () => {
+    unknown = refused(2, "there's no build named Bard")
+    expect run_command("restore game.json Hexer Bard --off all") == unknown
+    expect run_command("restore game.json Hexer --off all --protect Bard") == unknown
+    expect run_command("restore game.json Hexer Seer --off all --protect Seer")
+      == refused(2, "Seer can't be both a favorite and protected")
+    expect run_command("restore game.json --off all --protect Seer").exit_code == 2
+  })
+}
+
 test "input that can't be used exits with 2" with scenarios {
   with_example(() => {
     expect run_command("sheet game.json Bard") == refused(2, "there's no build named Bard")

@@ -1,10 +1,10 @@
 // Works out and words what each command prints.
 
 import unicode
-import ./adjustments { Change, Outcome, Proposal, adjusted }
+import ./adjustments { Change, Outcome, Proposal, adjust }
 import ./dependence { Dependence, dependence }
-import ./equipment { Character, Stat, State, Variation, states }
-import ./game { Build }
+import ./equipment { Item, Stat, State, Variation, states }
+import ./game { Build, Game }
 import ./old_module { OldModule, select_loadout, select_loadouts }
 import ./stacking { Bonus, Loadout, Quirk, Quirks, all_off, all_on }
 
@@ -99,35 +99,48 @@ pub fn survey(builds: [Build]) -> Text {
 }
 
 // Lists a proposal's changes, and what they do to the other builds.
-pub fn restoration(builds: [Build], proposal: Proposal, quirks: Quirks) -> Text {
-  chosen = proposal.roles.find_where(role => role is :favorite(_)) else panic("there's a favorite")
-  build = builds[chosen]
+pub fn restoration(game: Game, proposal: Proposal, quirks: Quirks) -> Text {
+  builds = game.builds
+  var favorites = List<Str>(), restored = "", unaffected = ""
+  for at, build in builds {
+    match proposal.roles[at] {
+      :favorite(scope) => {
+        favorites.push(build.name)
+        extent = if scope == :every_state { "in every state" } else { "as it was saved" }
+        restored.add("Rechecked: all of {build.name}'s statistics match the old module {extent}.\n")
+      }
+      :protected => unaffected.add("Rechecked: {build.name} is unaffected in every state.\n")
+      :other => {}
+    }
+  }
+
   setting = describe_quirks(quirks)
   if proposal.changes.is_empty() {
-    return "With {setting}, {build.name} keeps its old sheet. Nothing needs adjusting.\n"
+    keep = if favorites.size == 1 { "keeps its old sheet" } else { "keep their old sheets" }
+    return "With {setting}, {list_names(favorites)} {keep}. Nothing needs adjusting.\n"
   }
 
   changes = List.filled_by(proposal.changes.size, at => {
-    change_row(proposal.changes[at], adjusted(build.character, proposal.changes[..at]))
+    var item = copy game.items[proposal.changes[at].item]
+    adjust(edit item, proposal.changes[..at])
+    change_row(proposal.changes[at], item)
   })
 
-  extent = if proposal.roles[chosen] == :favorite(:every_state) {
-    "in every state"
-  } else {
-    "as it was saved"
-  }
-
-  "With {setting}, these changes restore {build.name}:\n"
+  "With {setting}, these changes restore {list_names(favorites)}:\n"
     + unicode.format_table(changes, [])
-    + "\nRechecked: all of {build.name}'s statistics match the old module {extent}.\n"
+    + "\n{restored}{unaffected}"
     + affected_builds(builds, proposal)
     + unchanged_wearers(builds, proposal)
 }
 
-// `character` has had the earlier changes. A new effect is numbered too, since its place matters
-// while slot order is on.
-fn change_row(change: Change, character: Character) -> List<Text> {
-  item = character.item_named(change.item) else panic("only worn items are changed")
+fn list_names(names: [Str]) -> Text {
+  last = names.last() else panic("there's at least one favorite")
+  if names.size == 1 { last } else { "{names[..names.size - 1].join(", ")} and {last}" }
+}
+
+// `item` has had the earlier changes. A new effect is numbered too, since its place matters while
+// slot order is on.
+fn change_row(change: Change, item: Item) -> List<Text> {
   match change.action {
     :add(bonus, when) => {
       condition = if when == :always { "" } else { " when {when.name}" }
