@@ -427,6 +427,65 @@ const idol_game = """
                "base": \{"might": 20, "agility": 24, "vigor": 20, "wit": 64}}]}
   """
 
+test "one change restores two favorites, however they're named" with scenarios {
+  names = each("Warlock Hexer Warlock", "Hexer Warlock")
+  with_game(idol_game, () => {
+    expect run_command("restore game.json {names} --off all") == printed("""
+      With every quirk off, these changes restore Hexer and Warlock:
+        Cursed Idol  effect 2  -12 might -> +244 might
+
+      Rechecked: all of Hexer's statistics match the old module in every state.
+      Rechecked: all of Warlock's statistics match the old module in every state.
+      They also affect 1 other build:
+
+      Knight    old  fixed    adjusted
+        might    48     48  304 (+256)
+        health   54     54  182 (+128)
+        attack   42     42  234 (+192)
+      """)
+  })
+}
+
+test "a change for one favorite is made up for on an item of another" with scenarios {
+  with_game(idol_game, () => {
+    expect run_command("restore game.json Hexer Knight --off all") == printed("""
+      With every quirk off, these changes restore Hexer and Knight:
+        Boots        new effect 1  -256 might
+        Cursed Idol  effect 2      -12 might -> +244 might
+
+      Rechecked: all of Hexer's statistics match the old module in every state.
+      Rechecked: all of Knight's statistics match the old module in every state.
+      They also affect 1 other build:
+
+      Warlock   old  fixed    adjusted
+        might   248      0  248 (+248)
+        health  154     30  154 (+124)
+        attack  192      6  192 (+186)
+      """)
+  })
+}
+
+// Witch keeps her mana of 301 at night, which isn't her old one.
+test "changes are made up for on the items of protected builds" with scenarios {
+  with_game(idol_game, () => {
+    protect = "--protect Witch --protect Knight"
+    expect run_command("restore game.json Seer Hexer Warlock --off all {protect}") == printed("""
+      With every quirk off, these changes restore Hexer, Warlock and Seer:
+        Boots        new effect 1  -256 might
+        Moon Hat     effect 1      +200 mana -> -56 mana
+        Cursed Idol  effect 2      -12 might -> +244 might
+        Cloak        new effect 1  +256 mana when night
+
+      Rechecked: all of Hexer's statistics match the old module in every state.
+      Rechecked: all of Warlock's statistics match the old module in every state.
+      Rechecked: all of Seer's statistics match the old module in every state.
+      Rechecked: Knight is unaffected in every state.
+      Rechecked: Witch is unaffected in every state.
+      No other saved build is affected.
+      """)
+  })
+}
+
 test "with --as-saved, each favorite is restored in its own saved state" with scenarios {
   with_game(idol_game, () => {
     expect run_command("restore game.json Seer Witch --off all --as-saved") == printed("""
@@ -471,7 +530,7 @@ test "a favorite is refused if restoring it would spoil a protected build" with 
     expect run_command("restore game.json Hexer --off all --protect Knight --keep Boots")
       == refused(
         1,
-        "Hexer: found no item changes that restore might in every state (try --as-saved)",
+        "Knight: found no item changes that restore the favorites and leave its might as it is",
       )
   })
 }

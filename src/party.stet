@@ -8,12 +8,14 @@ type Member {
   role: Role,
   scope: Scope,
   wanted: List<Sheet>,  // for each of `states`
+  working: List<Text>,  // the items that it uses, which are those that it wears and that work
 }
 
 type Party {
   members: List<Member>,  // in the game file's order
   quirks: Quirks,
   wearers: Map<Text, Int>,  // for each item that isn't kept, how many saved builds wear it
+  users: Map<Text, Int>,    // for each item that a member uses, how many members do
   changes: List<Change> = [],
 }
 
@@ -25,21 +27,20 @@ fn Party.of(builds: [Build], roles: [Role], quirks: Quirks, kept: [Text]) -> Par
 
   var wearers = count_wearers(builds)
   wearers.retain((name, _) => not kept.has(name))
-  Party { members, quirks, wearers }
+  var users = Map<Text, Int>()
+  for name in members.flat_map(member => member.working) { users.increment(name) }
+  Party { members, quirks, wearers, users }
 }
 
 fn Member.of(build: Build, role: Role, quirks: Quirks) -> Member? {
-  match role {
-    :favorite(scope) => {
-      wanted = states.map(state => OldModule.sheet(build.character.in_state(state)))
-      Member { build, role, scope, wanted }
-    }
-    :protected => {
-      wanted = select_loadouts(build.character).map(loadout => loadout.sheet(quirks))
-      Member { build, role, scope: :every_state, wanted }
-    }
-    :other => none
+  character = build.character
+  (scope, wanted) = match role {
+    :favorite(asked) => (asked, states.map(state => OldModule.sheet(character.in_state(state))))
+    :protected => (Scope.every_state, select_loadouts(character).map(own => own.sheet(quirks)))
+    :other => return none
   }
+
+  Member { build, role, scope, wanted, working: working_names(character) }
 }
 
 fn Member.stuck_at(self, stat: Stat) -> Stuck { Stuck { build: @build.name, role: @role, stat } }
@@ -63,6 +64,17 @@ fn worn_names(character: Character) -> List<Text> {
   names
 }
 
+// Gives each item a plain effect, and asks the old module which of those are active.
+fn working_names(character: Character) -> List<Text> {
+  var probe = character, names = List<Text>()
+  for edit worn in probe.gear {
+    if edit worn is some(item) { item.effects = [Effect { stat: :might, amount: 0 }] }
+  }
+
+  for pick in OldModule.select(probe) { names.push_unique(pick.item(probe).name) }
+  names
+}
+
 // Starts a search for one member from the changes so far, on those of `items` that aren't kept.
 fn Party.search(self, member: Member, items: [Text]) -> Search {
   Search {
@@ -74,6 +86,14 @@ fn Party.search(self, member: Member, items: [Text]) -> Search {
   }
 }
 
+// Taking turns can miss changes that each favorite would find alone, so those are tried too.
+fn Party.any_changes(self) -> List<Change> {
+  if @members.size == 1 { return @changes_apart() }
+  (copy self).changes_in_turns(saves_room: false) catch _ {
+    @changes_apart() catch _ { (copy self).changes_in_turns(saves_room: true) }
+  }
+}
+
 // Restores each member as if it were alone, on the items that no other member wears.
 fn Party.changes_apart(self) -> List<Change> {
   sharers = count_wearers(@members.map(member => member.build))
@@ -81,4 +101,26 @@ fn Party.changes_apart(self) -> List<Change> {
     own = worn_names(member.build.character).filter(name => sharers[name] == 1)
     @search(member, own).changes_alone(member.wanted) catch e { fail member.stuck_at(e.stat) }
   })
+}
+
+fn Party.find_needless(self, changes: [Change]) -> Size? {
+  for at, change in changes {
+    rest = changes[..at] + changes[at + 1..]
+    users = @members.filter(member => member.working.has(change.item))
+    if users.all(user => @is_served(user, Stat.all, rest)) { return at }
+  }
+
+  none
+}
+
+// Says whether the changes give the member the values that it wants, for these statistics.
+fn Party.is_served(self, member: Member, stats: [Stat], changes: [Change]) -> Bool {
+  character = adjusted(member.build.character, changes)
+  for at, state in states {
+    if not member.scope.has(state) { continue }
+    sheet = select_loadout(character.in_state(state)).sheet(@quirks)
+    if stats.any(stat => sheet.get(stat) != member.wanted[at].get(stat)) { return false }
+  }
+
+  true
 }

@@ -152,3 +152,42 @@ pub fn random_characters(edit rng: random.Rng, reach: Amount) -> List<Character>
   random_game(edit rng, reach).builds.map(build => build.character)
     + [random_character(edit rng, reach)]
 }
+
+// Returns up to three modest effects, some with a condition.
+pub fn ordinary_effects(edit rng: random.Rng) -> Effects {
+  var effects = List<Effect>()
+  for _ in 0..rng.between(0, 3) {
+    effects.push(Effect {
+      stat: Stat.all[rng.below(9)],
+      kind: BonusKind.all[rng.below(2)],
+      amount: rng.between(-10, 40),
+      when: if rng.chance(0.4) { :always } else { Condition.all[rng.below(4)] },
+    })
+  }
+
+  effects
+}
+
+// Returns builds that each fill about six slots, from three ordinary items of each kind.
+pub fn ordinary_builds(edit rng: random.Rng, count: Size) -> List<Build> {
+  var items = List<Item>(), builds = List<Build>()
+  for kind in ItemKind.all.filter(kind => kind != :two_handed) {
+    for number in 1..=3 {
+      items.push(Item { name: "{kind.name}{number}", kind, effects: ordinary_effects(edit rng) })
+    }
+  }
+
+  for number in 1..=count {
+    var character = wearing([])
+    base = List.filled_by(4, _ => u8(rng.between(10, 100)))
+    character.base = Attributes { might: base[0], agility: base[1], vigor: base[2], wit: base[3] }
+    for slot in Slot.all {
+      fitting = items.filter(item => equipment.fits(item.kind, slot))
+      if rng.chance(0.75) { character.gear[Int(slot)] = one_of(edit rng, fitting) }
+    }
+
+    builds.push(Build { name: "build{number}", character })
+  }
+
+  builds
+}

@@ -1,14 +1,14 @@
 // Searches for item changes that give the favorites their old sheets back. Nothing here is trusted,
 // since the answer goes through `adjustments.recheck`.
 //
-// This file works on one build at a time, and party.stet puts several together.
+// This file works on one build at a time, and party.stet and turns.stet on several.
 
-part combinations, party, trials
+part combinations, party, trials, turns
 
 import ./adjustments { Action, Change, Role, Scope, adjusted }
 import ./equipment {
-  Amount, BonusKind, Character, Condition, Item, Sheet, Slot, Stat, State, Variation, max_amount,
-  max_effects, states,
+  Amount, BonusKind, Character, Condition, Effect, Item, Sheet, Slot, Stat, State, Variation,
+  max_amount, max_effects, states,
 }
 import ./game { Build }
 import ./old_module { OldModule, Pick, select_loadout, select_loadouts }
@@ -47,7 +47,12 @@ type Dial {
 
 // There's a role for each build. This leaves the items named in `kept` as they are.
 pub fn find_changes(builds: [Build], roles: [Role], quirks: Quirks, kept: [Text]) -> List<Change> {
-  Party.of(builds, roles, quirks, kept).changes_apart()
+  party = Party.of(builds, roles, quirks, kept)
+  var changes = party.any_changes()
+
+  // A bonus may have been weakened for nothing.
+  while party.find_needless(changes) is some(at) { _ = changes.remove(at) }
+  changes
 }
 
 // The changes that it prefers may use up room that a later statistic needs.
@@ -68,31 +73,14 @@ fn Search.ring_on_both_hands(self) -> Text? {
 
 // A statistic never feeds an earlier one, so each stays restored while the next is worked on.
 fn Search.changes_for_sheets(take self, originals: [Sheet], saves_room: Bool) -> List<Change> {
-  for stat in Stat.all {
-    goal = @goal(stat, originals.map(sheet => sheet.get(stat)))
-    if saves_room { @restore_without_adding(goal) }
-    @restore(goal)
-  }
-
-  // A bonus may have been weakened for nothing.
-  while @find_needless(originals) is some(at) { _ = @changes.remove(at) }
+  for stat in Stat.all { @restore_stat(stat, originals, saves_room) }
   @changes
 }
 
-fn Search.find_needless(self, originals: [Sheet]) -> Size? {
-  for at in 0..@changes.size {
-    if @is_restored_by(@changes[..at] + @changes[at + 1..], originals) { return at }
-  }
-
-  none
-}
-
-fn Search.is_restored_by(self, changes: [Change], originals: [Sheet]) -> Bool {
-  for at, state in states {
-    if @scope.has(state) and @sheet_with(changes, state) != originals[at] { return false }
-  }
-
-  true
+fn Search.restore_stat(edit self, stat: Stat, wanted: [Sheet], saves_room: Bool) {
+  goal = @goal(stat, wanted.map(sheet => sheet.get(stat)))
+  if saves_room { @restore_without_adding(goal) }
+  @restore(goal)
 }
 
 // `wanted` has a value for each of `states`.
@@ -109,7 +97,7 @@ fn Search.goal(self, stat: Stat, wanted: [Int]) -> Goal {
 
   // An effect that makes no difference yet may do so once an amount has changed.
   var variation = Variation.of(targets.map(target => (target.start, target.wanted)))
-  for worn in @character.gear {
+  for worn in adjusted(@character, @changes).gear {
     item = worn else continue
     for effect in item.effects.filter(effect => effect.stat == stat) {
       if effect.when is :day | :night { variation.by_time = true }

@@ -335,17 +335,7 @@ test "kept percentages by day and by night are made up for together" {
 fn ordinary_character(edit rng: random.Rng) -> Character {
   var gear = List<(Slot, Item)>()
   for slot in rng.sample(Slot.all, 6) {
-    var effects = List<Effect>()
-    for _ in 0..rng.between(0, 3) {
-      effects.push(Effect {
-        stat: Stat.all[rng.below(9)],
-        kind: BonusKind.all[rng.below(2)],
-        amount: rng.between(-10, 40),
-        when: if rng.chance(0.4) { :always } else { Condition.all[rng.below(4)] },
-      })
-    }
-
-    gear.push((slot, named(slot.name, effects)))
+    gear.push((slot, named(slot.name, samples.ordinary_effects(edit rng))))
   }
 
   wearing(gear, u8(rng.between(10, 100)))
@@ -594,4 +584,73 @@ test "favorites are restored whenever each can be alone, keeping what the others
   }
 
   expect served > 0
+}
+
+test "a change that one favorite needs is made up for on another's own item" {
+  role = each(favorite, Role.protected)
+  builds = [
+    called("Ann", [(:left_ring, band())]),
+    Build {
+      name: "Bo",
+      character: wearing([(:left_ring, band()), (:feet, named("Boots", []))], 8),
+    },
+  ]
+  expect checked_changes(builds, [favorite, role])
+    == [retune("Band", 0, -46), add_mana("Boots", 256)]
+}
+
+test "making up for a change can pass along a chain of builds, whatever their order" {
+  (hat, boots) = (named("Hat", []), named("Boots", []))
+  var builds = [
+    Build { name: "Ann", character: wearing([(:left_ring, band())], 32) },
+    Build { name: "Bo", character: wearing([(:left_ring, band()), (:head, hat)], 8) },
+    Build { name: "Cy", character: wearing([(:head, hat), (:feet, boots)], 8) },
+  ]
+  builds.swap(each(0..3), each(0..3))
+  expect checked_changes(builds, [favorite; 3])
+    == [retune("Band", 0, -46), add_mana("Hat", 256), add_mana("Boots", -256)]
+}
+
+test "an item may be changed if it doesn't work for the protected build that wears it" {
+  ring = Item { ..band(), level: 10 }
+  novice = Character { ..wearing([(:left_ring, ring)]), level: 9 }
+  builds = [Build { name: "Bo", character: novice }, called("Ann", [(:left_ring, ring)])]
+  expect checked_changes(builds, [:protected, favorite]) == [retune("Band", 0, -46)]
+}
+
+test "favorites that share nothing get the changes that each gets alone" {
+  var rng = random.new(19)
+  for _ in 0..10 {
+    var builds = ["Ann", "Bo"].map(name => Build { name, character: ordinary_character(edit rng) })
+    for edit worn in builds[1].character.gear {
+      if edit worn is some(item) { item.name = "Bo's {item.name}" }
+    }
+
+    alone = [0, 1].flat_map(chosen => find_changes(builds, favoring(builds, chosen), all_off, []))
+    together = checked_changes(builds, [favorite, favorite])
+    expect together.size == alone.size and alone.all(change => together.has(change))
+  }
+}
+
+// The search may be stuck, but it mustn't be wrong.
+test "changes for any mix of favorites and protected builds serve them all, and each is needed" (
+  seed: u32,
+  quirks: Quirks,
+  as_saved: Bool,
+) {
+  set_time_limit(120s)
+  var rng = random.new(seed)
+  builds = if rng.chance(0.5) {
+    samples.ordinary_builds(edit rng, 6)
+  } else {
+    random_game(edit rng, 20).builds
+  }
+
+  roles: List<Role> = builds.map(build => match rng.below(4) {
+    0 => :favorite(if as_saved { :only(build.character.state()) } else { :every_state })
+    1 => :protected
+    else => :other
+  })
+
+  _ = checked_changes(builds, roles, quirks, ["ring1", "head2"]) catch Stuck(_) { return }
 }
