@@ -43,6 +43,8 @@ fn Member.of(build: Build, role: Role, quirks: Quirks) -> Member? {
   Member { build, role, scope, wanted, working: working_names(character) }
 }
 
+fn Member.values(self, stat: Stat) -> List<Int> { @wanted.map(sheet => sheet.get(stat)) }
+
 fn Member.stuck_at(self, stat: Stat) -> Stuck { Stuck { build: @build.name, role: @role, stat } }
 
 fn count_wearers(builds: [Build]) -> Map<Text, Int> {
@@ -103,11 +105,14 @@ fn Party.changes_apart(self) -> List<Change> {
   })
 }
 
+fn Party.users_of(self, item: Str) -> List<Member> {
+  @members.filter(member => member.working.has(item))
+}
+
 fn Party.find_needless(self, changes: [Change]) -> Size? {
   for at, change in changes {
     rest = changes[..at] + changes[at + 1..]
-    users = @members.filter(member => member.working.has(change.item))
-    if users.all(user => @is_served(user, Stat.all, rest)) { return at }
+    if @users_of(change.item).all(user => @is_served(user, Stat.all, rest)) { return at }
   }
 
   none

@@ -83,16 +83,20 @@ fn Search.restore_stat(edit self, stat: Stat, wanted: [Sheet], saves_room: Bool)
   @restore(goal)
 }
 
-// `wanted` has a value for each of `states`.
-fn Search.goal(self, stat: Stat, wanted: [Int]) -> Goal {
-  targets = List.filled_by(states.size, at => {
-    start = starting_value(stat, @character.base, @sheet_with(@changes, states[at]), @quirks)
-    Target { state: states[at], start, wanted: wanted[at] }
-  })
+// Lists a target for each state that's asked for. `wanted` has a value for each of `states`.
+fn Search.targets(self, stat: Stat, wanted: [Int]) -> List<Target> {
+  List
+    .filled_by(states.size, at => {
+      start = starting_value(stat, @character.base, @sheet_with(@changes, states[at]), @quirks)
+      Target { state: states[at], start, wanted: wanted[at] }
+    })
+    .filter(target => @scope.has(target.state))
+}
 
-  if @scope is :only(state) {
-    variation = Variation { by_time: false, by_wounds: false }
-    return Goal { stat, variation, targets: targets.filter(target => target.state == state) }
+fn Search.goal(self, stat: Stat, wanted: [Int]) -> Goal {
+  targets = @targets(stat, wanted)
+  if @scope != :every_state {
+    return Goal { stat, variation: Variation { by_time: false, by_wounds: false }, targets }
   }
 
   // An effect that makes no difference yet may do so once an amount has changed.
@@ -241,11 +245,14 @@ fn Search.dials(self, goal: Goal) -> List<Dial> {
 // An amount for a dial, and how many targets in a row it meets, from the first.
 type Landing { dial: Dial, amount: Amount, met: Size }
 
-// Finds a change that meets the target at `next` and those before it, and as many after it as any
-// does. Then it prefers the item that the fewest builds wear, then an effect that it already has,
-// then a flat bonus, and then the smallest difference.
+// Finds a change that meets the target at `next` and those before it.
 fn Search.best_change(self, dials: [Dial], goal: Goal, next: Size) -> Change? {
-  landings = dials.filter_map(dial => @best_landing(dial, goal, next))
+  @preferred(dials.filter_map(dial => @best_landing(dial, goal, next)))
+}
+
+// Prefers the most targets met, then the item that the fewest builds wear, then an effect that it
+// already has, then a flat bonus, and then the smallest difference.
+fn Search.preferred(self, landings: [Landing]) -> Change? {
   best = try landings.min_by(
     landing => (
       -landing.met,

@@ -654,3 +654,52 @@ test "changes for any mix of favorites and protected builds serve them all, and 
 
   _ = checked_changes(builds, roles, quirks, ["ring1", "head2"]) catch Stuck(_) { return }
 }
+
+test "a shared item is preferred if fewer builds wear it, and one change suits all who do" {
+  (hat, boots) = (named("Hat", []), named("Boots", []))
+  builds = [
+    called("Ann", [(:head, hat), (:left_ring, band())]),
+    called("Bo", [(:left_ring, band()), (:feet, boots)]),
+    called("Cy", [(:head, hat), (:feet, boots)]),
+    called("Di", [(:head, hat), (:feet, boots)]),
+  ]
+  expect checked_changes(builds, [favorite, favorite, :other, :other]) == [retune("Band", 0, -46)]
+}
+
+test "an effect is set if it isn't active for the protected build that uses its item" {
+  ring = Item { ..named("Band", [Effect { ..flat(:mana, 210), pieces: 2 }]), set: "Owl" }
+  hat = with_room_for(0, Item { ..named("Hat", []), set: "Owl" })
+  boots = named("Boots", [])
+  builds = [
+    called("Ann", [(:head, hat), (:left_ring, ring), (:feet, boots)]),
+    called("Bo", [(:left_ring, ring)]),
+    called("Cy", [(:feet, boots)]),
+    called("Di", [(:feet, boots)]),
+  ]
+  expect checked_changes(builds, [favorite, :protected, :other, :other]) == [retune("Band", 0, -46)]
+}
+
+// The values to find are those that a random change gives, so there's always an answer.
+test "where one change gives several builds their values, the search makes just one" {
+  var rng = random.new(21)
+  quirks = Quirks { wrap: each(true, false), rounding: each(true, false), order: each(true, false) }
+  for reach in [3, 60, 60, 60, 999] {
+    gear = crowded_character(edit rng, reach).gear
+    builds = ["Ann", "Bo", "Cy"].map(name => {
+      Build { name, character: Character { ..wearing([], u8(rng.below(256))), gear } }
+    })
+
+    placed = copy rng.choice(model.active(builds[0].character)) else continue
+    planted = retune(placed.slot.name, placed.position, rng.between(-reach, reach))
+    var party = Party.of(builds, [favorite; 3], quirks, [])
+    for edit member in party.members {
+      member.wanted = model.sheets(adjusted(member.build.character, [planted]), quirks)
+    }
+
+    party.restore(:mana, saves_room: false)
+    expect party.changes.size <= 1
+    for member in party.members {
+      expect model.sheets(adjusted(member.build.character, party.changes), quirks) == member.wanted
+    }
+  }
+}

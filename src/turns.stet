@@ -1,7 +1,7 @@
 // Restores builds that share items, by having them take turns at each statistic.
 //
 // A member may change any item that no earlier one uses. If that spoils a later member, that one
-// makes up for it in its own turn.
+// makes up for it in its own turn. It may also make a change that suits everyone who uses the item.
 
 part of search
 
@@ -64,8 +64,8 @@ fn Party.take_turns(edit self, order: [Int], stat: Stat, saves_room: Bool) -> Si
   none
 }
 
-// The items that the member has to itself come first, since nobody has to make up for a change to
-// those.
+// Nobody has to make up for a change that suits everyone, or for those to the items that the member
+// has to itself, so they come first.
 fn Party.take_turn(
   self,
   member: Member,
@@ -73,6 +73,8 @@ fn Party.take_turn(
   stat: Stat,
   saves_room: Bool,
 ) -> List<Change>? {
+  if @with_agreed_change(member, stat, saves_room) is some(changes) { return changes }
+
   own = free.filter(name => @users[name] == 1)
   choices: List<List<Text>> = if own == free { [own] } else { [own, free] }
   for items in choices {
@@ -82,4 +84,39 @@ fn Party.take_turn(
   }
 
   none
+}
+
+// Adds one change that serves the member, and every other who uses its item.
+fn Party.with_agreed_change(self, member: Member, stat: Stat, saves_room: Bool) -> List<Change>? {
+  var search = Search { ..@search(member, member.working), may_add: not saves_room }
+  goal = search.goal(stat, member.values(stat))
+  landings = search.dials(goal).filter_map(dial => {
+    var amounts = search.amounts_that_meet(goal.targets, dial, amounts_around(dial.bonus.amount))
+    for user in @members {
+      if amounts.is_empty() { break }
+      if user.build.name == member.build.name or not user.working.has(dial.item) { continue }
+      theirs = @search(user, [])
+      amounts = theirs.amounts_that_meet(theirs.targets(stat, user.values(stat)), dial, amounts)
+    }
+
+    Landing { dial, amount: try amounts.first(), met: goal.targets.size }
+  })
+
+  search.record(try search.preferred(landings))
+  search.changes
+}
+
+fn Search.amounts_that_meet(
+  self,
+  targets: [Target],
+  dial: Dial,
+  take amounts: List<Amount>,
+) -> List<Amount> {
+  for target in targets {
+    if amounts.is_empty() { break }
+    var sweep = @sweep(dial, dial.bonus.stat, target)
+    amounts.retain(amount => sweep.lands(amount))
+  }
+
+  amounts
 }
