@@ -2,6 +2,7 @@
 
 import ./adjustments { Change, Outcome, Outcomes, Role, Scope }
 import ./equipment { Character, Effect, Item, states }
+import ./game { Game }
 import ./old_module { OldModule, select_loadout }
 import ./stacking { Quirks }
 
@@ -42,6 +43,19 @@ pub spec fn is_adjusted_slot(now: Item?, was: Item?, changes: [Change]) -> Bool 
 pub spec fn is_adjusted(now: Character, was: Character, changes: [Change]) -> Bool {
   now == Character { ..was, gear: now.gear }
     and every slot in 0..8 { is_adjusted_slot(now.gear[slot], was.gear[slot], changes) }
+}
+
+// The game has the same items and builds, in the same order, and each has had its changes.
+pub spec fn is_adjusted_game(now: Game, was: Game, changes: [Change]) -> Bool {
+  now.items.size == was.items.size
+    and now.builds.size == was.builds.size
+    and (every at, item in was.items.values() {
+      is_adjusted_item(now.items.values()[at], item, changes)
+    })
+    and every at, build in was.builds {
+      now.builds[at].name == build.name
+        and is_adjusted(now.builds[at].character, build.character, changes)
+    }
 }
 
 // The outcome holds this character's own three sheets. A proof can't call the C code, so this looks

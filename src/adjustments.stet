@@ -24,7 +24,15 @@ pub fn adjusted(character: Character, changes: [Change]) -> Character {
   changed
 }
 
-pub fn adjust(edit item: Item, changes: [Change]) {
+pub fn adjusted_item(item: Item, changes: [Change]) -> Item {
+  claim rules.is_adjusted_item(result, item, changes)
+
+  var changed = item
+  adjust(edit changed, changes)
+  changed
+}
+
+fn adjust(edit item: Item, changes: [Change]) {
   claim rules.is_adjusted_item(item, old item, changes)
 
   for at, change in changes {
@@ -45,8 +53,8 @@ fn apply(action: Action, edit item: Item) {
 // Sorts changes by item, as in the game file, and then by effect. New effects keep their order.
 pub fn in_file_order(changes: [Change], game: Game) -> List<Change> {
   changes.sorted_by(change => {
-    item = game.items.position(change.item) else panic("only the game's items are changed")
-    (item, if change.action is :retune(position, _) { position } else { max_effects })
+    effect = if change.action is :retune(position, _) { position } else { max_effects }
+    (game.position_of(change.item), effect)
   })
 }
 

@@ -77,3 +77,8 @@ pub fn Game.find_build(self, name: Str) -> Size {
   @builds.find_where(build => build.name == name)
     else fail Invalid { message: "there's no build named {name}" }
 }
+
+// Returns the position in the file of an item that the game is known to have.
+pub fn Game.position_of(self, item: Str) -> Int {
+  @items.position(item) else panic("the game has no such item")
+}

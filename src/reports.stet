@@ -1,7 +1,7 @@
 // Works out and words what each command prints.
 
 import unicode
-import ./adjustments { Change, Outcome, Proposal, adjust }
+import ./adjustments { Change, Outcome, Proposal, adjusted_item }
 import ./dependence { Dependence, dependence }
 import ./equipment { Item, Stat, State, Variation, states }
 import ./game { Build, Game }
@@ -121,9 +121,8 @@ pub fn restoration(game: Game, proposal: Proposal, quirks: Quirks) -> Text {
   }
 
   changes = List.filled_by(proposal.changes.size, at => {
-    var item = copy game.items[proposal.changes[at].item]
-    adjust(edit item, proposal.changes[..at])
-    change_row(proposal.changes[at], item)
+    change = proposal.changes[at]
+    change_row(change, adjusted_item(game.items[change.item], proposal.changes[..at]))
   })
 
   "With {setting}, these changes restore {list_names(favorites)}:\n"
