@@ -1,4 +1,4 @@
-// Reads the command line and the game file, and prints the command's report.
+// Reads the command line and the game file, saves any mod, and prints the command's report.
 
 import cli
 import io
@@ -6,6 +6,7 @@ import system
 import ./adjustments { Role, Scope }
 import ./equipment { State }
 import ./game { Build, Game }
+import ./mod_text
 import ./reports
 import ./search
 import ./stacking { Quirks }
@@ -30,6 +31,7 @@ data RestoreOptions {
   keep: List<Text>,     // leave this item as it is
   protect: List<Text>,  // leave this build's sheets as they are with those quirks off
   as_saved: Bool,       // restore each build only in the state that it was saved in
+  write: cli.File?,     // save the changed game as a new file
 } where not off.is_empty(), "say which quirks are off, as in --off all"
 
 Command is cli.Cli
@@ -37,6 +39,7 @@ SheetOptions is cli.Cli { off as "--off" }
 
 RestoreOptions is cli.Cli {
   off as "--off", keep as "--keep ITEM", protect as "--protect BUILD"
+  write as "--write FILE"
 }
 
 // A proposal is only ever shown with the builds and the quirks that it was rechecked against.
@@ -45,6 +48,21 @@ claim before reports.restoration(loaded, proposal, quirks) {
     checked == loaded.builds and under == quirks and passed == proposal
   }
 }
+
+// The only game that's ever saved is a loaded one, with the changes that passed its recheck.
+claim before io.save_new(_, contents, _) {
+  any mod_text.with_changes(_, loaded, changes) returned text {
+    text.bytes == contents and any reports.restoration(reported, proposal, _) returned _ {
+      identical(reported, loaded) and proposal.changes == changes
+    }
+  }
+}
+
+// No existing file is changed, since `save_new` takes only a name that's free.
+claim never uses files except [io.read, io.exists, io.save_new, io.sync_parent]
+
+// The mod couldn't be written whole.
+data NotWritten { reason: Text }
 
 fn quirks_without(off: [Switch]) -> Quirks {
   claim result.wrap == not (off.has(:wrap) or off.has(:all))
@@ -82,12 +100,12 @@ fn role_of(build: Build, favorites: [Text], options: RestoreOptions) -> Role {
   }
 }
 
-fn restore(loaded: Game, favorites: [Text], options: RestoreOptions) -> Text {
+fn restore(source: [u8], loaded: Game, favorites: [Text], options: RestoreOptions) -> Text {
   // The report is about every saved build, in the role that the command line gives it, and the
   // quirks that `--off` leaves on.
   claim if succeeds {
     any reports.restoration(reported, proposal, quirks) returned report {
-      report == result
+      result.starts_with(report)
         and reported.builds == loaded.builds
         and quirks == quirks_without(options.off)
         and proposal.roles.size == loaded.builds.size
@@ -113,10 +131,38 @@ fn restore(loaded: Game, favorites: [Text], options: RestoreOptions) -> Text {
 
   quirks = quirks_without(options.off)
   roles = loaded.builds.map(build => role_of(build, favorites, options))
+  if options.write is some(file) { refuse_if_taken(file) }
+
   found = search.find_changes(loaded.builds, roles, quirks, options.keep)
   changes = adjustments.in_file_order(found, loaded)
   proposal = adjustments.recheck(loaded.builds, roles, changes, quirks)
-  reports.restoration(loaded, proposal, quirks)
+  report = reports.restoration(loaded, proposal, quirks)
+  file = options.write else return report
+  save_mod(file, mod_text.with_changes(source, loaded, proposal.changes))
+  report + "\nWrote {file.text()}.\n"
+}
+
+// This is asked before the search, so that the answer doesn't depend on how that goes.
+fn refuse_if_taken(file: cli.File) {
+  is_taken = io.exists(file.path()) catch e { fail NotWritten { reason: "{e}" } }
+  if is_taken { fail already_exists(file) }
+}
+
+// A save can fail at its last step, the folder's sync, when the whole file already has its name.
+// That counts as written, since removing a file could remove one that another run has just made.
+fn save_mod(file: cli.File, text: Str) {
+  io.save_new(file.path(), text) catch e {
+    if e.reason == :exists { fail already_exists(file) }
+    is_whole = (io.read(file.path()) == text.bytes) catch _ { false }
+    if not is_whole { fail NotWritten { reason: "{e}" } }
+    io.sync_parent(file.path()) catch again {
+      Log.line("bonuses: the mod is whole, but a power cut could still lose it: {again}")
+    }
+  }
+}
+
+fn already_exists(file: cli.File) -> game.Invalid {
+  game.Invalid { message: "{file.text()} already exists, and --write needs a new file" }
 }
 
 fn run(command: Command) -> Text {
@@ -130,7 +176,10 @@ fn run(command: Command) -> Text {
       loaded = load(file)
       reports.compare(loaded.builds[loaded.find_build(name)])
     }
-    :restore(file, favorites, options) => restore(load(file), favorites, options)
+    :restore(file, favorites, options) => {
+      source = io.read(file.path())
+      restore(source, Game.parse(source), favorites, options)
+    }
   }
 }
 
@@ -167,6 +216,8 @@ fn main() -> u8 {
       search.Stuck(stuck) => report_error(1, describe_stuck(stuck))
       adjustments.NotRestored(_) =>
         report_error(1, "the changes that were found failed their recheck")
+      mod_text.Garbled(_) => report_error(3, "the mod wasn't written: it couldn't be read back")
+      NotWritten(failure) => report_error(3, "the mod wasn't written: {failure.reason}")
     }
   }
 
