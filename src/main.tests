@@ -972,10 +972,10 @@ fn change_lines(moment: Character, changed: Character, quirks: Quirks) -> List<T
 
 // What `restore` should say of the other builds, once the changes have turned `saved` into
 // `modded`.
-fn lines_on_others(saved: Game, modded: Game, chosen: Int, quirks: Quirks) -> List<Text> {
+fn lines_on_others(saved: Game, modded: Game, named: [Int], quirks: Quirks) -> List<Text> {
   var tables = List<Text>(), affected = 0, same = List<Text>()
   for at, build in saved.builds {
-    if at == chosen { continue }
+    if named.has(at) { continue }
     changed = modded.builds[at].character
     if model.sheets(changed, quirks) == model.sheets(build.character, quirks) {
       if modded.builds[at] != build { same.push(build.name) }
@@ -1048,7 +1048,7 @@ fn restore_by_hand(saved: Game, chosen: Int, mod: Mod, as_saved: Bool) -> List<T
   }
 
   expect judged_sheets(modded.builds[chosen].character, mod.quirks(), as_saved) == originals
-  expect lines[end + 1..] == lines_on_others(saved, modded, chosen, mod.quirks())
+  expect lines[end + 1..] == lines_on_others(saved, modded, [chosen], mod.quirks())
 
   save_game(modded)
   original = model.sheet(build.character, unmodded.quirks())
@@ -1080,4 +1080,68 @@ test "the printed changes restore the build, and affect just those listed, which
   }
 
   expect lines.any(line => line.contains(" when ")) == not as_saved
+}
+
+// Restores Ann, Cy and Ed, and protects Bo. Returns false if that was refused.
+fn check_several(saved: Game, mod: Mod, as_saved: Bool, file: Str) -> Bool {
+  save_game(saved)
+  flags = "{mod.flags} --write {file} {if as_saved { "--as-saved" } else { "" }}"
+  result = run_command("restore game.json Ed Ann Cy --protect Bo {flags}")
+  if result.exit_code == 1 {
+    expect result.stdout == "" and result.stderr.contains(": found no item changes that restore ")
+    expect scenarios.read_file(file) is none
+    return false
+  }
+
+  lines = lines_of(result)
+  extent = if as_saved { "as it was saved" } else { "in every state" }
+  rechecked = ["Ann", "Cy", "Ed"].map(name => {
+    "Rechecked: all of {name}'s statistics match the old module {extent}."
+  })
+
+  end = lines.find(rechecked[0]) else 1
+  var modded = copy saved
+  for line in lines[1..end] {
+    put_item(edit modded, follow_line(line, modded) else panic("a modder can't follow {line}"))
+  }
+
+  opening: List<Text> = if modded == saved {
+    ["With {mod.wording}, Ann, Cy and Ed keep their old sheets. Nothing needs adjusting."]
+  } else {
+    ["With {mod.wording}, these changes restore Ann, Cy and Ed:"]
+      + lines[1..end]
+      + rechecked
+      + ["Rechecked: Bo is unaffected in every state."]
+      + lines_on_others(saved, modded, [0, 1, 2, 4], mod.quirks())
+  }
+
+  expect lines == opening + ["Wrote {file}."]
+  written = Game.parse(scenarios.read_file(file) else panic("the mod was written"))
+  expect written.builds == modded.builds and written.items.values() == modded.items.values()
+  for at in [0, 2, 4] {
+    expect judged_sheets(written.builds[at].character, mod.quirks(), as_saved)
+      == judged_sheets(saved.builds[at].character, unmodded.quirks(), as_saved)
+  }
+
+  expect model.sheets(written.builds[1].character, mod.quirks())
+    == model.sheets(saved.builds[1].character, mod.quirks())
+  true
+}
+
+test "the written game has just the printed changes, and gives every build what the report says"
+    with scenarios {
+  set_time_limit(120s)
+  mod = each(mods)
+  as_saved = each(true, false)
+  var rng = random.new(10), served = 0
+  scenarios.run(
+    main,
+    autostart: false,
+    () => for round in 0..4 {
+      saved = samples.ordinary_game(edit rng)
+      if check_several(saved, mod, as_saved, "mod{round}.json") { served += 1 }
+    },
+  )
+
+  expect served >= 3
 }

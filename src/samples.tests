@@ -168,8 +168,9 @@ pub fn ordinary_effects(edit rng: random.Rng) -> Effects {
   effects
 }
 
-// Returns builds that each fill about six slots, from three ordinary items of each kind.
-pub fn ordinary_builds(edit rng: random.Rng, count: Size) -> List<Build> {
+// Returns a game whose six builds each fill about six slots, from three ordinary items of each
+// kind.
+pub fn ordinary_game(edit rng: random.Rng) -> Game {
   var items = List<Item>(), builds = List<Build>()
   for kind in ItemKind.all.filter(kind => kind != :two_handed) {
     for number in 1..=3 {
@@ -177,8 +178,13 @@ pub fn ordinary_builds(edit rng: random.Rng, count: Size) -> List<Build> {
     }
   }
 
-  for number in 1..=count {
-    var character = wearing([])
+  for name in ["Ann", "Bo", "Cy", "Di", "Ed", "Flo"] {
+    var character = Character {
+      ..wearing([]),
+      is_night: rng.chance(0.5),
+      is_wounded: rng.chance(0.5),
+    }
+
     base = List.filled_by(4, _ => u8(rng.between(10, 100)))
     character.base = Attributes { might: base[0], agility: base[1], vigor: base[2], wit: base[3] }
     for slot in Slot.all {
@@ -186,8 +192,8 @@ pub fn ordinary_builds(edit rng: random.Rng, count: Size) -> List<Build> {
       if rng.chance(0.75) { character.gear[Int(slot)] = one_of(edit rng, fitting) }
     }
 
-    builds.push(Build { name: "build{number}", character })
+    builds.push(Build { name, character })
   }
 
-  builds
+  Game { items: Map.of(items, item => (item.name, item)), builds }
 }

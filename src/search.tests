@@ -641,7 +641,7 @@ test "changes for any mix of favorites and protected builds serve them all, and 
   set_time_limit(120s)
   var rng = random.new(seed)
   builds = if rng.chance(0.5) {
-    samples.ordinary_builds(edit rng, 6)
+    samples.ordinary_game(edit rng).builds
   } else {
     random_game(edit rng, 20).builds
   }
