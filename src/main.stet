@@ -105,7 +105,7 @@ fn restore(source: [u8], loaded: Game, favorites: [Text], options: RestoreOption
   // quirks that `--off` leaves on.
   claim if succeeds {
     any reports.restoration(reported, proposal, quirks) returned report {
-      result.starts_with(report)
+      result == (if options.write is some(file) { with_receipt(report, file) } else { report })
         and reported.builds == loaded.builds
         and quirks == quirks_without(options.off)
         and proposal.roles.size == loaded.builds.size
@@ -114,6 +114,9 @@ fn restore(source: [u8], loaded: Game, favorites: [Text], options: RestoreOption
         }
     }
   }
+
+  // A file is saved only for `--write`.
+  claim if options.write is none { io.save_new never called }
 
   // No name is passed over.
   claim if succeeds {
@@ -139,8 +142,10 @@ fn restore(source: [u8], loaded: Game, favorites: [Text], options: RestoreOption
   report = reports.restoration(loaded, proposal, quirks)
   file = options.write else return report
   save_mod(file, mod_text.with_changes(source, loaded, proposal.changes))
-  report + "\nWrote {file.text()}.\n"
+  with_receipt(report, file)
 }
+
+fn with_receipt(report: Str, file: cli.File) -> Text { "{report}\nWrote {file.text()}.\n" }
 
 // This is asked before the search, so that the answer doesn't depend on how that goes.
 fn refuse_if_taken(file: cli.File) {
