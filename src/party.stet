@@ -14,8 +14,8 @@ type Member {
 type Party {
   members: List<Member>,  // in the game file's order
   quirks: Quirks,
-  wearers: Map<Text, Int>,  // for each item that isn't kept, how many saved builds wear it
-  users: Map<Text, Int>,    // for each item that a member uses, how many members do
+  wearers: Map<Text, Int>,      // for each item that isn't kept, how many saved builds wear it
+  users: Map<Text, List<Int>>,  // for each item that a member uses, their positions in `members`
   changes: List<Change> = [],
 }
 
@@ -27,8 +27,11 @@ fn Party.of(builds: [Build], roles: [Role], quirks: Quirks, kept: [Text]) -> Par
 
   var wearers = count_wearers(builds)
   wearers.retain((name, _) => not kept.has(name))
-  var users = Map<Text, Int>()
-  for name in members.flat_map(member => member.working) { users.increment(name) }
+  var users = Map<Text, List<Int>>()
+  for at, member in members {
+    for name in member.working { users.get_or_insert(name, []).push(at) }
+  }
+
   Party { members, quirks, wearers, users }
 }
 
@@ -105,14 +108,10 @@ fn Party.changes_apart(self) -> List<Change> {
   })
 }
 
-fn Party.users_of(self, item: Str) -> List<Member> {
-  @members.filter(member => member.working.has(item))
-}
-
 fn Party.find_needless(self, changes: [Change]) -> Size? {
   for at, change in changes {
     rest = changes[..at] + changes[at + 1..]
-    if @users_of(change.item).all(user => @is_served(user, Stat.all, rest)) { return at }
+    if @users[change.item].all(user => @is_served(@members[user], Stat.all, rest)) { return at }
   }
 
   none

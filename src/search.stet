@@ -5,7 +5,7 @@
 
 part combinations, party, trials, turns
 
-import ./adjustments { Action, Change, Role, Scope, adjusted }
+import ./adjustments { Action, Change, Role, Scope, adjusted, adjusted_item }
 import ./equipment {
   Amount, BonusKind, Character, Condition, Effect, Item, Sheet, Slot, Stat, State, Variation,
   max_amount, max_effects, states,

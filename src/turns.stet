@@ -28,24 +28,29 @@ fn Party.restore(edit self, stat: Stat, saves_room: Bool) {
 // In a tie, one that needs no change goes later, so that it doesn't tie up items for nothing.
 fn Party.turn_order(self, stat: Stat) -> List<Int> {
   var waiting = List.filled_by(@members.size, at => at), order = List<Int>(), users = copy @users
-  characters = @members.map(member => adjusted(member.build.character, @changes))
+  var rooms = List.filled(@members.size, 0)
+  for name, own in users {
+    if own is [only] { rooms[only] += @room_for(stat, @members[only], name) }
+  }
+
   is_served = @members.map(member => @is_served(member, [stat], @changes))
-  while waiting.find_max_by(at => {
-    own = @members[at].working.filter(name => users[name] == 1 and @wearers.has(name))
-    (own.sum(name => room_for(stat, characters[at], name)), is_served[at], at)
-  }) is some(best) {
+  while waiting.find_max_by(at => (rooms[at], is_served[at], at)) is some(best) {
     last = waiting.remove(best)
-    for name in @members[last].working { users[name] -= 1 }
     order.push(last)
+    for name in @members[last].working {
+      users[name].retain(user => user != last)
+      if users[name] is [only] { rooms[only] += @room_for(stat, @members[only], name) }
+    }
   }
 
   order.reversed()
 }
 
-// Counts the effects on the statistic that a worn item has or could be given.
-fn room_for(stat: Stat, character: Character, name: Str) -> Int {
-  item = character.item_named(name) else panic("an item that works is worn")
-  max_effects - item.effects.count(effect => effect.stat != stat)
+// Counts the effects on the statistic that the search could set or add on one of a member's items.
+fn Party.room_for(self, stat: Stat, member: Member, name: Str) -> Int {
+  if not @wearers.has(name) { return 0 }
+  item = member.build.character.item_named(name) else panic("an item that works is worn")
+  max_effects - adjusted_item(item, @changes).effects.count(effect => effect.stat != stat)
 }
 
 // Returns the turn at which a member got stuck, if one did.
@@ -75,7 +80,7 @@ fn Party.take_turn(
 ) -> List<Change>? {
   if @with_agreed_change(member, stat, saves_room) is some(changes) { return changes }
 
-  own = free.filter(name => @users[name] == 1)
+  own = free.filter(name => @users[name].size == 1)
   choices: List<List<Text>> = if own == free { [own] } else { [own, free] }
   for items in choices {
     var search = @search(member, items)
@@ -92,9 +97,10 @@ fn Party.with_agreed_change(self, member: Member, stat: Stat, saves_room: Bool) 
   goal = search.goal(stat, member.values(stat))
   landings = search.dials(goal).filter_map(dial => {
     var amounts = search.amounts_that_meet(goal.targets, dial, amounts_around(dial.bonus.amount))
-    for user in @members {
+    for at in @users[dial.item] {
       if amounts.is_empty() { break }
-      if user.build.name == member.build.name or not user.working.has(dial.item) { continue }
+      user = @members[at]
+      if user.build.name == member.build.name { continue }
       theirs = @search(user, [])
       amounts = theirs.amounts_that_meet(theirs.targets(stat, user.values(stat)), dial, amounts)
     }
