@@ -5,6 +5,7 @@ import os
 import random
 import re
 import subprocess
+import time
 
 STATS = "might agility vigor wit health mana attack dodge defense".split()
 SLOTS = "weapon shield head body left_ring right_ring amulet feet".split()
@@ -65,6 +66,12 @@ def is_restored(favorite_count, *options):
     return False
 
 
+def sheet(*arguments):
+    command = [os.environ["PROGRAM"], "sheet", *arguments]
+    result = subprocess.run(command, check=True, capture_output=True, text=True)
+    return result.stdout.splitlines()[1:10]
+
+
 # These games share as much as the owner's: keeping to the items that each favorite has to itself
 # serves 132 of them with three favorites, and 42 with five.
 def test_share_restored():
@@ -76,4 +83,25 @@ def test_share_restored():
     assert with_three >= 140 and with_five >= 131, (with_three, with_five)
 
 
+# With three items of each kind, twenty favorites share too much, and are refused.
+def test_twenty_favorites():
+    for items_per_kind, expected in [(3, False), (8, True), (30, True)]:
+        save_game(0, build_count=10_000, items_per_kind=items_per_kind)
+        mod = f"mod{items_per_kind}.json"
+        start = time.monotonic()
+        assert is_restored(20, "--off", "all", "--write", mod) == expected
+        assert time.monotonic() - start < 30
+        assert os.path.exists(mod) == expected
+        if expected:
+            assert sheet(mod, "build19", "--off", "all") == sheet("ordinary.json", "build19")
+
+
+def test_protecting_everyone():
+    save_game(0, build_count=10_000, items_per_kind=3_000)
+    protect = [f"--protect=build{n}" for n in range(3, 10_000)]
+    assert is_restored(3, "--off", "all", *protect)
+
+
 test_share_restored()
+test_twenty_favorites()
+test_protecting_everyone()

@@ -46,3 +46,9 @@ for arguments in reports + helps:
             result = run(arguments, output)
         assert result.returncode == 3, (sink.__name__, result)
         assert result.stderr.startswith("bonuses: the output is incomplete: "), result
+
+# The mod is saved before the report is printed, and stays.
+with full_disk() as output:
+    result = run([*reports[-1], "--write", "kept.json"], output)
+assert result.returncode == 3, result
+assert run(["survey", "kept.json"], subprocess.PIPE).returncode == 0
