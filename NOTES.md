@@ -1,7 +1,8 @@
 # Notes
 
 ## Open questions
-None.
+- If the mod is saved but the report is then lost, as on a closed pipe, should the file go too? For
+  now `restore` exits with 3 and the whole file stays, since it never removes a file.
 
 ## Rules that must always hold
 A build is its character in all four states, day or night, unhurt or wounded, at its saved level.
@@ -39,7 +40,7 @@ A build is its character in all four states, day or night, unhurt or wounded, at
   and the finished statistic is rounded down before it wraps. So -0.5 becomes 255.
 - `restore` gives back the old sheet exactly, even where wraparound had made a statistic worse.
 - `restore` may miss changes that exist, in the cases that README.md lists. It then names a build
-  and a statistic, and suggests `--as-saved` without checking that that would succeed.
+  and a statistic. For a favorite, it suggests `--as-saved` without checking that it would succeed.
 - `restore` sets the amounts of effects that are active in any state, or adds an effect at the end
   of an item. One change for a statistic beats several. Among items that as many builds wear, it
   prefers an existing effect, then a flat one, then the smallest difference, then no condition.
@@ -50,16 +51,21 @@ A build is its character in all four states, day or night, unhurt or wounded, at
 - If that all fails, `restore` starts again, and adds an effect only where the existing ones aren't
   enough. Last, it tries using the room on a ring that's on both hands first. Either may take
   several changes for a statistic where one would do.
-- With `--as-saved`, `restore` sets only effects that are active in the saved state, and adds none
-  with a condition. It doesn't say what becomes of a favorite in its other states.
+- Those preferences apply to each build in its turn. First comes one change that leaves every
+  favorite and protected build that uses the item right, then the items that none of the others
+  uses, and last the shared ones. So two favorites may get a change each where one would do.
+- With `--as-saved`, `restore` sets for a favorite only effects that are active in its saved state,
+  and adds none with a condition. It may add one to make up for a change to a protected build. It
+  doesn't say what becomes of a favorite in its other states.
 - No change in a proposal can be left out by itself, but a shorter proposal may exist.
 - Builds that wear a changed item but keep their sheets in every state are listed separately.
 - The order of the names given to `restore` makes no difference, and a name given twice counts once.
   An unknown name, or a build that's both a favorite and protected, exits with 2.
-- `restore` may change any item that a favorite or a protected build wears, unless it's kept. It
-  succeeds whenever each favorite can be restored alone, keeping the items that the others wear.
-- The report names builds in the game file's order, and lists changes by item in that order, and
-  then by effect number. A favorite or a protected build is in neither list of other builds.
-- `--write` saves the whole game, even with no changes. If the file exists, `restore` exits with 2,
-  and if it can't be written whole, with 3. Then, or if the search fails, there's no report and no
-  new file.
+- `restore` may change any item that a favorite or a protected build wears, unless it's kept.
+- The report names builds in the game file's order. A favorite or a protected build is in neither
+  list of other builds.
+- `--write` saves the game even with no changes. If it exits with 2 or 3 because of the file, or the
+  search fails, there's no report and no new file. A taken name, even a folder's or a broken link's,
+  is refused before the search. A missing folder isn't made, and exits with 3.
+- The written file keeps the original's fields in their order, including those with default values.
+- If the file is whole but its folder can't be synced, it counts as written, with a warning.

@@ -1,7 +1,7 @@
 # Equipment bonus stacking
 
 `bonuses` shows modders which character builds depend on which bug in a role-playing game's bonus
-arithmetic, and proposes item changes that keep a favorite build as it was once the bugs are fixed.
+arithmetic, and proposes item changes that keep favorite builds as they were with the bugs fixed.
 
 The game's old C module, in legacy/, still selects the active effects. The stacking is rewritten,
 with a switch for each of the old module's quirks:
@@ -27,7 +27,7 @@ off changes the sheet in any state, and otherwise `hidden` if it does once anoth
 
 `--off` takes a quirk or `all`, and can be repeated. `restore` proposes item changes that give the
 old sheet back in every state, and leaves alone any item that you name with `--keep`. It never
-writes to the game file.
+changes a file that exists.
 
     $ tmp/main restore examples/game.json Duelist --off all --keep Rapier
     With every quirk off, these changes restore Duelist:
@@ -45,9 +45,9 @@ writes to the game file.
       health             130    258  243 (-15)
       attack              28    268  240 (-28)
 
-An item's effects are numbered from 1. A `new effect` has no group, and may have a condition, as in
-`-256 mana when night`. Its number puts it after the item's other effects, which matters while
-`order` is on.
+Changes are listed by item, in the game file's order, and an item's effects are numbered from 1. A
+`new effect` has no group, and may have a condition, as in `-256 mana when night`. Its number puts
+it after the item's other effects, which matters while `order` is on.
 
 `fixed` is the value with the quirks off, and `adjusted` is that after the changes. This table and
 `compare` show a block for each state. A heading names only the parts of the state that make a
@@ -56,13 +56,40 @@ difference to that build's rows, and a block with no rows is left out.
 With `--as-saved`, `restore` gives the old sheet back only in the state that was saved, so changes
 that suit a build at night may ruin it by day. Other builds are still checked in every state.
 
-The exit code is 1 if `restore` finds nothing, 2 for bad input, and 3 if the output was lost.
+### One mod for several builds
+
+Name several builds, the **favorites**, and one set of changes restores them all, each in its own
+saved state with `--as-saved`. `--protect` can be repeated, and names a build that has to keep the
+sheet that it has with those quirks off and no changes, in every state. That needn't be its old one.
+
+    $ tmp/main restore examples/game.json Duelist Hexer --off all --keep Rapier \
+        --protect Berserker --write mod.json
+    With every quirk off, these changes restore Duelist and Hexer:
+      Ogre Maul     effect 1  +40 might -> +62 might
+      Ring of Fury  effect 1  +50% might -> +34% might
+      Cursed Idol   effect 2  -12 might -> +244 might
+
+    Rechecked: all of Duelist's statistics match the old module in every state.
+    Rechecked: all of Hexer's statistics match the old module in every state.
+    Rechecked: Berserker is unaffected in every state.
+    No other saved build is affected.
+
+    Wrote mod.json.
+
+`--write` saves the whole game, with the changes made, as a new file that has a line for each field.
+
+**In that file, the "old" numbers are no longer the original game's.** They're what the old module
+makes of the changed items. So read it with the same `--off`, and to restore another build, start
+again from the original game with all the names.
+
+The exit code is 1 if `restore` finds nothing, 2 for bad input or a `--write` file that exists, and
+3 if the output was lost or the file couldn't be written whole.
 
 ### What the search can miss
 
 The search takes one statistic at a time, and prefers the items that the fewest builds wear. With
-nothing kept, it always succeeds for a build that wears three different working items with no
-effects, and no `wounded` effect. Otherwise it can miss an answer in these cases:
+nothing kept, it always succeeds for a lone build that wears three different working items with no
+effects, and no `wounded` effect. Otherwise it can miss an answer for a build in these cases:
 
 - A statistic varies both by time and by wounds, and it takes more than flat bonuses and one
   percentage to match all four states. The usual cause is wraparound in some states only, so that a
@@ -74,6 +101,23 @@ effects, and no `wounded` effect. Otherwise it can miss an answer in these cases
   both have to go below 0. One statistic can take four new effects.
 - Kept items have more bonuses or penalties than new flat bonuses, one for each condition, and one
   new percentage can make up for.
+
+With several favorites or protected builds, it always succeeds if each favorite can be restored
+alone, keeping the items that the others wear. Where they share items, they take turns at each
+statistic. Each makes one change that suits all who wear its item, or else changes items that no
+earlier one wears, and the later ones make up for that. Of 150 ordinary games, that restores about
+145 with three favorites, and 143 with five. It can also miss an answer in these cases:
+
+- Some of the builds have no item that the rest of them don't wear, so they'd need several amounts
+  chosen together, such as one item raised and another lowered. Twenty favorites are nearly always
+  refused if there are only three items of each kind, and often if there are six.
+- Another order of turns, or another change in an earlier turn, would have worked. It tries only a
+  few orders, and may pick a percentage that a later build can't make up for.
+- One build's changes use up room that another needs for a later statistic.
+- With `--as-saved`, favorites in different states could be told apart only by a new condition.
+
+A refusal names the build and the statistic at which the search stopped. The cause may be another
+build that shares its items.
 
 ## The game
 
@@ -129,23 +173,28 @@ character can have. The proofs start from the effects that the C module selected
   build is only tested.
 
 This is **checked on every run** of `restore`: each saved build is worked out again in all four
-states, selection included. The changes are refused unless the chosen build's new sheet equals the C
-module's own in every state, or with `--as-saved`, in the saved one. These are **proved** of that
-recheck:
+states, selection included. The changes are refused unless each favorite's new sheet equals the C
+module's own in every state, or with `--as-saved`, in the saved one, and each protected build's
+sheets are the same before and after. These are **proved** of that recheck:
 
-- It's made for the build that you named, against every build that was loaded, with the quirks that
-  `--off` leaves on, and for every state unless you gave `--as-saved`. The report is made from its
-  result.
+- It's made against every build that was loaded, with the quirks that `--off` leaves on. Its
+  favorites and protected builds are just those that you named, and each favorite is judged in every
+  state unless you gave `--as-saved`. The report is made from its result.
 - Each build's three sheets in each state are its own: the C module's, and the rewrite's under those
   quirks before and after the changes. The rewrite stacks just the effects that the C module picked.
 - A change sets or adds just the effect that it describes, on every worn copy of its item. A
   character who wears none of the changed items is left as it was.
-- The changes are refused only if they miss the old sheet in a state that's asked for. If they pass,
-  the affected builds are exactly the other builds whose sheets differ before and after, in any
-  state.
+- The changes are refused only if they miss a favorite's old sheet in a state that's asked for, or
+  alter a protected build's. If they pass, the affected builds are exactly the other builds whose
+  sheets differ before and after, in any state.
 
 Those proofs take the C module's answers as they come, without knowing that it gives the same answer
 twice, and they stop before the report is put into words.
+
+This is **checked on every run** with `--write`: before it's saved, the text is read back as any
+command would read it. It has to give the loaded items and builds, in their order, with just the
+rechecked changes. It's **proved** that no other text is saved, and nothing without `--write`, and
+that the program's only way to write a file is a call that refuses a name that's taken.
 
 These are **only tested**, mostly on generated characters and games. The model is src/model.tests, a
 plain version of the rules above that shares no code with the C module or the rewrite.
@@ -156,6 +205,8 @@ plain version of the rules above that shares no code with the C module or the re
   hands, which the proof about reordering needs in order to cover a swap.
 - That with every quirk off, an effect of 0 or more on an item lowers nothing, selection included.
 - That the search spares kept items, and proposes no change that could be left out.
+- That it restores several favorites whenever each can be restored alone on its own items, and in
+  at least 140 of 150 ordinary games with three, and 131 with five.
 - That with nothing kept, the search succeeds for a build that wears three items with no effects,
   and no `wounded` effect, and for at least 147 of 150 ordinary builds. With `--as-saved`, two such
   items are enough. With no conditional effects, so is an ungrouped flat bonus, or room for one, for
@@ -167,5 +218,9 @@ plain version of the rules above that shares no code with the C module or the re
 - Reading the command line and the game file, and printing. Each command's report is compared with
   the model. The changes that `restore` prints, new effects included, are made in the game file and
   tried, for each of the seven choices of `--off`, with and without `--as-saved`.
+- That `--write` saves the game whenever it says so, and leaves no file if the search fails or the
+  disk is full. After a kill or a power cut there's the whole file or none, and of two runs at once,
+  one is refused.
 - That each report and each help exits with 3 on a full disk or a closed pipe.
-- That each command works on a game of 10,000 builds, where it takes a second or two.
+- That each command works on a game of 10,000 builds, where it takes a second or two. Twenty
+  favorites take a few seconds, and so does protecting all the other builds.
