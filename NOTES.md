@@ -1,8 +1,9 @@
 # Notes
 
 ## Open questions
-- If the mod is saved but the report is then lost, as on a closed pipe, should the file go too? For
-  now `restore` exits with 3 and the whole file stays, since it never removes a file.
+- If `--min-diff` hides all of a build's rows, should the build still be named? The ticket leaves out
+  its blocks and keeps the rest of the report, so it would be counted but named nowhere, against
+  rule 7. For now rule 7 wins: such builds are listed by name, below the table.
 
 ## Rules that must always hold
 A build is its character in all four states, day or night, unhurt or wounded, at its saved level.
@@ -19,6 +20,9 @@ A build is its character in all four states, day or night, unhurt or wounded, at
 8. The game that `--write` saves is the one that was rechecked: with those quirks off, every build
    has the sheets that the report promised.
 9. No existing file is ever changed.
+10. A valid `--min-diff` makes no difference to the changes that I'm offered, the exit code or the
+    game that `--write` saves.
+11. No difference of N or more is ever hidden by `--min-diff N`.
 
 ## Other rules
 - Names are matched exactly, including case. They can't be blank or have a control character.
@@ -59,6 +63,9 @@ A build is its character in all four states, day or night, unhurt or wounded, at
   doesn't say what becomes of a favorite in its other states.
 - No change in a proposal can be left out by itself, but a shorter proposal may exist.
 - Builds that wear a changed item but keep their sheets in every state are listed separately.
+- `--min-diff` doesn't change the count of affected builds. Those with no row left are named after
+  the line about hidden differences, and before the wearers that stay the same. If the whole table
+  is hidden, one blank line comes before that line.
 - The order of the names given to `restore` makes no difference, and a name given twice counts once.
   An unknown name, or a build that's both a favorite and protected, exits with 2.
 - `restore` may change any item that a favorite or a protected build wears, unless it's kept.
@@ -67,5 +74,6 @@ A build is its character in all four states, day or night, unhurt or wounded, at
 - `--write` saves the game even with no changes. If it exits with 2 or 3 because of the file, or the
   search fails, there's no report and no new file. A taken name, even a folder's or a broken link's,
   is refused before the search. A missing folder isn't made, and exits with 3.
+- If the mod is saved and the report is then lost, `restore` exits with 3 and the whole file stays.
 - The written file keeps the original's fields in their order, including those with default values.
 - If the file is whole but its folder can't be synced, it counts as written, with a warning.
