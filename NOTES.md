@@ -66,6 +66,7 @@ A build is its character in all four states, day or night, unhurt or wounded, at
 - `--min-diff` doesn't change the count of affected builds. Those with no row left are named after
   the line about hidden differences, and before the wearers that stay the same. If the whole table
   is hidden, one blank line comes before that line.
+- If `--min-diff` is given twice, only the last value is read.
 - The order of the names given to `restore` makes no difference, and a name given twice counts once.
   An unknown name, or a build that's both a favorite and protected, exits with 2.
 - `restore` may change any item that a favorite or a protected build wears, unless it's kept.

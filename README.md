@@ -56,6 +56,28 @@ difference to that build's rows, and a block with no rows is left out.
 With `--as-saved`, `restore` gives the old sheet back only in the state that was saved, so changes
 that suit a build at night may ruin it by day. Other builds are still checked in every state.
 
+### Hiding small differences
+
+`--min-diff N`, where N is a whole number from 1 to 999, keeps a row in the table of other builds
+only if `adjusted` differs from `fixed` by N or more, up or down. Each state's rows are judged on
+their own, and the blocks are made from those that remain. The changes, the exit code and the game
+that `--write` saves stay the same.
+
+    $ tmp/main restore examples/game.json Duelist --off all --keep Rapier --min-diff 30
+    With every quirk off, these changes restore Duelist:
+      Ring of Fury  effect 1  +50% might -> +34% might
+
+    Rechecked: all of Duelist's statistics match the old module in every state.
+    They also affect 1 other build:
+
+    Berserker  old  fixed   adjusted
+      might     20    276  246 (-30)
+
+    Differences of less than 30 aren't shown.
+
+That last line appears only if a row was hidden. A build whose rows are all hidden still counts as
+affected, and is named after it, under `These are affected, but only by less than 30:`.
+
 ### One mod for several builds
 
 Name several builds, the **favorites**, and one set of changes restores them all, each in its own

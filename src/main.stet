@@ -7,7 +7,7 @@ import ./adjustments { Role, Scope }
 import ./equipment { State }
 import ./game { Build, Game }
 import ./mod_text
-import ./reports
+import ./reports { MinDiff }
 import ./search
 import ./stacking { Quirks }
 
@@ -27,11 +27,12 @@ data SheetOptions {
 }
 
 data RestoreOptions {
-  off: List<Switch>,    // a quirk that the mod switches off
-  keep: List<Text>,     // leave this item as it is
-  protect: List<Text>,  // leave this build's sheets as they are with those quirks off
-  as_saved: Bool,       // restore each build only in the state that it was saved in
-  write: cli.File?,     // save the changed game as a new file
+  off: List<Switch>,      // a quirk that the mod switches off
+  keep: List<Text>,       // leave this item as it is
+  protect: List<Text>,    // leave this build's sheets as they are with those quirks off
+  as_saved: Bool,         // restore each build only in the state that it was saved in
+  write: cli.File?,       // save the changed game as a new file
+  min_diff: MinDiff = 1,  // hide other builds' differences of less than N
 } where not off.is_empty(), "say which quirks are off, as in --off all"
 
 Command is cli.Cli
@@ -39,11 +40,11 @@ SheetOptions is cli.Cli { off as "--off" }
 
 RestoreOptions is cli.Cli {
   off as "--off", keep as "--keep ITEM", protect as "--protect BUILD"
-  write as "--write FILE"
+  write as "--write FILE", min_diff as "--min-diff N"
 }
 
 // A proposal is only ever shown with the builds and the quirks that it was rechecked against.
-claim before reports.restoration(loaded, proposal, quirks) {
+claim before reports.restoration(loaded, proposal, quirks, _) {
   any adjustments.recheck(checked, _, _, under) returned passed {
     checked == loaded.builds and under == quirks and passed == proposal
   }
@@ -52,7 +53,7 @@ claim before reports.restoration(loaded, proposal, quirks) {
 // The only game that's ever saved is a loaded one, with the changes that passed its recheck.
 claim before io.save_new(_, contents, _) {
   any mod_text.with_changes(_, loaded, changes) returned text {
-    text.bytes == contents and any reports.restoration(reported, proposal, _) returned _ {
+    text.bytes == contents and any reports.restoration(reported, proposal, _, _) returned _ {
       identical(reported, loaded) and proposal.changes == changes
     }
   }
@@ -101,13 +102,14 @@ fn role_of(build: Build, favorites: [Text], options: RestoreOptions) -> Role {
 }
 
 fn restore(source: [u8], loaded: Game, favorites: [Text], options: RestoreOptions) -> Text {
-  // The report is about every saved build, in the role that the command line gives it, and the
-  // quirks that `--off` leaves on.
+  // The report is about every saved build, in the role that the command line gives it, the quirks
+  // that `--off` leaves on, and the `--min-diff` that was asked for.
   claim if succeeds {
-    any reports.restoration(reported, proposal, quirks) returned report {
+    any reports.restoration(reported, proposal, quirks, min_diff) returned report {
       result == (if options.write is some(file) { with_receipt(report, file) } else { report })
         and reported.builds == loaded.builds
         and quirks == quirks_without(options.off)
+        and min_diff == options.min_diff
         and proposal.roles.size == loaded.builds.size
         and every at, build in loaded.builds {
           is_role(proposal.roles[at], build, favorites, options)
@@ -139,7 +141,7 @@ fn restore(source: [u8], loaded: Game, favorites: [Text], options: RestoreOption
   found = search.find_changes(loaded.builds, roles, quirks, options.keep)
   changes = adjustments.in_file_order(found, loaded)
   proposal = adjustments.recheck(loaded.builds, roles, changes, quirks)
-  report = reports.restoration(loaded, proposal, quirks)
+  report = reports.restoration(loaded, proposal, quirks, options.min_diff)
   file = options.write else return report
   save_mod(file, mod_text.with_changes(source, loaded, proposal.changes))
   with_receipt(report, file)

@@ -10,6 +10,9 @@ import ./stacking { Bonus, Loadout, Quirk, Quirks, all_off, all_on }
 
 type Row = List<Text>
 
+// The smallest difference, up or down, that gets a row in the table of other builds.
+pub type MinDiff = Int where 1 <= it <= 999
+
 pub fn sheet(build: Build, quirks: Quirks) -> Text {
   character = build.character
   values = select_loadout(character).sheet(quirks)
@@ -99,7 +102,7 @@ pub fn survey(builds: [Build]) -> Text {
 }
 
 // Lists a proposal's changes, and what they do to the other builds.
-pub fn restoration(game: Game, proposal: Proposal, quirks: Quirks) -> Text {
+pub fn restoration(game: Game, proposal: Proposal, quirks: Quirks, min_diff: MinDiff) -> Text {
   builds = game.builds
   var favorites = List<Str>(), restored = "", unaffected = ""
   for at, build in builds {
@@ -128,7 +131,7 @@ pub fn restoration(game: Game, proposal: Proposal, quirks: Quirks) -> Text {
   "With {setting}, these changes restore {list_names(favorites)}:\n"
     + unicode.format_table(changes, [])
     + "\n{restored}{unaffected}"
-    + affected_builds(builds, proposal)
+    + affected_builds(builds, proposal, min_diff)
     + unchanged_wearers(builds, proposal)
 }
 
@@ -154,21 +157,46 @@ fn change_row(change: Change, item: Item) -> List<Text> {
   }
 }
 
-fn affected_builds(builds: [Build], proposal: Proposal) -> Text {
+// Every affected build is named: above its rows, or below the table if they're all hidden.
+fn affected_builds(builds: [Build], proposal: Proposal, min_diff: MinDiff) -> Text {
   if proposal.affected.is_empty() { return "No other saved build is affected.\n" }
 
-  var rows = List<Row>()
+  var rows = List<Row>(), has_hidden = false, without_rows = ""
   for at in proposal.affected {
-    rows_by_state = proposal.outcomes[at].map(outcome => outcome_rows(outcome))
-    rows.append(blocks(builds[at].name, ["old", "fixed", "adjusted"], rows_by_state))
+    outcomes = proposal.outcomes[at]
+    rows_by_state = outcomes.map(outcome => outcome_rows(outcome, min_diff))
+    own = blocks(builds[at].name, ["old", "fixed", "adjusted"], rows_by_state)
+    if own.is_empty() { without_rows.add("  {builds[at].name}\n") }
+    rows.append(own)
+    has_hidden = has_hidden or outcomes.any(outcome => hides_row(outcome, min_diff))
   }
 
-  "They also affect {proposal.affected.size.with_noun("other build", "other builds")}:\n\n"
-    + unicode.format_table(rows, [:left, :right, :right, :right])
+  var text = "They also affect {proposal.affected.size.with_noun("other build", "other builds")}:\n"
+  if not rows.is_empty() {
+    text.add("\n" + unicode.format_table(rows, [:left, :right, :right, :right]))
+  }
+
+  if has_hidden {
+    text.add("\nDifferences of less than {min_diff} aren't shown.\n")
+  }
+
+  if not without_rows.is_empty() {
+    text.add("\nThese are affected, but only by less than {min_diff}:\n{without_rows}")
+  }
+
+  text
 }
 
-fn outcome_rows(outcome: Outcome) -> List<Row> {
-  Stat.all.filter(stat => outcome.after.get(stat) != outcome.before.get(stat)).map(stat => {
+fn shown_stats(outcome: Outcome, min_diff: MinDiff) -> List<Stat> {
+  Stat.all.filter(stat => (outcome.after.get(stat) - outcome.before.get(stat)).abs() >= min_diff)
+}
+
+fn hides_row(outcome: Outcome, min_diff: MinDiff) -> Bool {
+  Stat.all.any(stat => 0 < (outcome.after.get(stat) - outcome.before.get(stat)).abs() < min_diff)
+}
+
+fn outcome_rows(outcome: Outcome, min_diff: MinDiff) -> List<Row> {
+  shown_stats(outcome, min_diff).map(stat => {
     before = outcome.before.get(stat)
     after = describe_difference(before, outcome.after.get(stat))
     ["  {stat.name}", "{outcome.original.get(stat)}", "{before}", after]
