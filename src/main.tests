@@ -580,6 +580,17 @@ test "--min-diff shows a rise of just N, and --write's line still comes last" wi
   })
 }
 
+test "--min-diff makes no difference to a refusal" with scenarios {
+  with_example(() => {
+    command = "restore game.json Hexer --off all --keep 'Cursed Idol' --write mod.json"
+    expect run_command("{command} --min-diff 999") == refused(
+      1,
+      "Hexer: found no item changes that restore might in every state (try --as-saved)",
+    )
+    expect scenarios.read_file("mod.json") is none
+  })
+}
+
 test "--min-diff takes only a whole number from 1 to 999" with scenarios {
   value = each("0", "1000", "-3", "1.5", "1e2", "ten", "''", "", "18446744073709551617")
   with_example(() => {
@@ -1143,11 +1154,20 @@ fn follow_line(line: Str, modded: Game) -> Item? {
   item
 }
 
-fn change_lines(moment: Character, changed: Character, quirks: Quirks) -> List<Text> {
+fn change_lines(
+  moment: Character,
+  changed: Character,
+  quirks: Quirks,
+  min_diff: Int,
+) -> List<Text> {
   original = model.sheet(moment, unmodded.quirks())
   before = model.sheet(moment, quirks)
   after = model.sheet(changed, quirks)
-  Stat.all.filter(stat => after.get(stat) != before.get(stat)).map(stat => {
+  shown = Stat.all.filter(stat => {
+    after.get(stat) >= before.get(stat) + min_diff or after.get(stat) <= before.get(stat) - min_diff
+  })
+
+  shown.map(stat => {
     adjusted = difference_text(before.get(stat), after.get(stat))
     "{stat.name} {original.get(stat)} {before.get(stat)} {adjusted}"
   })
@@ -1155,8 +1175,15 @@ fn change_lines(moment: Character, changed: Character, quirks: Quirks) -> List<T
 
 // What `restore` should say of the other builds, once the changes have turned `saved` into
 // `modded`.
-fn lines_on_others(saved: Game, modded: Game, named: [Int], quirks: Quirks) -> List<Text> {
+fn lines_on_others(
+  saved: Game,
+  modded: Game,
+  named: [Int],
+  quirks: Quirks,
+  min_diff: Int = 1,
+) -> List<Text> {
   var tables = List<Text>(), affected = 0, same = List<Text>()
+  var hidden_rows = 0, slight = List<Text>()
   for at, build in saved.builds {
     if named.has(at) { continue }
     changed = modded.builds[at].character
@@ -1166,10 +1193,15 @@ fn lines_on_others(saved: Game, modded: Game, named: [Int], quirks: Quirks) -> L
     }
 
     affected += 1
-    rows = model.in_every_state(build.character).map(moment => {
-      change_lines(moment, Character { ..moment, gear: changed.gear }, quirks)
-    })
+    var rows = List<List<Text>>()
+    for moment in model.in_every_state(build.character) {
+      now = Character { ..moment, gear: changed.gear }
+      shown = change_lines(moment, now, quirks, min_diff)
+      hidden_rows += change_lines(moment, now, quirks, 1).size - shown.size
+      rows.push(shown)
+    }
 
+    if rows.all(shown => shown.is_empty()) { slight.push(build.name) }
     tables.append(block_lines(build.name, "old fixed adjusted", rows))
   }
 
@@ -1181,6 +1213,15 @@ fn lines_on_others(saved: Game, modded: Game, named: [Int], quirks: Quirks) -> L
     },
   ]
   lines.append(tables)
+  if hidden_rows > 0 {
+    lines.push("Differences of less than {min_diff} aren't shown.")
+  }
+
+  if not slight.is_empty() {
+    lines.push("These are affected, but only by less than {min_diff}:")
+  }
+
+  lines.append(slight)
   if not same.is_empty() {
     lines.push("These wear a changed item, but their sheets stay the same:")
   }
@@ -1327,4 +1368,61 @@ test "the written game has just the printed changes, and gives every build what 
   )
 
   expect served >= 3
+}
+
+// Restores Ann and Cy without `--min-diff`, and then with several. Returns those reports' lines on
+// the other builds.
+fn check_min_diffs(saved: Game, round: Int) -> List<Text> {
+  save_game(saved)
+  command = "restore game.json Ann Cy --off all"
+  plain = run_command("{command} --write plain{round}.json")
+  written = scenarios.read_file("plain{round}.json")
+  var seen = List<Text>()
+  for min_diff in [1, 2, 3, 40, 999] {
+    file = "mod{round}_{min_diff}.json"
+    result = run_command("{command} --write {file} --min-diff {min_diff}")
+    expect (result.exit_code, result.stderr) == (plain.exit_code, plain.stderr)
+    expect scenarios.read_file(file) == written
+    text = written else {
+      expect result.stdout == ""
+      continue
+    }
+
+    lines = lines_of(plain)
+    last_recheck = lines.find_last_where(line => line.starts_with("Rechecked: "))
+    others = if last_recheck is none {
+      []
+    } else {
+      lines_on_others(saved, Game.parse(text), [0, 2], stacking.all_off, min_diff)
+    }
+
+    expect lines_of(result) == lines[..=last_recheck else 0] + others + ["Wrote {file}."]
+    seen.append(others)
+  }
+
+  seen
+}
+
+test "--min-diff hides just the model's small differences, and leaves the changes and the mod alone"
+    with scenarios {
+  set_time_limit(120s)
+  var rng = random.new(each(0..4)), lines = List<Text>()
+  var games = [samples.ordinary_game(edit rng), with_room(random_game(edit rng, 60), false)]
+
+  // The search would otherwise often find items that no other build wears.
+  for edit saved in games {
+    saved.builds[1].character.gear = saved.builds[0].character.gear
+    saved.builds[3].character.gear = saved.builds[2].character.gear
+  }
+
+  scenarios.run(
+    main,
+    autostart: false,
+    () => for round, saved in games { lines.append(check_min_diffs(saved, round)) },
+  )
+
+  // Each kind of line has come up.
+  for part in [" old fixed adjusted", "aren't shown.", "but only by less than"] {
+    expect lines.any(line => line.contains(part))
+  }
 }

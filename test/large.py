@@ -60,6 +60,23 @@ def sheet(*arguments):
     return [int(line.split()[1]) for line in run("sheet", *arguments).splitlines()[1:10]]
 
 
+def names_in(report):
+    return set(re.findall(r"build\d+", report))
+
+
+# Returns each row of the table once for each state that its heading covers.
+def differences(report):
+    rows = set()
+    for line in report.splitlines():
+        if heading := re.fullmatch(r"(\w+)(.*) old +fixed +adjusted", line):
+            name, label = heading.groups()
+            times = re.findall("day|night", label) or ["day", "night"]
+            wounds = re.findall("unhurt|wounded", label) or ["unhurt", "wounded"]
+        elif row := re.fullmatch(r"  (\w+) .* \(([-+]\d+)\)", line):
+            rows |= {(name, time, wound, row[1], int(row[2])) for time in times for wound in wounds}
+    return rows
+
+
 def test_largest():
     save("large.json", make_game(build_count=10_000, items_per_kind=200))
     assert run("survey", "large.json").count("  build") == 10_000
@@ -86,6 +103,12 @@ def test_largest_with_conditions():
     report = run("restore", "states.json", "build0", "--off", "all")
     assert "match the old module in every state." in report
     assert report.count(" (night, wounded) ") > 1_000
+
+    shorter = run("restore", "states.json", "build0", "--off", "all", "--min-diff", "500")
+    every_row, shown = differences(report), differences(shorter)
+    assert shown == {row for row in every_row if abs(row[-1]) >= 500}
+    assert 0 < len(shown) < len(every_row)
+    assert names_in(shorter) == names_in(report)
 
 
 def test_printed_changes():
