@@ -218,6 +218,12 @@ command would read it. It has to give the loaded items and builds, in their orde
 rechecked changes. It's **proved** that no other text is saved, and nothing without `--write`, and
 that the program's only way to write a file is a call that refuses a name that's taken.
 
+These are **proved** of `--min-diff N`. Wording the rows and printing them are only tested.
+
+- In each state, the statistics that are picked for a build's rows are exactly those that move by N
+  or more, up or down. Putting states under one heading loses none of their rows.
+- The changes that are reported and saved are those that the search found, and it isn't given N.
+
 These are **only tested**, mostly on generated characters and games. The model is src/model.tests, a
 plain version of the rules above that shares no code with the C module or the rewrite.
 
@@ -243,6 +249,8 @@ plain version of the rules above that shares no code with the C module or the re
 - That `--write` saves the game whenever it says so, and leaves no file if the search fails or the
   disk is full. After a kill or a power cut there's the whole file or none, and of two runs at once,
   one is refused.
+- That with `--min-diff`, the changes, the exit code and the saved game are the same as without it,
+  every difference of N or more is printed, and every affected build is still named.
 - That each report and each help exits with 3 on a full disk or a closed pipe.
 - That each command works on a game of 10,000 builds, where it takes a second or two. Twenty
   favorites take a few seconds, and so does protecting all the other builds.

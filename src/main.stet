@@ -117,6 +117,17 @@ fn restore(source: [u8], loaded: Game, favorites: [Text], options: RestoreOption
     }
   }
 
+  // The changes are those that the search found, and `--min-diff` is no part of what it's asked.
+  claim before reports.restoration(_, proposal, quirks, _) {
+    any search.find_changes(builds, roles, under, kept) returned found {
+      builds == loaded.builds
+        and roles == proposal.roles
+        and under == quirks
+        and kept == options.keep
+        and proposal.changes == adjustments.in_file_order(found, loaded)
+    }
+  }
+
   // A file is saved only for `--write`.
   claim if options.write is none { io.save_new never called }
 

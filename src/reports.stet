@@ -58,6 +58,11 @@ fn comparison_rows(loadout: Loadout) -> List<Row> {
 // Puts a build's rows for each of `states` under a heading. States share a block if they differ
 // only in a part that makes no difference to any of the rows.
 fn blocks(name: Str, columns: [Text], rows_by_state: [List<Row>]) -> List<Row> {
+  // Sharing a block loses no state's row.
+  claim every own in rows_by_state {
+    every row in own { result.has(row) }
+  }
+
   variation = Variation.of(rows_by_state)
   var rows = List<Row>()
   for at, state in states {
@@ -187,11 +192,23 @@ fn affected_builds(builds: [Build], proposal: Proposal, min_diff: MinDiff) -> Te
   text
 }
 
+// The changes move the statistic by `least` or more, up or down.
+spec fn moves_by(outcome: Outcome, stat: Stat, least: Int) -> Bool {
+  outcome.after.get(stat) >= outcome.before.get(stat) + least
+    or outcome.after.get(stat) <= outcome.before.get(stat) - least
+}
+
 fn shown_stats(outcome: Outcome, min_diff: MinDiff) -> List<Stat> {
+  claim every stat: Stat { result.has(stat) == moves_by(outcome, stat, min_diff) }
+
   Stat.all.filter(stat => (outcome.after.get(stat) - outcome.before.get(stat)).abs() >= min_diff)
 }
 
 fn hides_row(outcome: Outcome, min_diff: MinDiff) -> Bool {
+  claim result == any stat: Stat {
+    moves_by(outcome, stat, 1) and not moves_by(outcome, stat, min_diff)
+  }
+
   Stat.all.any(stat => 0 < (outcome.after.get(stat) - outcome.before.get(stat)).abs() < min_diff)
 }
 
