@@ -1,8 +1,8 @@
 # Notes
 
 ## Open questions
-- If `--min-diff` hides all of a build's rows, should the build still be named? The ticket leaves out
-  its blocks and keeps the rest of the report, so it would be counted but named nowhere, against
+- If `--min-diff` hides all of a build's rows, should the build still be named? The ticket leaves
+  out its blocks and keeps the rest of the report, so it would be counted but named nowhere, against
   rule 7. For now rule 7 wins: such builds are listed by name, below the table.
 
 ## Rules that must always hold

@@ -433,7 +433,8 @@ const werewolf_game = example_with(
   ],
   [
     """
-      \{"name": "Werewolf", "level": 5, "base": \{"might": 10, "agility": 16, "vigor": 24, "wit": 8},
+      \{"name": "Werewolf", "level": 5,
+       "base": \{"might": 10, "agility": 16, "vigor": 24, "wit": 8},
        "wears": \{"left_ring": "Ring of Fury", "amulet": "Moon Charm"}}
       """,
     """
