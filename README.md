@@ -175,24 +175,29 @@ added to the statistic. [NOTES.md](NOTES.md) has the finer points of `wrap` and 
 
 ## What's proved, checked and tested
 
+Reading your command line and game file, and building and printing each report, are only tested. So
+is the C module: the proofs take its answers as they come, without knowing that it gives the same
+answer twice.
+
 These are **proved** of the stacking, for any attributes and any active effects, up to the 64 that a
-character can have. The proofs start from the effects that the C module selected.
+character can have:
 
 - Working out a sheet never overflows, and no statistic is below 0.
-- With every quirk on, each statistic equals a transcription of the old module's byte arithmetic.
+- With every quirk on, each statistic equals the old module's arithmetic, as copied by hand into
+  Stet. That it matches the real C module is only tested.
 - For all eight choices of quirks, each statistic equals a formula in src/stacking_rules.stet. With
   every quirk off, that's the one above.
 - With `order` off, reordering the active effects changes nothing, whatever the other quirks are.
+  That swapping two rings does no more than reorder them is only tested.
 - With every quirk off, no statistic is lowered by one more active bonus of 0 or more, or by a bonus
   that takes the place of a lower one of its statistic and kind.
-- For one statistic from a given start, `order` changes nothing if no flat bonus follows a
-  percentage. `wrap` changes nothing if, without it, the start and the flat bonuses stay within a
-  byte at each step, and the statistic ends from 1 to 255. With `wrap` off, `rounding` moves it by
-  at most 1 for each percentage.
-- A build is classed as not depending on a quirk exactly when switching it off changes nothing for
-  any of its four sets of active effects, whichever other quirks are on. Those are the ones that the
-  C module selected for its character in each state. That `survey` prints that class for the right
-  build is only tested.
+- Apart from changing the value that a derived statistic starts from, a quirk can do only so much:
+  - `order` changes nothing if no flat bonus follows a percentage.
+  - `wrap` changes nothing if, without it, the start and the flat bonuses stay within a byte at each
+    step, and the statistic ends from 1 to 255.
+  - With `wrap` off, `rounding` moves it by at most 1 for each percentage.
+- A build is judged not to depend on a quirk exactly when switching it off changes its sheet in no
+  state, whichever other quirks are on. That `survey` shows this for the right build is only tested.
 
 This is **checked on every run** of `restore`: each saved build is worked out again in all four
 states, selection included. The changes are refused unless each favorite's new sheet equals the C
@@ -202,27 +207,27 @@ sheets are the same before and after. These are **proved** of that recheck:
 - It's made against every build that was loaded, with the quirks that `--off` leaves on. Its
   favorites and protected builds are just those that you named, and each favorite is judged in every
   state unless you gave `--as-saved`. The report is made from its result.
-- Each build's three sheets in each state are its own: the C module's, and the rewrite's under those
-  quirks before and after the changes. The rewrite stacks just the effects that the C module picked.
+- It works out each build's own `old`, `fixed` and `adjusted` sheets, in each state. `old` is the C
+  module's, and the other two stack just the effects that the C module selected.
 - A change sets or adds just the effect that it describes, on every worn copy of its item. A
   character who wears none of the changed items is left as it was.
-- The changes are refused only if they miss a favorite's old sheet in a state that's asked for, or
-  alter a protected build's. If they pass, the affected builds are exactly the other builds whose
-  sheets differ before and after, in any state.
-
-Those proofs take the C module's answers as they come, without knowing that it gives the same answer
-twice, and they stop before the report is put into words.
+- It refuses changes only if they miss a favorite's old sheet in a state that's asked for, or alter
+  a protected build's. The search before it isn't proved, and can miss changes that would pass.
+- The builds that it finds affected are exactly the others whose sheets the changes alter, in any
+  state.
 
 This is **checked on every run** with `--write`: before it's saved, the text is read back as any
 command would read it. It has to give the loaded items and builds, in their order, with just the
 rechecked changes. It's **proved** that no other text is saved, and nothing without `--write`, and
 that the program's only way to write a file is a call that refuses a name that's taken.
 
-These are **proved** of `--min-diff N`. Wording the rows and printing them are only tested.
+These are the rules of `--min-diff N`, and the part of each that's **proved**:
 
-- In each state, the statistics that are picked for a build's rows are exactly those that move by N
-  or more, up or down. Putting states under one heading loses none of their rows.
-- The changes that are reported and saved are those that the search found, and it isn't given N.
+- No difference of N or more is hidden. It's proved that the step which compares two sheets picks
+  exactly the statistics that move by N or more, and that merging states loses no row. That it's run
+  with your N on every affected build, and that each row gets the right heading, is only tested.
+- N makes no difference to the changes, the exit code or the saved game. It's proved that the
+  changes come from a search that isn't given N. The rest is only tested.
 
 These are **only tested**, mostly on generated characters and games. The model is src/model.tests, a
 plain version of the rules above that shares no code with the C module or the rewrite.
@@ -230,7 +235,7 @@ plain version of the rules above that shares no code with the C module or the re
 - That the C module, and the copying into its records, give the model's effects and old sheet, and
   that the rewrite matches the real C module.
 - That the C module selects the same bonuses (statistic, kind and amount) after two rings swap
-  hands, which the proof about reordering needs in order to cover a swap.
+  hands.
 - That with every quirk off, an effect of 0 or more on an item lowers nothing, selection included.
 - That the search spares kept items, and proposes no change that could be left out.
 - That it restores several favorites whenever each can be restored alone on its own items, and in
