@@ -54,3 +54,63 @@ None of these breaks a rule, but each could hurt a modder.
 - Game files that are cut short, doubled, piped or linked, or have a byte order mark, CR LF,
   escapes, repeated keys, nulls or fractions. Names that look like options. The limits of
   `--min-diff`. `--write` to links, folders, devices and odd names, and six runs racing for one file.
+
+## 2027-01-07, a second review, of a4343d8
+One more bug, which is a wrong refusal. I found no wrong sheet, wrong proposal or lost data. The
+code hasn't changed since the review above, so its bug is still open.
+
+### Bug: `restore` refuses a build that two changes restore, unless its ring is renamed
+Save this as band.json, and run `tmp/main restore band.json A --off all`:
+
+    {"items": [
+      {"name": "Helm", "kind": "head"},
+      {"name": "Band", "kind": "ring", "effects": [
+        {"stat": "might", "amount": 30, "when": "night"},
+        {"stat": "might", "kind": "percent", "amount": 50, "when": "wounded"}]},
+      {"name": "Sandals", "kind": "feet"}],
+     "builds": [
+      {"name": "A", "level": 1, "base": {"might": 150, "agility": 20, "vigor": 20, "wit": 20},
+       "wears": {"head": "Helm", "left_ring": "Band", "right_ring": "Band", "feet": "Sandals"}}]}
+
+- **The right answer** is a proposal. The old might is 150 by day and 210 at night, or 44 and 149
+  when wounded. `-125 might when wounded` and `-24% might when wounded` on Helm give just that, as
+  25 × 1.76 is 44 and 85 × 1.76 is 149.6. NOTES.md allows a miss "in the cases that README.md
+  lists", and this is none of them: one flat bonus and one mild percentage are enough, no value is
+  0, two items are empty, and nothing is kept.
+- **The program** exits with 1: `A: found no item changes that restore might in every state (try
+  --as-saved)`. With `--keep Band`, which only takes choices away, it offers those two changes. It
+  also succeeds with nothing kept if Band is renamed Zircon.
+- It doesn't take a ring on both hands. Give A 220 might and Band on the left hand only, with just
+  +35 might at night. Give Sandals +40% might when wounded, and then +20 might at night. `--off wrap
+  --off rounding` is refused. With `--keep Band`, or the same renaming, two flat bonuses and one
+  percentage restore it.
+- Of 3,000 such builds, with three items and might that varies by time and by wounds, 216 were
+  refused. Keeping one item restored 34 of those, though many of the 34 fit README.md's list.
+
+### For the owner to decide
+- **A second name after `--protect` becomes a favorite.** `restore examples/game.json Duelist --off
+  all --protect Berserker Hexer` doesn't protect Hexer. It restores him, by taking Cursed Idol from
+  -12 might to +244. The report does name him as restored.
+- **A proposal can make an item absurd, with no warning.** The second game above is offered `+40%
+  might -> +771% might` and `+20 might -> -236 might` on Sandals. Only saved builds are checked, and
+  those lines don't show that one effect is for wounds and the other for the night.
+- **A refusal suggests `--as-saved` where it can't help,** as NOTES.md says. It does so even for a
+  build that has no conditional effect and whose only item is kept.
+- **A very low limit on file sizes gives a panic.** Under bash's `ulimit -f 64`, even `survey` exits
+  with 101: `select failed: the program has too many open files`. It works under `ulimit -f 1024`,
+  so I doubt that a modder would meet it.
+
+### What I tried
+- 5,100 lone builds, with all seven choices of `--off`. I ran each refusal again with items kept,
+  which found the bug.
+- The earlier tickets' promises of "today's changes", on 1,400 games with groups, sets, levels, full
+  items and kept ones. One favorite always got the changes and exit code of 7c0d078, and with
+  `--as-saved`, those of f9aa624.
+- README.md's success rates, on 150 new ordinary games with each choice of `--off`. At least 146
+  were restored with three favorites, and 141 with five.
+- Twenty favorites among 10,000 builds, with each choice of `--off`. The slowest of 112 ordinary
+  runs took 2.1 s, and of 42 with strong builds, groups and fuller items, 8.5 s.
+- SIGINT, SIGTERM or SIGKILL at 45 moments of a run with `--write`, which left the whole mod or
+  nothing. Replacing the game file during a run. Closed standard streams, an empty environment, few
+  file descriptors, a link to the program, a missing main.foreign, and a file name of 255 bytes.
+- Names with commas, braces, `=`, `@`, wide characters and joined emoji, and a build named `help`.
