@@ -864,6 +864,41 @@ test "of two runs that write one file, the second is refused" with scenarios {
   with_game(idol_game, () => scenarios.check_concurrent(write_mod, other))
 }
 
+test "--write and --min-diff are refused if they're given twice, even with one value"
+    with scenarios {
+  (option, first, second) = each(
+    ("--write", "a.json", "b.json"),
+    ("--write", "a.json", "a.json"),
+    ("--min-diff", "abc", "20"),
+    ("--min-diff", "20", "30"),
+    ("--min-diff", "20", "20"),
+  )
+  joiner = each(" ", "=")
+  with_example(() => {
+    expect run_command(
+      "restore game.json Hexer {option}{joiner}{first} --off all {option} {second}"
+    ) == refused(2, "{option} was given twice (see --help)")
+    expect file_names() == ["game.json"]
+    expect run_command("restore game.json Hexer --off all --as-saved --write b.json") == printed("""
+      With every quirk off, these changes restore Hexer:
+        Cursed Idol  effect 2  -12 might -> +244 might
+
+      Rechecked: all of Hexer's statistics match the old module as it was saved.
+      No other saved build is affected.
+
+      Wrote b.json.
+      """)
+  })
+}
+
+test "a flag, a quirk or a name that's given twice counts once" with scenarios {
+  option = each("--as-saved", "--off all", "--keep Rapier", "--protect Hexer")
+  with_example(() => {
+    command = "restore game.json Duelist --off order {option}"
+    expect report_lines("{command} {option}") == report_lines(command)
+  })
+}
+
 test "input that can't be used exits with 2" with scenarios {
   with_example(() => {
     expect run_command("sheet game.json Bard") == refused(2, "there's no build named Bard")
