@@ -23,6 +23,7 @@ A build is its character in all four states, day or night, unhurt or wounded, at
 10. A valid `--min-diff` makes no difference to the changes that I'm offered, the exit code or the
     game that `--write` saves.
 11. No difference of N or more is ever hidden by `--min-diff N`.
+12. No value that I give to an option is silently dropped.
 
 ## Other rules
 - Names are matched exactly, including case. They can't be blank or have a control character.
@@ -66,7 +67,8 @@ A build is its character in all four states, day or night, unhurt or wounded, at
 - `--min-diff` doesn't change the count of affected builds. Those with no row left are named after
   the line about hidden differences, and before the wearers that stay the same. If the whole table
   is hidden, one blank line comes before that line.
-- If `--min-diff` is given twice, only the last value is read.
+- `--write` or `--min-diff` given more than once exits with 2 and is named, even with equal values.
+  There's then no report and no new file. `--as-saved` given twice counts once.
 - The order of the names given to `restore` makes no difference, and a name given twice counts once.
   An unknown name, or a build that's both a favorite and protected, exits with 2.
 - `restore` may change any item that a favorite or a protected build wears, unless it's kept.

@@ -222,7 +222,7 @@ fn print(text: Str) -> u8 {
 }
 
 fn main() -> u8 {
-  command = cli.read<Command>("bonuses", prints_help: false) catch e {
+  command = cli.read<Command>("bonuses", reject_repeats: true, prints_help: false) catch e {
     if e.reason != :help { return cli.report(e) }
     return print(e.help.map(line => "{line}\n").join(""))
   }
