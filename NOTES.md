@@ -1,9 +1,7 @@
 # Notes
 
 ## Open questions
-- If `--min-diff` hides all of a build's rows, should the build still be named? The ticket leaves
-  out its blocks and keeps the rest of the report, so it would be counted but named nowhere, against
-  rule 7. For now rule 7 wins: such builds are listed by name, below the table.
+None.
 
 ## Rules that must always hold
 A build is its character in all four states, day or night, unhurt or wounded, at its saved level.
@@ -16,7 +14,8 @@ A build is its character in all four states, day or night, unhurt or wounded, at
 5. Unless I ask for `--as-saved`, the one set of changes that I'm offered gives every favorite its
    old sheet back, exactly, in every state. If I do, it gives each back exactly in its saved state.
 6. Those changes alter no protected build's sheet in any state, even with `--as-saved`.
-7. Every other saved build whose sheet they change in any state is listed, and no other is.
+7. Every other saved build whose sheet they change in any state is listed, and no other is. It's
+   still named if `--min-diff` hides all of its rows.
 8. The game that `--write` saves is the one that was rechecked: with those quirks off, every build
    has the sheets that the report promised.
 9. No existing file is ever changed.
