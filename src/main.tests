@@ -254,11 +254,65 @@ test "--as-saved restores a build in just the state that it was saved in" with s
 
         Rechecked: all of Witch's statistics match the old module as it was saved.
         No other saved build is affected.
+
+        In other states, these differ from the old module:
+
+        Witch (day)  old  fixed  adjusted
+          mana        95     95   0 (-95)
         """)
     expect run_command("restore game.json Seer --off all --keep 'Moon Hat'")
       == refused(1, "Seer: found no item changes that restore mana in every state (try --as-saved)")
     expect run_command("restore game.json Seer --off all --keep 'Moon Hat' --as-saved")
-      == printed("With every quirk off, Seer keeps its old sheet. Nothing needs adjusting.")
+      == printed("""
+        With every quirk off, Seer keeps its old sheet. Nothing needs adjusting.
+
+        In other states, these differ from the old module:
+
+        Seer (night)  old  fixed  adjusted
+          mana         39    295         =
+        """)
+  })
+}
+
+test "a favorite's other states come last but for --write's line, and --min-diff hides no row"
+    with scenarios {
+  stand_game = """
+    \{"items": [\{"name": "Ring of Fury", "kind": "ring",
+                "effects": [\{"stat": "might", "kind": "percent", "amount": 50}]},
+               \{"name": "Iron Band", "kind": "ring",
+                "effects": [\{"stat": "might", "amount": 20}]},
+               \{"name": "Last Stand", "kind": "head",
+                "effects": [\{"stat": "might", "amount": 16, "when": "wounded"}]}],
+     "builds": [\{"name": "Duelist", "level": 9,
+                 "base": \{"might": 40, "agility": 24, "vigor": 20, "wit": 16},
+                 "wears": \{"head": "Last Stand", "left_ring": "Ring of Fury",
+                           "right_ring": "Iron Band"}},
+                \{"name": "Brute", "level": 9, "wears": \{"left_ring": "Ring of Fury"},
+                 "base": \{"might": 100, "agility": 24, "vigor": 20, "wit": 16}}]}
+    """
+  with_game(stand_game, () => {
+    flags = "--keep 'Iron Band' --keep 'Last Stand' --as-saved --min-diff 15 --write mod.json"
+    expect run_command("restore game.json Duelist --off all {flags}") == printed("""
+      With every quirk off, these changes restore Duelist:
+        Ring of Fury  effect 1  +50% might -> +34% might
+
+      Rechecked: all of Duelist's statistics match the old module as it was saved.
+      They also affect 1 other build:
+
+      Brute    old  fixed   adjusted
+        might  150    150  134 (-16)
+
+      Differences of less than 15 aren't shown.
+
+      In other states, these differ from the old module:
+
+      Duelist (wounded)  old  fixed   adjusted
+        might            104    114  101 (-13)
+        health            82     87    80 (-7)
+        attack            84     91   81 (-10)
+
+      Wrote mod.json.
+      """)
   })
 }
 
@@ -691,6 +745,13 @@ test "with --as-saved, each favorite is restored in its own saved state" with sc
       Rechecked: all of Witch's statistics match the old module as it was saved.
       Rechecked: all of Seer's statistics match the old module as it was saved.
       No other saved build is affected.
+
+      In other states, these differ from the old module:
+
+      Witch (day)   old  fixed  adjusted
+        mana        101    101  0 (-101)
+      Seer (night)  old  fixed  adjusted
+        mana         45    301         =
       """)
   })
 }
