@@ -1326,6 +1326,28 @@ fn lines_on_others(
   lines + same
 }
 
+// What `restore` should say of the favorites' statistics that don't get their old values back.
+fn lines_on_favorites(saved: Game, modded: Game, favorites: [Int], quirks: Quirks) -> List<Text> {
+  tables = favorites.flat_map(at => {
+    build = saved.builds[at]
+    originals = model.sheets(build.character, unmodded.quirks())
+    befores = model.sheets(build.character, quirks)
+    afters = model.sheets(modded.builds[at].character, quirks)
+    rows = List.filled_by(4, state => {
+      (original, before, after) = (originals[state], befores[state], afters[state])
+      Stat.all.filter(stat => after.get(stat) != original.get(stat)).map(stat => {
+        adjusted = difference_text(before.get(stat), after.get(stat))
+        "{stat.name} {original.get(stat)} {before.get(stat)} {adjusted}"
+      })
+    })
+
+    block_lines(build.name, "old fixed adjusted", rows)
+  })
+
+  if tables.is_empty() { return [] }
+  ["In other states, these differ from the old module:"] + tables
+}
+
 fn judged_sheets(character: Character, quirks: Quirks, as_saved: Bool) -> List<Sheet> {
   if as_saved { [model.sheet(character, quirks)] } else { model.sheets(character, quirks) }
 }
@@ -1355,6 +1377,7 @@ fn restore_by_hand(saved: Game, chosen: Int, mod: Mod, as_saved: Bool) -> List<T
   if judged_sheets(build.character, mod.quirks(), as_saved) == originals {
     expect lines
       == ["With {mod.wording}, {build.name} keeps its old sheet. Nothing needs adjusting."]
+        + lines_on_favorites(saved, saved, [chosen], mod.quirks())
     return lines
   }
 
@@ -1369,7 +1392,9 @@ fn restore_by_hand(saved: Game, chosen: Int, mod: Mod, as_saved: Bool) -> List<T
   }
 
   expect judged_sheets(modded.builds[chosen].character, mod.quirks(), as_saved) == originals
-  expect lines[end + 1..] == lines_on_others(saved, modded, [chosen], mod.quirks())
+  expect lines[end + 1..]
+    == lines_on_others(saved, modded, [chosen], mod.quirks())
+      + lines_on_favorites(saved, modded, [chosen], mod.quirks())
 
   save_game(modded)
   original = model.sheet(build.character, unmodded.quirks())
@@ -1401,6 +1426,7 @@ test "the printed changes restore the build, and affect just those listed, which
   }
 
   expect lines.any(line => line.contains(" when ")) == not as_saved
+  expect lines.any(line => line.starts_with("In other states")) == as_saved
 }
 
 // Restores Ann, Cy and Ed, and protects Bo. Returns false if that was refused.
@@ -1436,7 +1462,8 @@ fn check_several(saved: Game, mod: Mod, as_saved: Bool, file: Str) -> Bool {
       + lines_on_others(saved, modded, [0, 1, 2, 4], mod.quirks())
   }
 
-  expect lines == opening + ["Wrote {file}."]
+  expect lines
+    == opening + lines_on_favorites(saved, modded, [0, 2, 4], mod.quirks()) + ["Wrote {file}."]
   written = Game.parse(scenarios.read_file(file) else panic("the mod was written"))
   expect written.builds == modded.builds and written.items.values() == modded.items.values()
   for at in [0, 2, 4] {
