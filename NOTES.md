@@ -23,6 +23,7 @@ A build is its character in all four states, day or night, unhurt or wounded, at
     game that `--write` saves.
 11. No difference of N or more is ever hidden by `--min-diff N`.
 12. No value that I give to an option is silently dropped.
+13. Every statistic of a favorite that won't have its old value, in any state, is in the report.
 
 ## Other rules
 - Names are matched exactly, including case. They can't be blank or have a control character.
@@ -59,8 +60,7 @@ A build is its character in all four states, day or night, unhurt or wounded, at
   favorite and protected build that uses the item right, then the items that none of the others
   uses, and last the shared ones. So two favorites may get a change each where one would do.
 - With `--as-saved`, `restore` sets for a favorite only effects that are active in its saved state,
-  and adds none with a condition. It may add one to make up for a change to a protected build. It
-  doesn't say what becomes of a favorite in its other states.
+  and adds none with a condition. It may add one to make up for a change to a protected build.
 - No change in a proposal can be left out by itself, but a shorter proposal may exist.
 - Builds that wear a changed item but keep their sheets in every state are listed separately.
 - `--min-diff` doesn't change the count of affected builds. Those with no row left are named after

@@ -54,7 +54,14 @@ it after the item's other effects, which matters while `order` is on.
 difference to that build's rows, and a block with no rows is left out.
 
 With `--as-saved`, `restore` gives the old sheet back only in the state that was saved, so changes
-that suit a build at night may ruin it by day. Other builds are still checked in every state.
+that suit a build at night may ruin it by day. Other builds are still checked in every state. The
+report then ends with each statistic of the build that won't have its old value, even if nothing
+needs adjusting. `--min-diff` hides none of these rows, and only `--write`'s line follows them.
+
+    In other states, these differ from the old module:
+
+    Witch (day)  old  fixed  adjusted
+      mana        95     95   0 (-95)
 
 ### Hiding small differences
 

@@ -106,8 +106,12 @@ pub fn survey(builds: [Build]) -> Text {
   unicode.format_table(rows, []) + legend
 }
 
-// Lists a proposal's changes, and what they do to the other builds.
 pub fn restoration(game: Game, proposal: Proposal, quirks: Quirks, min_diff: MinDiff) -> Text {
+  changes_and_others(game, proposal, quirks, min_diff) + other_states(game.builds, proposal)
+}
+
+// Lists a proposal's changes, and what they do to the other builds.
+fn changes_and_others(game: Game, proposal: Proposal, quirks: Quirks, min_diff: MinDiff) -> Text {
   builds = game.builds
   var favorites = List<Str>(), restored = "", unaffected = ""
   for at, build in builds {
@@ -169,17 +173,15 @@ fn affected_builds(builds: [Build], proposal: Proposal, min_diff: MinDiff) -> Te
   var rows = List<Row>(), has_hidden = false, without_rows = ""
   for at in proposal.affected {
     outcomes = proposal.outcomes[at]
-    rows_by_state = outcomes.map(outcome => outcome_rows(outcome, min_diff))
-    own = blocks(builds[at].name, ["old", "fixed", "adjusted"], rows_by_state)
+    rows_by_state = outcomes.map(outcome => outcome_rows(outcome, shown_stats(outcome, min_diff)))
+    own = blocks(builds[at].name, outcome_columns, rows_by_state)
     if own.is_empty() { without_rows.add("  {builds[at].name}\n") }
     rows.append(own)
     has_hidden = has_hidden or outcomes.any(outcome => hides_row(outcome, min_diff))
   }
 
   var text = "They also affect {proposal.affected.size.with_noun("other build", "other builds")}:\n"
-  if not rows.is_empty() {
-    text.add("\n" + unicode.format_table(rows, [:left, :right, :right, :right]))
-  }
+  if not rows.is_empty() { text.add("\n" + outcome_table(rows)) }
 
   if has_hidden {
     text.add("\nDifferences of less than {min_diff} aren't shown.\n")
@@ -212,12 +214,61 @@ fn hides_row(outcome: Outcome, min_diff: MinDiff) -> Bool {
   Stat.all.any(stat => 0 < (outcome.after.get(stat) - outcome.before.get(stat)).abs() < min_diff)
 }
 
-fn outcome_rows(outcome: Outcome, min_diff: MinDiff) -> List<Row> {
-  shown_stats(outcome, min_diff).map(stat => {
-    before = outcome.before.get(stat)
-    after = describe_difference(before, outcome.after.get(stat))
-    ["  {stat.name}", "{outcome.original.get(stat)}", "{before}", after]
+const outcome_columns: List<Text> = ["old", "fixed", "adjusted"]
+
+fn outcome_rows(outcome: Outcome, stats: [Stat]) -> List<Row> {
+  stats.map(stat => outcome_row(outcome, stat))
+}
+
+fn outcome_row(outcome: Outcome, stat: Stat) -> Row {
+  before = outcome.before.get(stat)
+  after = describe_difference(before, outcome.after.get(stat))
+  ["  {stat.name}", "{outcome.original.get(stat)}", "{before}", after]
+}
+
+fn outcome_table(rows: [Row]) -> Text {
+  unicode.format_table(rows, [:left, :right, :right, :right])
+}
+
+// Only `--as-saved` lets a favorite miss its old sheet in some states.
+fn other_states(builds: [Build], proposal: Proposal) -> Text {
+  rows = unrestored_rows(builds, proposal)
+  if rows.is_empty() { return "" }
+  "\nIn other states, these differ from the old module:\n\n" + outcome_table(rows)
+}
+
+fn unrestored_rows(builds: [Build], proposal: Proposal) -> List<Row> {
+  // Each statistic of a favorite that won't have its old value, in any state, has a row.
+  claim every at in 0..builds.size {
+    if proposal.roles[at] is :favorite(_) { shows_misses(result, proposal.outcomes[at]) }
+  }
+
+  var rows = List<Row>()
+  for at, build in builds {
+    if proposal.roles[at] is not :favorite(_) { continue }
+    rows.append(unrestored_blocks(build.name, proposal.outcomes[at]))
+  }
+
+  rows
+}
+
+spec fn shows_misses(rows: [Row], outcomes: [Outcome]) -> Bool {
+  every outcome in outcomes {
+    every stat: Stat {
+      outcome.after.get(stat) == outcome.original.get(stat) or rows.has(outcome_row(outcome, stat))
+    }
+  }
+}
+
+fn unrestored_blocks(name: Str, outcomes: [Outcome]) -> List<Row> {
+  claim shows_misses(result, outcomes)
+
+  rows_by_state = outcomes.map(outcome => {
+    missed = Stat.all.filter(stat => outcome.after.get(stat) != outcome.original.get(stat))
+    outcome_rows(outcome, missed)
   })
+
+  blocks(name, outcome_columns, rows_by_state)
 }
 
 // These builds may feel the changes later, as when they gain a level.
