@@ -159,7 +159,7 @@ test "restore lists several builds, and apart from them, wearers that stay the s
         Cy
       """)
     expect run_command("restore band.json Bo --off wrap --keep Band")
-      == refused(1, "Bo: found no item changes that restore mana in every state (try --as-saved)")
+      == refused(1, "Bo: found no item changes that restore mana in every state")
     expect run_command("restore band.json Bo --off wrap --keep Band --as-saved")
       == refused(1, "Bo: found no item changes that restore mana")
   })
@@ -271,6 +271,34 @@ test "--as-saved restores a build in just the state that it was saved in" with s
         Seer (night)  old  fixed  adjusted
           mana         39    295         =
         """)
+  })
+}
+
+test "a refusal doesn't suggest --as-saved if that's refused too" with scenarios {
+  with_game(moon_game, () => {
+    command = "restore game.json Witch --off all --keep 'Moon Hat' --keep Boots"
+    refusal = "Witch: found no item changes that restore mana"
+    expect run_command(command) == refused(1, "{refusal} in every state")
+    expect run_command("{command} --as-saved") == refused(1, refusal)
+  })
+}
+
+// Seer is saved by day, when he needs no change to the hat that he shares with Witch.
+test "a refusal that names a protected build suggests --as-saved if that succeeds" with scenarios {
+  with_game(moon_game, () => {
+    command = "restore game.json Seer --off all --protect Witch --keep Boots"
+    refusal = "Witch: found no item changes that restore the favorites and leave its mana as it is"
+    expect run_command(command) == refused(1, "{refusal} (try --as-saved)")
+    expect run_command("{command} --as-saved").exit_code == 0
+  })
+}
+
+test "a refusal doesn't suggest --as-saved if the mod would have no folder" with scenarios {
+  with_game(moon_game, () => {
+    command = "restore game.json Seer --off all --keep 'Moon Hat' --write lost/mod.json"
+    expect run_command(command)
+      == refused(1, "Seer: found no item changes that restore mana in every state")
+    expect run_command("{command} --as-saved").exit_code == 3
   })
 }
 
@@ -638,10 +666,8 @@ test "--min-diff shows a rise of just N, and --write's line still comes last" wi
 test "--min-diff makes no difference to a refusal" with scenarios {
   with_example(() => {
     command = "restore game.json Hexer --off all --keep 'Cursed Idol' --write mod.json"
-    expect run_command("{command} --min-diff 999") == refused(
-      1,
-      "Hexer: found no item changes that restore might in every state (try --as-saved)",
-    )
+    expect run_command("{command} --min-diff 999")
+      == refused(1, "Hexer: found no item changes that restore might in every state")
     expect scenarios.read_file("mod.json") is none
   })
 }

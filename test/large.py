@@ -140,7 +140,7 @@ def test_impossible():
     result = subprocess.run(command, capture_output=True, text=True)
     assert (result.returncode, result.stdout) == (1, "")
     message = "bonuses: build0: found no item changes that restore wit"
-    assert result.stderr == f"{message} in every state (try --as-saved)\n"
+    assert result.stderr == f"{message} in every state\n"
 
 
 test_largest()
