@@ -1576,3 +1576,38 @@ test "--min-diff hides just the model's small differences, and leaves the change
     expect lines.any(line => line.contains(part))
   }
 }
+
+// Returns whether a refusal suggested `--as-saved`, and whether it named a protected build.
+fn check_advice(command: Str, file: Str) -> (Bool, Bool)? {
+  result = run_command(command)
+  if result.exit_code == 0 { return none }
+  expect (result.exit_code, result.stdout) == (1, "")
+  expect scenarios.read_file(file) is none
+
+  is_suggested = result.stderr.ends_with(" (try --as-saved)\n")
+  retried = run_command("{command} --as-saved")
+  expect is_suggested == (retried.exit_code == 0)
+  expect not retried.stderr.contains("--as-saved")
+  (is_suggested, result.stderr.contains("the favorites"))
+}
+
+test "a refusal suggests --as-saved exactly when the same command succeeds with it" with scenarios {
+  set_time_limit(120s)
+  var rng = random.new(11), seen = Set<(Bool, Bool)>()
+  scenarios.run(
+    main,
+    autostart: false,
+    () => for round in 0..60 {
+      saved = samples.ordinary_game(edit rng)
+      save_game(saved)
+      kept = rng.sample(saved.items.keys(), rng.between(12, 18)).map(name => "--keep {name}")
+      builds = ["Ann", "Ann Bo", "Ann --protect Bo --protect Cy --protect Di"][round % 3]
+      file = "mod{round}.json"
+      flags = "{mods[rng.below(mods.size)].flags} {kept.join(" ")} --write {file}"
+      seen.add(check_advice("restore game.json {builds} {flags}", file) else continue)
+    },
+  )
+
+  // A favorite and a protected build have each been named, with the advice and without it.
+  expect seen.size == 4
+}
