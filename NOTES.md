@@ -1,7 +1,9 @@
 # Notes
 
 ## Open questions
-None.
+- Should `(try --as-saved)` also foresee that `--write` will fail? For now it's given when the
+  changes would be found and pass the recheck, so a missing folder or a full disk can still make that
+  run exit with 3. A refused run saves nothing, and may not look at the folder, so it can't tell.
 
 ## Rules that must always hold
 A build is its character in all four states, day or night, unhurt or wounded, at its saved level.
@@ -24,6 +26,7 @@ A build is its character in all four states, day or night, unhurt or wounded, at
 11. No difference of N or more is ever hidden by `--min-diff N`.
 12. No value that I give to an option is silently dropped.
 13. Every statistic of a favorite that won't have its old value, in any state, is in the report.
+14. I'm told to try `--as-saved` only when it would succeed.
 
 ## Other rules
 - Names are matched exactly, including case. They can't be blank or have a control character.
@@ -45,7 +48,7 @@ A build is its character in all four states, day or night, unhurt or wounded, at
   and the finished statistic is rounded down before it wraps. So -0.5 becomes 255.
 - `restore` gives back the old sheet exactly, even where wraparound had made a statistic worse.
 - `restore` may miss changes that exist, in the cases that README.md lists. It then names a build
-  and a statistic. For a favorite, it suggests `--as-saved` without checking that it would succeed.
+  and a statistic.
 - `restore` sets the amounts of effects that are active in any state, or adds an effect at the end
   of an item. One change for a statistic beats several. Among items that as many builds wear, it
   prefers an existing effect, then a flat one, then the smallest difference, then no condition.

@@ -146,7 +146,8 @@ earlier one wears, and the later ones make up for that. Of 150 ordinary games, t
 - With `--as-saved`, favorites in different states could be told apart only by a new condition.
 
 A refusal names the build and the statistic at which the search stopped. The cause may be another
-build that shares its items.
+build that shares its items. Whichever build it names, it ends with `(try --as-saved)` exactly when
+the same command finds changes with that option added.
 
 ## The game
 

@@ -3,7 +3,7 @@
 import cli
 import io
 import system
-import ./adjustments { Role, Scope }
+import ./adjustments { Proposal, Role, Scope }
 import ./equipment { State }
 import ./game { Build, Game }
 import ./mod_text
@@ -64,6 +64,9 @@ claim never uses files except [io.read, io.exists, io.save_new, io.sync_parent]
 
 // The mod couldn't be written whole.
 data NotWritten { reason: Text }
+
+// No changes were found.
+data Refused { reason: Text, succeeds_as_saved: Bool }
 
 fn quirks_without(off: [Switch]) -> Quirks {
   claim result.wrap == not (off.has(:wrap) or off.has(:all))
@@ -149,13 +152,45 @@ fn restore(source: [u8], loaded: Game, favorites: [Text], options: RestoreOption
   roles = loaded.builds.map(build => role_of(build, favorites, options))
   if options.write is some(file) { refuse_if_taken(file) }
 
-  found = search.find_changes(loaded.builds, roles, quirks, options.keep)
-  changes = adjustments.in_file_order(found, loaded)
-  proposal = adjustments.recheck(loaded.builds, roles, changes, quirks)
+  proposal = propose(loaded, roles, quirks, options.keep) catch e {
+    reason = match e {
+      search.Stuck(stuck) => describe_stuck(stuck)
+      adjustments.NotRestored(_) => "the changes that were found failed their recheck"
+    }
+
+    fail Refused { reason, succeeds_as_saved: succeeds_as_saved(loaded, favorites, options) }
+  }
+
   report = reports.restoration(loaded, proposal, quirks, options.min_diff)
   file = options.write else return report
   save_mod(file, mod_text.with_changes(source, loaded, proposal.changes))
   with_receipt(report, file)
+}
+
+fn propose(loaded: Game, roles: [Role], quirks: Quirks, kept: [Text]) -> Proposal {
+  found = search.find_changes(loaded.builds, roles, quirks, kept)
+  adjustments.recheck(loaded.builds, roles, adjustments.in_file_order(found, loaded), quirks)
+}
+
+// Tries a command that was refused again, with `--as-saved` added, and saves nothing.
+fn succeeds_as_saved(loaded: Game, favorites: [Text], options: RestoreOptions) -> Bool {
+  claim if succeeds and result {
+    any propose(tried, roles, quirks, kept) returned _ {
+      identical(tried, loaded)
+        and quirks == quirks_without(options.off)
+        and kept == options.keep
+        and every at, build in loaded.builds {
+          is_role(roles[at], build, favorites, RestoreOptions { ..options, as_saved: true })
+        }
+    }
+  }
+
+  if options.as_saved { return false }
+
+  as_saved = RestoreOptions { ..options, as_saved: true }
+  roles = loaded.builds.map(build => role_of(build, favorites, as_saved))
+  _ = propose(loaded, roles, quirks_without(options.off), options.keep) catch _ { return false }
+  true
 }
 
 fn with_receipt(report: Str, file: cli.File) -> Text { "{report}\nWrote {file.text()}.\n" }
@@ -203,12 +238,16 @@ fn run(command: Command) -> Text {
 
 fn describe_stuck(stuck: search.Stuck) -> Text {
   aim = match stuck.role {
-    :favorite(:every_state) => "{stuck.stat.name} in every state (try --as-saved)"
+    :favorite(:every_state) => "{stuck.stat.name} in every state"
     :favorite(:only(_)) => "{stuck.stat.name}"
     :protected | :other => "the favorites and leave its {stuck.stat.name} as it is"
   }
 
   "{stuck.build}: found no item changes that restore {aim}"
+}
+
+fn describe_refusal(refusal: Refused) -> Text {
+  if refusal.succeeds_as_saved { "{refusal.reason} (try --as-saved)" } else { refusal.reason }
 }
 
 fn report_error(exit_code: u8, message: Str) -> u8 {
@@ -231,9 +270,7 @@ fn main() -> u8 {
     return match e {
       io.Error(error) => report_error(2, "{error}")
       game.Invalid(invalid) => report_error(2, invalid.message)
-      search.Stuck(stuck) => report_error(1, describe_stuck(stuck))
-      adjustments.NotRestored(_) =>
-        report_error(1, "the changes that were found failed their recheck")
+      Refused(refusal) => report_error(1, describe_refusal(refusal))
       mod_text.Garbled(_) => report_error(3, "the mod wasn't written: it couldn't be read back")
       NotWritten(failure) => report_error(3, "the mod wasn't written: {failure.reason}")
     }

@@ -293,11 +293,12 @@ test "a refusal that names a protected build suggests --as-saved if that succeed
   })
 }
 
-test "a refusal doesn't suggest --as-saved if the mod would have no folder" with scenarios {
+// NOTES.md has an open question about this.
+test "the advice doesn't foresee that the mod will have no folder" with scenarios {
   with_game(moon_game, () => {
     command = "restore game.json Seer --off all --keep 'Moon Hat' --write lost/mod.json"
     expect run_command(command)
-      == refused(1, "Seer: found no item changes that restore mana in every state")
+      == refused(1, "Seer: found no item changes that restore mana in every state (try --as-saved)")
     expect run_command("{command} --as-saved").exit_code == 3
   })
 }
@@ -1598,9 +1599,11 @@ test "a refusal suggests --as-saved exactly when the same command succeeds with 
     main,
     autostart: false,
     () => for round in 0..60 {
-      saved = samples.ordinary_game(edit rng)
+      // Bo shares all of Ann's items, so that a refusal often names him.
+      var saved = samples.ordinary_game(edit rng)
+      saved.builds[1].character.gear = saved.builds[0].character.gear
       save_game(saved)
-      kept = rng.sample(saved.items.keys(), rng.between(12, 18)).map(name => "--keep {name}")
+      kept = rng.sample(saved.items.keys(), rng.between(8, 18)).map(name => "--keep {name}")
       builds = ["Ann", "Ann Bo", "Ann --protect Bo --protect Cy --protect Di"][round % 3]
       file = "mod{round}.json"
       flags = "{mods[rng.below(mods.size)].flags} {kept.join(" ")} --write {file}"
