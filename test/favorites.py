@@ -53,10 +53,10 @@ def save_game(seed, build_count, items_per_kind):
         json.dump({"items": items, "builds": builds}, file)
 
 
-def is_restored(favorite_count, *options):
+def is_restored(favorite_count, *options, seconds=None):
     favorites = [f"build{n}" for n in range(favorite_count)]
     command = [os.environ["PROGRAM"], "restore", "ordinary.json", *favorites, *options]
-    result = subprocess.run(command, capture_output=True, text=True)
+    result = subprocess.run(command, capture_output=True, text=True, timeout=seconds)
     if result.returncode == 0:
         assert result.stdout.count("\nRechecked: all of ") == favorite_count, result
         return True
@@ -97,9 +97,10 @@ def test_twenty_favorites():
 
 
 def test_protecting_everyone():
-    save_game(0, build_count=10_000, items_per_kind=3_000)
     protect = [f"--protect=build{n}" for n in range(3, 10_000)]
-    assert is_restored(3, "--off", "all", *protect)
+    for seed, items_per_kind, expected in [(0, 3_000, True), (2, 2_000, False)]:
+        save_game(seed, build_count=10_000, items_per_kind=items_per_kind)
+        assert is_restored(3, "--off", "all", *protect, seconds=30) == expected
 
 
 test_share_restored()
