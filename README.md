@@ -266,4 +266,6 @@ plain version of the rules above that shares no code with the C module or the re
   every difference of N or more is printed, and every affected build is still named.
 - That each report and each help exits with 3 on a full disk or a closed pipe.
 - That each command works on a game of 10,000 builds, where it takes a second or two. Twenty
-  favorites take a few seconds, and so does protecting all the other builds.
+  favorites take a few seconds. So does protecting all the other builds, however many items there
+  are, and even to refuse. Of 160 such ordinary games, half took a second or less and all but three
+  took under 10 s. The slowest took 30 s, with `--off rounding`.

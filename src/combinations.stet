@@ -44,7 +44,7 @@ fn Search.flat_for(self, target: Target, goal: Goal) -> Dial? {
 
   @ungrouped_dials(goal, :flat).first_where(dial => {
     conditions.has(dial.when)
-      and not @trial(goal.stat, target, [dial.set_to(0)]).places_of(dial).is_empty()
+      and not @select(goal.stat, target, [dial.set_to(0)]).places_of(dial).is_empty()
   })
 }
 
@@ -59,8 +59,9 @@ type Panel {
 fn Search.panel(self, flats: [Dial], percent: Dial, goal: Goal) -> Panel {
   dials = flats + [percent]
   unchanged = dials.map(dial => dial.set_to(dial.bonus.amount))
-  trials = goal.targets.map(target => @trial(goal.stat, target, unchanged))
-  places = trials.map(trial => dials.map(dial => trial.places_of(dial)))
+  selections = goal.targets.map(target => @select(goal.stat, target, unchanged))
+  places = selections.map(selection => dials.map(dial => selection.places_of(dial)))
+  trials = selections.map(selection => selection.trial)
   Panel { dials, amounts: dials.map(dial => dial.bonus.amount), trials, places }
 }
 
@@ -102,15 +103,15 @@ fn Panel.changes(self) -> List<Change> {
   changes
 }
 
-// Lists amounts of a flat bonus that meet the target, from the nearest to `own`. This is asked too
-// often to try them all. With wraparound on, they repeat every 256. With it off, more is nearly
-// always higher, so this looks only around where the value reaches the target.
+// Lists amounts of a flat bonus that meet the target, from the nearest to `own`. With wraparound
+// on, they repeat every 256. With it off, more is nearly always higher, so this looks only around
+// where the value reaches the target.
 fn Trial.amounts_that_land(edit self, places: [Int], own: Amount) -> List<Amount> {
   (center, reach) = if @quirks.wrap { (own, 128) } else { (@crossing(places, own), max_tries) }
-  ([center] + amounts_around(center, reach)).filter(amount => {
-    @set(places, amount)
-    @is_met()
-  })
+  (low, high) = (max(center - reach, -max_amount), min(center + reach, max_amount))
+  var amounts = @amounts_between(places, low, high)
+  amounts.sort_by(amount => (amount - center).abs())
+  amounts
 }
 
 // Moves from `own` toward the target, and returns the first amount that isn't short of it, or else

@@ -8,6 +8,7 @@ type Member {
   role: Role,
   scope: Scope,
   wanted: List<Sheet>,  // for each of `states`
+  worn: List<Text>,
   working: List<Text>,  // the items that it uses, which are those that it wears and that work
 }
 
@@ -16,8 +17,10 @@ type Party {
   quirks: Quirks,
   wearers: Map<Text, Int>,      // for each item that isn't kept, how many saved builds wear it
   users: Map<Text, List<Int>>,  // for each item that a member uses, their positions in `members`
-  changes: List<Change> = [],
 }
+
+// Changes under their items' names, so that a member's can be found among thousands.
+type ByItem = Map<Text, List<Change>>
 
 fn Party.of(builds: [Build], roles: [Role], quirks: Quirks, kept: [Text]) -> Party {
   var members = List<Member>()
@@ -43,10 +46,24 @@ fn Member.of(build: Build, role: Role, quirks: Quirks) -> Member? {
     :other => return none
   }
 
-  Member { build, role, scope, wanted, working: working_names(character) }
+  Member {
+    build,
+    role,
+    scope,
+    wanted,
+    worn: worn_names(character),
+    working: working_names(character),
+  }
 }
 
-fn Member.values(self, stat: Stat) -> List<Int> { @wanted.map(sheet => sheet.get(stat)) }
+fn Member.changes_in(self, changes: ByItem) -> List<Change> {
+  var own = List<Change>()
+  for name in @worn {
+    if changes.get(name) is some(found) { own.extend(found) }
+  }
+
+  own
+}
 
 fn Member.stuck_at(self, stat: Stat) -> Stuck { Stuck { build: @build.name, role: @role, stat } }
 
@@ -81,13 +98,13 @@ fn working_names(character: Character) -> List<Text> {
 }
 
 // Starts a search for one member from the changes so far, on those of `items` that aren't kept.
-fn Party.search(self, member: Member, items: [Text]) -> Search {
+fn Party.search(self, member: Member, items: [Text], changes: [Change] = []) -> Search {
   Search {
     character: member.build.character,
     quirks: @quirks,
     scope: member.scope,
     wearers: Map.of(items.filter(name => @wearers.has(name)), name => (name, @wearers[name])),
-    changes: @changes,
+    changes,
   }
 }
 
@@ -99,19 +116,29 @@ fn Party.any_changes(self) -> List<Change> {
   }
 }
 
-// Restores each member as if it were alone, on the items that no other member wears.
+// Restores each favorite as if it were alone, on the items that no other member wears.
 fn Party.changes_apart(self) -> List<Change> {
   sharers = count_wearers(@members.map(member => member.build))
   @members.flat_map(member => {
-    own = worn_names(member.build.character).filter(name => sharers[name] == 1)
+    if member.role == :protected { return [] }
+    own = member.worn.filter(name => sharers[name] == 1)
     @search(member, own).changes_alone(member.wanted) catch e { fail member.stuck_at(e.stat) }
   })
 }
 
 fn Party.find_needless(self, changes: [Change]) -> Size? {
+  var by_item: ByItem = Map(), seen = Map<Text, Int>()
+  for change in changes { by_item.get_or_insert(change.item, []).push(change) }
   for at, change in changes {
-    rest = changes[..at] + changes[at + 1..]
-    if @users[change.item].all(user => @is_served(@members[user], Stat.all, rest)) { return at }
+    place = seen.get_or_insert(change.item, 0)
+    _ = by_item[change.item].remove(place)
+    is_needless = @users[change.item].all(user => {
+      @is_served(@members[user], Stat.all, @members[user].changes_in(by_item))
+    })
+
+    if is_needless { return at }
+    by_item[change.item].insert(place, change)
+    seen.increment(change.item)
   }
 
   none

@@ -11,7 +11,7 @@ import ./equipment {
   max_amount, max_effects, states,
 }
 import ./game { Build }
-import ./old_module { OldModule, Pick, select_loadout, select_loadouts }
+import ./old_module { OldModule, select_loadout, select_loadouts }
 import ./stacking { Bonus, Quirks, stack, starting_value }
 
 // The search found no changes that give this build's statistic the values that its role calls for.
@@ -78,22 +78,23 @@ fn Search.changes_for_sheets(take self, originals: [Sheet], saves_room: Bool) ->
 }
 
 fn Search.restore_stat(edit self, stat: Stat, wanted: [Sheet], saves_room: Bool) {
-  goal = @goal(stat, wanted.map(sheet => sheet.get(stat)))
+  goal = @goal(stat, wanted)
   if saves_room { @restore_without_adding(goal) }
   @restore(goal)
 }
 
-// Lists a target for each state that's asked for. `wanted` has a value for each of `states`.
-fn Search.targets(self, stat: Stat, wanted: [Int]) -> List<Target> {
+// Lists a target for each state that's asked for. `wanted` has a sheet for each of `states`, whose
+// earlier statistics have been reached already.
+fn Search.targets(self, stat: Stat, wanted: [Sheet]) -> List<Target> {
   List
     .filled_by(states.size, at => {
-      start = starting_value(stat, @character.base, @sheet_with(@changes, states[at]), @quirks)
-      Target { state: states[at], start, wanted: wanted[at] }
+      start = starting_value(stat, @character.base, wanted[at], @quirks)
+      Target { state: states[at], start, wanted: wanted[at].get(stat) }
     })
     .filter(target => @scope.has(target.state))
 }
 
-fn Search.goal(self, stat: Stat, wanted: [Int]) -> Goal {
+fn Search.goal(self, stat: Stat, wanted: [Sheet]) -> Goal {
   targets = @targets(stat, wanted)
   if @scope != :every_state {
     return Goal { stat, variation: Variation { by_time: false, by_wounds: false }, targets }
@@ -165,7 +166,8 @@ fn Search.land(edit self, goal: Goal) -> Bool {
 }
 
 fn Search.has_room(self, name: Str) -> Bool {
-  adjusted(@character, @changes).item_named(name) is some(item) and item.effects.size < max_effects
+  added = @changes.count(change => change.item == name and change.action is :add(_, _))
+  @character.item_named(name) is some(item) and item.effects.size + added < max_effects
 }
 
 // A ring on both hands adds only even amounts, but one of two new flat bonuses can always be even.
@@ -247,33 +249,39 @@ type Landing { dial: Dial, amount: Amount, met: Size }
 
 // Finds a change that meets the target at `next` and those before it.
 fn Search.best_change(self, dials: [Dial], goal: Goal, next: Size) -> Change? {
-  @preferred(dials.filter_map(dial => @best_landing(dial, goal, next)))
+  selections = goal.targets.map(target => @select_with_blanks(goal.stat, target))
+  var landings = List<Landing>()
+  for equals in dials.sorted_by(dial => @rank(dial)).chunks_by(dial => @rank(dial)) {
+    landings.append(equals.filter_map(dial => @best_landing(dial, selections, next)))
+    if landings.any(landing => landing.met == goal.targets.size) { break }
+  }
+
+  @preferred(landings)
 }
 
-// Prefers the most targets met, then the item that the fewest builds wear, then an effect that it
-// already has, then a flat bonus, and then the smallest difference.
+// Prefers the most targets met, then the dial's rank, and then the smallest difference.
 fn Search.preferred(self, landings: [Landing]) -> Change? {
-  best = try landings.min_by(
-    landing => (
-      -landing.met,
-      @wearer_count(landing.dial),
-      landing.dial.is_new,
-      landing.dial.bonus.kind == :percent,
-      (landing.amount - landing.dial.bonus.amount).abs(),
-    )
-  )
+  best = try landings.min_by(landing => {
+    (-landing.met, @rank(landing.dial), (landing.amount - landing.dial.bonus.amount).abs())
+  })
+
   best.dial.set_to(best.amount)
 }
 
-// Of the amounts that meet the most targets, returns the nearest to the dial's own. With wraparound
-// on, more isn't always higher, so this tries them all.
-fn Search.best_landing(self, dial: Dial, goal: Goal, next: Size) -> Landing? {
-  var first = @sweep(dial, goal.stat, goal.targets[next])
+// Puts first the item that the fewest builds wear, then an effect that it already has, and then a
+// flat bonus.
+fn Search.rank(self, dial: Dial) -> (Int, Bool, Bool) {
+  (@wearer_count(dial), dial.is_new, dial.bonus.kind == :percent)
+}
+
+// Of the amounts that meet the most targets, returns the nearest to the dial's own.
+fn Search.best_landing(self, dial: Dial, selections: [Selection], next: Size) -> Landing? {
+  var first = @sweep(dial, selections[next])
   if first.places.is_empty() { return none }
-  amounts = amounts_around(dial.bonus.amount).filter(amount => first.lands(amount))
+  amounts = first.amounts_other_than(dial.bonus.amount)
   if amounts.is_empty() { return none }
 
-  var sweeps = goal.targets.map(target => @sweep(dial, goal.stat, target))
+  var sweeps = selections.map(selection => @sweep(dial, selection))
   var best: Landing? = none
   for amount in amounts {
     var met = 0
@@ -289,34 +297,31 @@ fn Search.best_landing(self, dial: Dial, goal: Goal, next: Size) -> Landing? {
 // that the fewest builds wear.
 fn Search.new_pair(self, dials: [Dial], goal: Goal) -> List<Change>? {
   [target] = goal.targets else return none
-  amounts = amounts_around(0)
   roomy = dials.filter(dial => dial.is_new_flat() and dial.position + 1 < max_effects)
   for flat in roomy.sorted_by(dial => @wearer_count(dial)) {
     bonus = Bonus { ..flat.bonus, kind: :percent }
     percent = Dial { ..flat, position: flat.position + 1, bonus }
-    var trial = @trial(goal.stat, target, [flat.set_to(0), percent.set_to(0)])
-    flat_places = trial.places_of(flat)
-    percent_places = trial.places_of(percent)
+    selection = @select(goal.stat, target, [flat.set_to(0), percent.set_to(0)])
+    flat_places = selection.places_of(flat)
+    percent_places = selection.places_of(percent)
     if flat_places.is_empty() { continue }
 
-    for flat_amount in amounts {
+    var trial = copy selection.trial
+    for flat_amount in amounts_around(0) {
       trial.set(flat_places, flat_amount)
-      for percent_amount in amounts {
-        trial.set(percent_places, percent_amount)
-        if trial.is_met() {
-          return [flat.set_to(flat_amount), percent.set_to(percent_amount)]
-        }
-      }
+      landed = trial.amounts_between(percent_places, -max_amount, max_amount)
+      nearest = landed.filter(amount => amount != 0).min_by(amount => amount.abs()) else continue
+      return [flat.set_to(flat_amount), percent.set_to(nearest)]
     }
   }
 
   none
 }
 
-// Lists the other amounts within reach, with the nearest first.
-fn amounts_around(center: Amount, reach: Int = 2 * max_amount) -> List<Amount> {
+// Lists the other amounts, with the nearest first.
+fn amounts_around(center: Amount) -> List<Amount> {
   var amounts = List<Amount>()
-  for distance in 1..=reach {
+  for distance in 1..=2 * max_amount {
     for direction in [-1, 1] {
       amount = Amount.of(center + direction * distance) else continue
       amounts.push(amount)
@@ -331,10 +336,6 @@ fn Search.wearer_count(self, dial: Dial) -> Int {
 }
 
 fn Dial.is_new_flat(self) -> Bool { @is_new and @bonus.kind == :flat }
-
-fn Dial.is_picked(self, pick: Pick, character: Character) -> Bool {
-  pick.position == @position and pick.item(character).name == @item
-}
 
 fn Dial.set_to(self, amount: Amount) -> Change {
   action: Action = if @is_new {

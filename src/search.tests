@@ -45,6 +45,13 @@ fn expect_each_is_needed(character: Character, changes: [Change], quirks: Quirks
   }
 }
 
+// Aims for a value in each state, and for the other statistics to stay as they are.
+fn Search.goal_for(self, stat: Stat, values: [Int]) -> Goal {
+  var wanted = model.sheets(@character, @quirks)
+  for at, value in values { wanted[at].values[Int(stat)] = value }
+  @goal(stat, wanted)
+}
+
 fn band() -> Item { named("Band", [flat(:mana, 210)]) }
 
 test "a build that the fixes leave alone needs no changes" {
@@ -206,6 +213,41 @@ fn crowded_character(edit rng: random.Rng, reach: Amount) -> Character {
   wearing(gear, u8(rng.below(256)))
 }
 
+// The value to find is one that a random amount gives.
+test "a sweep skips no amount that gives the value, and lists no other" {
+  var rng = random.new(22)
+  quirks = Quirks { wrap: each(true, false), rounding: each(true, false), order: each(true, false) }
+  for round in 0..30 {
+    reach = [3, 60, 999][round % 3]
+    var character = crowded_character(edit rng, reach)
+    if rng.chance(0.5) {
+      character.gear[Int(Slot.right_ring)] = character.gear[Int(Slot.left_ring)]
+    }
+
+    wearers = Map.of(worn_names(character), name => (name, 1))
+    search = Search { character, quirks, scope: :every_state, wearers }
+    dials = search.dials(search.goal_for(:mana, [0, 1, 2, 3]))
+    dial = dials[rng.below(dials.size)]
+    state = states[rng.below(4)]
+    amounts = amounts_around(dial.bonus.amount)
+    values = amounts.map(amount => {
+      model.sheet(adjusted(character.in_state(state), [dial.set_to(amount)]), quirks).get(:mana)
+    })
+
+    for _ in 0..20 {
+      wanted = values[rng.below(values.size)]
+      target = Target { ..search.goal_for(:mana, [wanted; 4]).targets[0], state }
+      var sweep = search.sweep(dial, search.select_with_blanks(:mana, target))
+      var expected = List<Amount>()
+      for at, amount in amounts {
+        if values[at] == wanted { expected.push(amount) }
+      }
+
+      expect sweep.amounts_other_than(dial.bonus.amount) == expected
+    }
+  }
+}
+
 // The value to find is one that a random change gives, so there's always an answer.
 test "where one amount gives the value, the search sets just one, and no farther than it has to" {
   var rng = random.new(10)
@@ -228,7 +270,7 @@ test "where one amount gives the value, the search sets just one, and no farther
       wearers: Map.of_pairs([(worn.name, 1)]),
     }
 
-    search.restore(search.goal(stat, [wanted; 4]))
+    search.restore(search.goal_for(stat, [wanted; 4]))
     expect model.sheet(adjusted(character, search.changes), quirks).get(stat) == wanted
     expect search.changes.size == 1
     :retune(position, amount) = search.changes[0].action else panic("an effect was added")
@@ -263,7 +305,7 @@ test "where a new flat bonus and a new percentage give the value, the search rea
         wearers: Map.of_pairs([("Charm", 1)]),
       }
 
-      search.restore(search.goal(:mana, [wanted; 4]))
+      search.restore(search.goal_for(:mana, [wanted; 4]))
       expect model.sheet(adjusted(character, search.changes), quirks).get(:mana) == wanted
       expect search.changes.all(change => change.item == "Charm")
     }
@@ -398,7 +440,7 @@ test "where one change gives the values in all four states, the search makes jus
     wanted = mana_in_every_state(adjusted(character, [planted]), quirks)
     wearers: Map<Text, Int> = Map.of_pairs([(planted.item, 1)])
     var search = Search { character, quirks, scope: :every_state, wearers }
-    search.restore(search.goal(:mana, wanted))
+    search.restore(search.goal_for(:mana, wanted))
     expect mana_in_every_state(adjusted(character, search.changes), quirks) == wanted
     expect search.changes.size <= 1
   }
@@ -482,7 +524,7 @@ test "with a ring on both hands, any values by day and night take just one other
   quirks = Quirks { ..all_on, wrap: each(true, false), order: false }
   (day, night) = (each(0, 55, 56, 254, 255), each(1, 2, 253))
   var search = Search { character, quirks, scope: :every_state, wearers, ring_to_fill: "Band" }
-  search.restore(search.goal(:mana, [day, day, night, night]))
+  search.restore(search.goal_for(:mana, [day, day, night, night]))
   expect mana_in_every_state(adjusted(character, search.changes), quirks)
     == [day, day, night, night]
   expect search.changes.count(change => change.item == "Hat") <= 1
@@ -696,10 +738,29 @@ test "where one change gives several builds their values, the search makes just 
       member.wanted = model.sheets(adjusted(member.build.character, [planted]), quirks)
     }
 
-    party.restore(:mana, saves_room: false)
-    expect party.changes.size <= 1
+    changes = party.restore(:mana, saves_room: false).values().flat_map(own => own)
+    expect changes.size <= 1
     for member in party.members {
-      expect model.sheets(adjusted(member.build.character, party.changes), quirks) == member.wanted
+      expect model.sheets(adjusted(member.build.character, changes), quirks) == member.wanted
     }
   }
+}
+
+// Lowering the Band suits Bo only once Cy has raised their Boots. Until then, Ann changes her Hat.
+test "a remembered turn is worked out again if a member that it consulted has changed" {
+  (hat, boots) = (named("Hat", []), named("Boots", [flat(:mana, -100)]))
+  builds = [
+    called("Ann", [(:head, hat), (:left_ring, band())]),
+    Build { name: "Bo", character: wearing([(:left_ring, band()), (:feet, boots)], 8) },
+    called("Cy", [(:feet, boots)]),
+    called("Di", [(:head, hat)]),
+    called("Ed", [(:head, hat)]),
+  ]
+  party = Party.of(builds, [favorite, :protected, favorite, :other, :other], all_off, [])
+  var round = Round { stat: :mana, saves_room: false, is_needy: [true, false, true] }
+  expect party.take_turns([0, 2, 1], edit round) is not none
+  expect round.changes.keys() == ["Hat", "Boots"]
+  round.changes.clear()
+  expect party.take_turns([2, 0, 1], edit round) is none
+  expect round.changes.keys() == ["Boots", "Band"]
 }

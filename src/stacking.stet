@@ -142,18 +142,21 @@ pub fn stack(stat: Stat, start: Int, bonuses: [Bonus], quirks: Quirks) -> Int {
   if quirks.wrap { total.floor_mod(256) } else { max(total, 0) }
 }
 
-fn Bonus.amount_for(self, stat: Stat, kind: BonusKind) -> Amount {
+pub fn Bonus.amount_for(self, stat: Stat, kind: BonusKind) -> Amount {
   if @stat == stat and @kind == kind { @amount } else { 0 }
 }
 
-// Returns a percentage of `basis`, which is in hundredths, in ten-thousandths. A basis below 0
-// counts as 0, or else a penalty would raise the statistic.
+// Returns a percentage of `basis`, which is in hundredths, in ten-thousandths.
 fn share(basis: Int, percent: Amount, quirks: Quirks) -> Int {
   claim if quirks == all_on and basis % 100 == 0 {
     result == 10_000 * (rules.byte(basis / 100) * percent / 100)
   }
 
-  stored = if quirks.wrap { basis.floor_mod(256 * 100) } else { max(basis, 0) }
-  exact = stored * percent
+  exact = stored(basis, quirks) * percent
   if quirks.rounding { exact / 10_000 * 10_000 } else { exact }
+}
+
+// A basis below 0 counts as 0, or else a penalty would raise the statistic.
+pub fn stored(basis: Int, quirks: Quirks) -> Int {
+  if quirks.wrap { basis.floor_mod(256 * 100) } else { max(basis, 0) }
 }

@@ -5,41 +5,79 @@
 
 part of search
 
-fn Party.changes_in_turns(take self, saves_room: Bool) -> List<Change> {
-  for stat in Stat.all { @restore(stat, saves_room) }
-  @changes
+// The turns at one statistic. With thousands of members they can start again hundreds of times, and
+// most then go just as they did before, so each is remembered.
+type Round {
+  stat: Stat,
+  saves_room: Bool,
+  is_needy: List<Bool>,  // for each member, whether it needs a change before any is made
+  changes: ByItem = Map(),
+  remembered: Map<Situation, Turn> = Map(),
 }
 
-// A member that gets stuck has one more chance, when the turns start again with it going first.
-fn Party.restore(edit self, stat: Stat, saves_room: Bool) {
-  earlier = copy @changes
-  var order = @turn_order(stat), promoted = Set<Int>()
-  while @take_turns(order, stat, saves_room) is some(turn) {
+// What a member finds when its turn comes. It's free to change the items that no earlier one uses.
+type Situation { member: Int, changes: List<Change>, free: List<Text> }
+
+// How a turn went, which also depends on the changes to the other members that it consulted.
+type Turn { changes: List<Change>?, consulted: Map<Int, List<Change>> }
+
+fn Party.changes_in_turns(take self, saves_room: Bool) -> List<Change> {
+  var changes = List<Change>()
+  for stat in Stat.all {
+    for name, own in @restore(stat, saves_room) {
+      for at in @users[name] {
+        edit build = @members[at].build
+        build.character = adjusted(copy build.character, own)
+      }
+
+      changes.extend(own)
+    }
+  }
+
+  changes
+}
+
+// The members have had the changes for earlier statistics. One that gets stuck has one more chance,
+// when the turns start again with it going first.
+fn Party.restore(self, stat: Stat, saves_room: Bool) -> ByItem {
+  is_needy =
+    @members.map(member => member.role != :protected and not @is_served(member, [stat], []))
+  if not is_needy.has(true) { return Map() }
+
+  var round = Round { stat, saves_room, is_needy }
+  var order = @turn_order(round), promoted = Set<Int>()
+  while @take_turns(order, edit round) is some(turn) {
     stuck = order.remove(turn)
     if turn == 0 or promoted.has(stuck) { fail @members[stuck].stuck_at(stat) }
     promoted.add(stuck)
     order.insert(0, stuck)
-    @changes = earlier
+    round.changes.clear()
   }
+
+  round.changes
 }
 
 // Returns positions in `members`. The last turn goes to the member with the most room on items that
 // no other uses, since it can best make up for the others' changes, and so on back to the first.
 // In a tie, one that needs no change goes later, so that it doesn't tie up items for nothing.
-fn Party.turn_order(self, stat: Stat) -> List<Int> {
-  var waiting = List.filled_by(@members.size, at => at), order = List<Int>(), users = copy @users
-  var rooms = List.filled(@members.size, 0)
+fn Party.turn_order(self, round: Round) -> List<Int> {
+  var order = List<Int>(), users = copy @users, rooms = List.filled(@members.size, 0)
   for name, own in users {
-    if own is [only] { rooms[only] += @room_for(stat, @members[only], name) }
+    if own is [only] { rooms[only] += @room_for(round.stat, @members[only], name) }
   }
 
-  is_served = @members.map(member => @is_served(member, [stat], @changes))
-  while waiting.find_max_by(at => (rooms[at], is_served[at], at)) is some(best) {
-    last = waiting.remove(best)
+  // A member is added again when its room grows, and its older entry is then passed over.
+  ranks = List.filled_by(@members.size, at => (rooms[at], not round.is_needy[at], at))
+  var waiting = Heap.of(ranks, (a, b) => a > b), is_placed = List.filled(@members.size, false)
+  while waiting.pop((a, b) => a > b) is some((_, _, last)) {
+    if is_placed[last] { continue }
+    is_placed[last] = true
     order.push(last)
     for name in @members[last].working {
       users[name].retain(user => user != last)
-      if users[name] is [only] { rooms[only] += @room_for(stat, @members[only], name) }
+      [only] = users[name] else continue
+      rooms[only] += @room_for(round.stat, @members[only], name)
+      waiting.push((rooms[only], not round.is_needy[only], only), (a, b) => a > b)
     }
   }
 
@@ -50,41 +88,64 @@ fn Party.turn_order(self, stat: Stat) -> List<Int> {
 fn Party.room_for(self, stat: Stat, member: Member, name: Str) -> Int {
   if not @wearers.has(name) { return 0 }
   item = member.build.character.item_named(name) else panic("an item that works is worn")
-  max_effects - adjusted_item(item, @changes).effects.count(effect => effect.stat != stat)
+  max_effects - item.effects.count(effect => effect.stat != stat)
 }
 
 // Returns the turn at which a member got stuck, if one did.
-fn Party.take_turns(edit self, order: [Int], stat: Stat, saves_room: Bool) -> Size? {
-  var settled = Set<Text>()
+fn Party.take_turns(self, order: [Int], edit round: Round) -> Size? {
+  var may_need = copy round.is_needy, has_gone = List.filled(@members.size, false)
   for turn, at in order {
-    member = @members[at]
-    if not @is_served(member, [stat], @changes) {
-      free = member.working.filter(name => not settled.has(name))
-      @changes = @take_turn(member, free, stat, saves_room) else return turn
+    if may_need[at] {
+      member = @members[at]
+      free = member.working.filter(name => not @users[name].any(user => has_gone[user]))
+      situation = Situation { member: at, changes: member.changes_in(round.changes), free }
+      changes = @recall_turn(situation, edit round) else return turn
+      for change in changes + situation.changes {
+        own = changes.filter(other => other.item == change.item)
+        if round.changes.get(change.item) == own { continue }
+        round.changes[change.item] = own
+        for user in @users[change.item] { may_need[user] = true }
+      }
     }
 
-    settled.extend(member.working)
+    has_gone[at] = true
   }
 
   none
+}
+
+// Returns all the changes to the member's items after its turn, or none if it's stuck.
+fn Party.recall_turn(self, situation: Situation, edit round: Round) -> List<Change>? {
+  if round.remembered.get(situation) is some(turn)
+      and turn.consulted.all((at, changes) => @members[at].changes_in(round.changes) == changes) {
+    return turn.changes
+  }
+
+  var consulted = Map<Int, List<Change>>()
+  changes = @take_turn(situation, round, edit consulted)
+  round.remembered[situation] = Turn { changes, consulted }
+  changes
 }
 
 // Nobody has to make up for a change that suits everyone, or for those to the items that the member
 // has to itself, so they come first.
 fn Party.take_turn(
   self,
-  member: Member,
-  free: [Text],
-  stat: Stat,
-  saves_room: Bool,
+  situation: Situation,
+  round: Round,
+  edit consulted: Map<Int, List<Change>>,
 ) -> List<Change>? {
-  if @with_agreed_change(member, stat, saves_room) is some(changes) { return changes }
+  member = @members[situation.member]
+  if @is_served(member, [round.stat], situation.changes) { return situation.changes }
+  if @with_agreed_change(situation, round, edit consulted) is some(changes) { return changes }
 
+  free = situation.free
   own = free.filter(name => @users[name].size == 1)
   choices: List<List<Text>> = if own == free { [own] } else { [own, free] }
   for items in choices {
-    var search = @search(member, items)
-    search.restore_stat(stat, member.wanted, saves_room) catch _ { continue }
+    if items.is_empty() { continue }
+    var search = @search(member, items, situation.changes)
+    search.restore_stat(round.stat, member.wanted, round.saves_room) catch _ { continue }
     return search.changes
   }
 
@@ -92,37 +153,58 @@ fn Party.take_turn(
 }
 
 // Adds one change that serves the member, and every other who uses its item.
-fn Party.with_agreed_change(self, member: Member, stat: Stat, saves_room: Bool) -> List<Change>? {
-  var search = Search { ..@search(member, member.working), may_add: not saves_room }
-  goal = search.goal(stat, member.values(stat))
-  landings = search.dials(goal).filter_map(dial => {
-    var amounts = search.amounts_that_meet(goal.targets, dial, amounts_around(dial.bonus.amount))
-    for at in @users[dial.item] {
-      if amounts.is_empty() { break }
-      user = @members[at]
-      if user.build.name == member.build.name { continue }
-      theirs = @search(user, [])
-      amounts = theirs.amounts_that_meet(theirs.targets(stat, user.values(stat)), dial, amounts)
-    }
+fn Party.with_agreed_change(
+  self,
+  situation: Situation,
+  round: Round,
+  edit consulted: Map<Int, List<Change>>,
+) -> List<Change>? {
+  (member, stat) = (@members[situation.member], round.stat)
+  var search = @search(member, member.working, situation.changes)
+  search.may_add = not round.saves_room
+  goal = search.goal(stat, member.wanted)
+  first = search.select_with_blanks(stat, goal.targets[0])
+  var offers = search.dials(goal).map(dial => {
+    var sweep = search.sweep(dial, first)
+    Offer { dial, amounts: sweep.amounts_other_than(dial.bonus.amount) }
+  })
 
-    Landing { dial, amount: try amounts.first(), met: goal.targets.size }
+  search.narrow(edit offers, stat, goal.targets[1..], member.working)
+  for name in member.working {
+    for at in @users[name] {
+      if not offers.any(offer => offer.is_open_on([name])) { break }
+      if at == situation.member { continue }
+      user = @members[at]
+      consulted[at] = user.changes_in(round.changes)
+      theirs = @search(user, [], consulted[at])
+      theirs.narrow(edit offers, stat, theirs.targets(stat, user.wanted), [name])
+    }
+  }
+
+  landings = offers.filter_map(offer => {
+    Landing { dial: offer.dial, amount: try offer.amounts.first(), met: goal.targets.size }
   })
 
   search.record(try search.preferred(landings))
   search.changes
 }
 
-fn Search.amounts_that_meet(
-  self,
-  targets: [Target],
-  dial: Dial,
-  take amounts: List<Amount>,
-) -> List<Amount> {
-  for target in targets {
-    if amounts.is_empty() { break }
-    var sweep = @sweep(dial, dial.bonus.stat, target)
-    amounts.retain(amount => sweep.lands(amount))
-  }
+// The amounts for a dial that suit everyone who's been asked, with the nearest to its own first.
+type Offer { dial: Dial, amounts: List<Amount> }
 
-  amounts
+fn Offer.is_open_on(self, items: [Text]) -> Bool {
+  not @amounts.is_empty() and items.has(@dial.item)
+}
+
+// Leaves the offers on these items with just the amounts that meet the targets.
+fn Search.narrow(self, edit offers: [Offer], stat: Stat, targets: [Target], items: [Text]) {
+  for target in targets {
+    if not offers.any(offer => offer.is_open_on(items)) { break }
+    selection = @select_with_blanks(stat, target)
+    for edit offer in offers {
+      if not offer.is_open_on(items) { continue }
+      var sweep = @sweep(offer.dial, selection)
+      offer.amounts.retain(amount => sweep.lands(amount))
+    }
+  }
 }
