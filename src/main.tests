@@ -382,6 +382,57 @@ test "each new effect gets the condition that it needs" with scenarios {
   })
 }
 
+// In this game and the next, RING stands for the ring's name. It adds only even amounts.
+const band_game = """
+  \{"items": [\{"name": "Helm", "kind": "head"},
+             \{"name": "RING", "kind": "ring",
+              "effects": [\{"stat": "might", "amount": 30, "when": "night"},
+                          \{"stat": "might", "kind": "percent", "amount": 50, "when": "wounded"}]},
+             \{"name": "Sandals", "kind": "feet"}],
+   "builds": [\{"name": "A", "level": 1,
+               "base": \{"might": 150, "agility": 20, "vigor": 20, "wit": 20},
+               "wears": \{"head": "Helm", "left_ring": "RING", "right_ring": "RING",
+                         "feet": "Sandals"}}]}
+  """
+
+// While order is on, a flat bonus on the ring is worth more than one on the Sandals.
+const sandals_game = """
+  \{"items": [\{"name": "Helm", "kind": "head"},
+             \{"name": "RING", "kind": "ring",
+              "effects": [\{"stat": "might", "amount": 35, "when": "night"}]},
+             \{"name": "Sandals", "kind": "feet",
+              "effects": [\{"stat": "might", "kind": "percent", "amount": 40, "when": "wounded"},
+                          \{"stat": "might", "amount": 20, "when": "night"}]}],
+   "builds": [\{"name": "A", "level": 1,
+               "base": \{"might": 220, "agility": 20, "vigor": 20, "wit": 20},
+               "wears": \{"head": "Helm", "left_ring": "RING", "feet": "Sandals"}}]}
+  """
+
+test "flat bonuses and a percentage are found with nothing kept, whatever the ring is called"
+    with scenarios {
+  (source, mod) = each((band_game, mods[6]), (sandals_game, mods[3]))
+  named = source.replace("RING", each("Band", "Ring", "Zircon"))
+  with_game(named, () => {
+    expect run_command("restore game.json A {mod.flags} --write mod.json").exit_code == 0
+    written = Game.parse(scenarios.read_file("mod.json") else panic("the mod was written"))
+    expect model.sheets(written.builds[0].character, mod.quirks())
+      == model.sheets(Game.parse(named).builds[0].character, unmodded.quirks())
+  })
+}
+
+test "with the ring kept, two changes restore the build" with scenarios {
+  with_game(band_game.replace("RING", "Band"), () => {
+    expect run_command("restore game.json A --off all --keep Band") == printed("""
+      With every quirk off, these changes restore A:
+        Helm  new effect 1  -125 might when wounded
+        Helm  new effect 2  -24% might when wounded
+
+      Rechecked: all of A's statistics match the old module in every state.
+      No other saved build is affected.
+      """)
+  })
+}
+
 // The search takes might first and defense last.
 test "changes are listed by item, in the file's order, and then by effect" with scenarios {
   gear_game = """
