@@ -446,6 +446,57 @@ test "where one change gives the values in all four states, the search makes jus
   }
 }
 
+// Returns a character with three items, named in any order, whose mana varies by time and by
+// wounds.
+fn varying_character(edit rng: random.Rng) -> Character {
+  names: List<Name> = rng.sample(["Ash", "Birch", "Cedar"], 3)
+  var items = names.map(name => named(name, []))
+  for when in [Condition.wounded, Condition.all[rng.between(1, 2)], Condition.all[rng.below(4)]] {
+    kind = BonusKind.all[rng.below(2)]
+    items[rng.below(3)].effects.push(Effect { stat: :mana, kind, amount: rng.between(1, 60), when })
+  }
+
+  var gear = [(Slot.head, items[0]), (Slot.left_ring, items[1]), (Slot.feet, items[2])].list()
+  if rng.chance(0.5) { gear.push((Slot.right_ring, items[1])) }
+  wearing(gear, u8(rng.between(100, 140)))
+}
+
+// The sheets to find are those that random changes give, so there's always an answer.
+test "flat bonuses and a percentage are found wherever they go, whatever the items are called" {
+  set_time_limit(120s)
+  var rng = random.new(23)
+  quirks = Quirks { wrap: each(true, false), rounding: each(true, false), order: each(true, false) }
+  has_company = each(false, true)
+  for _ in 0..8 {
+    character = varying_character(edit rng)
+    names = worn_names(character)
+    planted = [
+      (BonusKind.flat, Condition.all[rng.below(2)]),
+      (BonusKind.flat, Condition.wounded),
+      (BonusKind.flat, Condition.night),
+      (BonusKind.percent, Condition.all[rng.below(4)]),
+    ].map(((kind, when)) => Change {
+      item: names[rng.below(3)],
+      action: :add(Bonus { stat: :mana, kind, amount: rng.between(-25, 60) }, when),
+    })
+
+    // Bo shares Ann's first item and has his own Boots, so the two have to take turns.
+    shared = character.item_named(names[0]) else panic("it's worn")
+    bo = called("Bo", [(:head, shared), (:feet, named("Boots", []))])
+    builds = [Build { name: "Ann", character }, bo]
+    var party =
+      Party.of(builds, [favorite, if has_company { favorite } else { :other }], quirks, [])
+    for edit member in party.members {
+      member.wanted = model.sheets(adjusted(member.build.character, planted), quirks)
+    }
+
+    changes = party.any_changes()
+    for member in party.members {
+      expect model.sheets(adjusted(member.build.character, changes), quirks) == member.wanted
+    }
+  }
+}
+
 fn mana_in_every_state(character: Character, quirks: Quirks) -> List<Int> {
   model.sheets(character, quirks).map(sheet => sheet.get(:mana))
 }
