@@ -57,8 +57,10 @@ A build is its character in all four states, day or night, unhurt or wounded, at
   Then it weakens the largest effect first. With nothing left to weaken, it takes flat bonuses and a
   percentage.
 - If that all fails, `restore` starts again, and adds an effect only where the existing ones aren't
-  enough. Last, it tries using the room on a ring that's on both hands first. Either may take
+  enough. Then it tries using the room on a ring that's on both hands first. Either may take
   several changes for a statistic where one would do.
+- Last, it tries flat bonuses and a percentage on every item, even one that more builds wear. That
+  can make a refusal take a few seconds.
 - Those preferences apply to each build in its turn. First comes one change that leaves every
   favorite and protected build that uses the item right, then the items that none of the others
   uses, and last the shared ones. So two favorites may get a change each where one would do.

@@ -123,11 +123,17 @@ effects, and no `wounded` effect. Otherwise it can miss an answer for a build in
 - A statistic varies both by time and by wounds, and it takes more than flat bonuses and one
   percentage to match all four states. The usual cause is wraparound in some states only, so that a
   wound raises the old value by day and lowers it at night. About 1 ordinary build in 40 is refused
-  for this, and more if its statistics are often near 255.
-- Such a statistic has to be 0 in some state, or needs a percentage that leaves little of it. Then
-  many amounts suit one state, and the search tries only a few of them on the others.
+  for this with every quirk off, and more if its statistics are often near 255. `--keep` changes
+  which percentages are weakened on the way, so now and then it finds such an answer.
+- Such a statistic has to be 0 in some state, or needs percentages that leave little or none of it.
+  Then many amounts suit one state, and the search tries only a few of them on the others.
+- It needs more than three flat bonuses: one for the night, one for wounds, and one for the day or
+  for always. Or `order` is on, and a new one has to follow the new percentage on the same item.
+- The statistic has so many effects that those three and a percentage can be arranged in more than
+  2,000 ways. Up to that, it tries them on every item, whatever the items are called.
 - The items that it may change are short of room for new effects, as when two rivals in a group
-  both have to go below 0. One statistic can take four new effects.
+  both have to go below 0. One statistic can take four new effects, and may need room for all four
+  even if it uses fewer. An effect in a group doesn't stand in for one of them.
 - Kept items have more bonuses or penalties than new flat bonuses, one for each condition, and one
   new percentage can make up for.
 
@@ -141,9 +147,13 @@ earlier one wears, and the later ones make up for that. Of 150 ordinary games, t
   chosen together, such as one item raised and another lowered. Twenty favorites are nearly always
   refused if there are only three items of each kind, and often if there are six.
 - Another order of turns, or another change in an earlier turn, would have worked. It tries only a
-  few orders, and may pick a percentage that a later build can't make up for.
+  few orders, and may pick a percentage that a later build can't make up for. A build tries every
+  arrangement of flat bonuses and a percentage only once it has been moved to the front.
 - One build's changes use up room that another needs for a later statistic.
 - With `--as-saved`, favorites in different states could be told apart only by a new condition.
+
+Names can break a tie between two items. So where room is short or builds share items, renaming one
+can, rarely, decide whether a later statistic or build is restored.
 
 A refusal names the build and the statistic at which the search stopped. The cause may be another
 build that shares its items. Whichever build it names, it ends with `(try --as-saved)` exactly when
@@ -255,6 +265,8 @@ plain version of the rules above that shares no code with the C module or the re
 - That the search makes just one change where one gives a statistic's values in all four states. In
   a single state, it reaches a value which a new flat bonus and a new percentage give when the other
   items are kept.
+- That it finds the sheets which three modest flat bonuses and a percentage give, on any of a build's
+  three items and whatever they're called, alone or beside a second favorite.
 - That a build with no conditional effect gets the same changes with and without `--as-saved`.
 - Reading the command line and the game file, and printing. Each command's report is compared with
   the model. The changes that `restore` prints, new effects included, are made in the game file and
@@ -267,5 +279,5 @@ plain version of the rules above that shares no code with the C module or the re
 - That each report and each help exits with 3 on a full disk or a closed pipe.
 - That each command works on a game of 10,000 builds, where it takes a second or two. Twenty
   favorites take a few seconds. So does protecting all the other builds, however many items there
-  are, and even to refuse. Of 160 such ordinary games, half took a second or less and all but three
-  took under 10 s. The slowest took 30 s, with `--off rounding`.
+  are, and even to refuse. Of 160 such ordinary games, timed by hand, half took under a second. All
+  took under 10 s but one, which took 23 s with `--off rounding`.

@@ -8,18 +8,56 @@ part of search
 // A value may be reached by many amounts. This many are tried for each flat bonus.
 const max_tries = 7
 
-// Changes nothing if it finds no combination.
-fn Search.combine(edit self, goal: Goal) -> Bool {
-  var planned = copy self, flats = List<Dial>()
-  for target in goal.targets.first_items(3) {
-    flat = planned.flat_for(target, goal) else return false
-    if flat.is_new { planned.changes.push(flat.set_to(0)) }
-    flats.push(flat)
+// A statistic with dozens of effects can have too many arrangements to try them all.
+const max_arrangements = 2_000
+
+// The dials that could be combined for a goal, with the preferred ones first.
+type Choices {
+  flats: List<List<Dial>>,  // for each of the first three targets
+  percents: List<Dial>,
+  selections: List<Selection>,  // for each target, with blanks
+}
+
+// A dial in a group is left out, since a rival may take over.
+fn Search.choices(self, goal: Goal) -> Choices {
+  dials = @dials(goal)
+    .filter(dial => not dial.has_group)
+    .sorted_by(dial => (@wearer_count(dial), dial.is_new, dial.item[..]))
+  selections = goal.targets.map(target => @select_with_blanks(goal.stat, target))
+  flats =
+    selections.first_items(3).map(selection => dials.filter(dial => is_flat_for(selection, dial)))
+  Choices { flats, percents: dials.filter(dial => dial.bonus.kind == :percent), selections }
+}
+
+// Says whether it's a flat bonus that moves this target, and none before it.
+fn is_flat_for(selection: Selection, dial: Dial) -> Bool {
+  state = selection.trial.target.state
+  conditions: List<Condition> = match (state.is_night, state.is_wounded) {
+    (true, _) => [:night]
+    (false, true) => [:wounded]
+    (false, false) => [:always, :day]
   }
 
-  percents = planned.ungrouped_dials(goal, :percent)
+  dial.bonus.kind == :flat
+    and conditions.has(dial.when)
+    and not selection.places_of(dial).is_empty()
+}
+
+fn Dial.fits_after(self, chosen: [Dial]) -> Bool {
+  not @is_new or @position + chosen.count(dial => dial.is_new and dial.item == @item) < max_effects
+}
+
+// Uses the preferred flat bonuses. Changes nothing if it finds no combination.
+fn Search.combine(edit self, goal: Goal) -> Bool {
+  choices = @choices(goal)
+  var flats = List<Dial>()
+  for dials in choices.flats {
+    flats.push(copy dials.first_where(dial => dial.fits_after(flats)) else return false)
+  }
+
+  percents = choices.percents.filter(percent => percent.fits_after(flats))
   for equals in percents.chunks_by(percent => (percent.item[..], percent.is_new)) {
-    found = equals.filter_map(percent => @panel(flats, percent, goal).solve())
+    found = equals.filter_map(percent => choices.panel(flats, percent).solve())
     for change in found.min_by(changes => changes.size) else continue { @record(change) }
     return true
   }
@@ -27,25 +65,34 @@ fn Search.combine(edit self, goal: Goal) -> Bool {
   false
 }
 
-// The preferred dials come first. One in a group is left out, since a rival may take over.
-fn Search.ungrouped_dials(self, goal: Goal, kind: BonusKind) -> List<Dial> {
-  @dials(goal)
-    .filter(dial => dial.bonus.kind == kind and not dial.has_group)
-    .sorted_by(dial => (@wearer_count(dial), dial.is_new, dial.item[..]))
+// The preferred flat bonuses may be on a ring that adds only even amounts, or where slot order
+// makes each point count for too much. So this tries the others too.
+fn Search.combine_anywhere(edit self, goal: Goal) -> Bool {
+  var tried = Set<Arrangement>()
+  for change in @choices(goal).solve_from([], edit tried) else return false { @record(change) }
+  true
 }
 
-// Returns a flat bonus that moves this target, and none before it.
-fn Search.flat_for(self, target: Target, goal: Goal) -> Dial? {
-  conditions: List<Condition> = match (target.state.is_night, target.state.is_wounded) {
-    (true, _) => [:night]
-    (false, true) => [:wounded]
-    (false, false) => [:always, :day]
+// `flats` have been chosen for the first targets.
+fn Choices.solve_from(self, flats: [Dial], edit tried: Set<Arrangement>) -> List<Change>? {
+  if tried.size >= max_arrangements { return none }
+  if @flats.get(flats.size) is some(dials) {
+    for flat in dials.filter(dial => dial.fits_after(flats)) {
+      if @solve_from(flats + [flat], edit tried) is some(found) { return found }
+    }
+
+    return none
   }
 
-  @ungrouped_dials(goal, :flat).first_where(dial => {
-    conditions.has(dial.when)
-      and not @select(goal.stat, target, [dial.set_to(0)]).places_of(dial).is_empty()
-  })
+  for percent in @percents.filter(dial => dial.fits_after(flats)) {
+    panel = @panel(flats, percent)
+    arrangement = panel.arrangement()
+    if tried.has(arrangement) { continue }
+    tried.add(arrangement)
+    if panel.solve() is some(found) { return found }
+  }
+
+  none
 }
 
 // Dials that are tried together: a flat bonus for each of the first targets, and then a percentage.
@@ -56,13 +103,36 @@ type Panel {
   places: List<List<List<Int>>>,  // for each trial, and then each dial
 }
 
-fn Search.panel(self, flats: [Dial], percent: Dial, goal: Goal) -> Panel {
+fn Choices.panel(self, flats: [Dial], percent: Dial) -> Panel {
   dials = flats + [percent]
-  unchanged = dials.map(dial => dial.set_to(dial.bonus.amount))
-  selections = goal.targets.map(target => @select(goal.stat, target, unchanged))
-  places = selections.map(selection => dials.map(dial => selection.places_of(dial)))
-  trials = selections.map(selection => selection.trial)
-  Panel { dials, amounts: dials.map(dial => dial.bonus.amount), trials, places }
+  var panel = Panel { dials, amounts: dials.map(dial => dial.bonus.amount), trials: [], places: [] }
+  for selection in @selections {
+    (trial, places) = selection.trial_of(dials)
+    panel.trials.push(trial)
+    panel.places.push(places)
+  }
+
+  panel
+}
+
+// All that a panel's answer depends on, for one goal. For each trial and dial, that's the dial's
+// own amount, and for each of its places, how many bonuses of the other kind it follows while slot
+// order is on.
+type Arrangement = List<(Amount, List<Int>)>
+
+fn Panel.arrangement(self) -> Arrangement {
+  var arrangement: Arrangement = []
+  for at, trial in @trials {
+    for position, dial in @dials {
+      followed = @places[at][position].map(place => {
+        trial.bonuses[..place].count(bonus => trial.quirks.order and bonus.kind != dial.bonus.kind)
+      })
+
+      arrangement.push((dial.bonus.amount, followed))
+    }
+  }
+
+  arrangement
 }
 
 // Keeps the percentage as near to its own amount as it can.

@@ -382,7 +382,8 @@ test "each new effect gets the condition that it needs" with scenarios {
   })
 }
 
-// In this game and the next, RING stands for the ring's name. It adds only even amounts.
+// In this game and the next, RING stands for the ring's name. Here it's on both hands, so it
+// adds only even amounts.
 const band_game = """
   \{"items": [\{"name": "Helm", "kind": "head"},
              \{"name": "RING", "kind": "ring",

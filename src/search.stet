@@ -27,6 +27,7 @@ type Search {
   wearers: Map<Text, Int>,  // for each item that may be changed, how many builds wear it
   changes: List<Change> = [],
   may_add: Bool = true,
+  is_thorough: Bool = false,  // whether it tries every arrangement of flat bonuses and a percentage
   ring_to_fill: Text? = none,  // one on both hands, whose room is used before the others'
 }
 
@@ -55,8 +56,16 @@ pub fn find_changes(builds: [Build], roles: [Role], quirks: Quirks, kept: [Text]
   changes
 }
 
-// The changes that it prefers may use up room that a later statistic needs.
+// Being thorough is slow, and passes over the preferred items, so it's the last resort.
 fn Search.changes_alone(take self, originals: [Sheet]) -> List<Change> {
+  (copy self).changes_that_fit(originals) catch _ {
+    @is_thorough = true
+    @changes_that_fit(originals)
+  }
+}
+
+// The changes that it prefers may use up room that a later statistic needs.
+fn Search.changes_that_fit(take self, originals: [Sheet]) -> List<Change> {
   (copy self).changes_for_sheets(originals, saves_room: false) catch _ {
     (copy self).changes_for_sheets(originals, saves_room: true) catch stuck {
       @ring_to_fill = @ring_on_both_hands() else fail stuck
@@ -80,7 +89,17 @@ fn Search.changes_for_sheets(take self, originals: [Sheet], saves_room: Bool) ->
 fn Search.restore_stat(edit self, stat: Stat, wanted: [Sheet], saves_room: Bool) {
   goal = @goal(stat, wanted)
   if saves_room { @restore_without_adding(goal) }
-  @restore(goal)
+  earlier = copy @changes
+  @restore(goal) catch stuck {
+    if not @is_thorough { fail stuck }
+
+    // That has weakened all that it could, which may be needed too.
+    weakened = replace(edit @changes, earlier)
+    if @combine_anywhere(goal) { return }
+    if weakened == @changes { fail stuck }
+    @changes = weakened
+    if not @combine_anywhere(goal) { fail stuck }
+  }
 }
 
 // Lists a target for each state that's asked for. `wanted` has a sheet for each of `states`, whose

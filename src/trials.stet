@@ -27,11 +27,44 @@ fn Search.select_with_blanks(self, stat: Stat, target: Target) -> Selection {
 // A ring on both hands is active twice, and an item that doesn't work isn't active at all.
 fn Selection.places_of(self, dial: Dial) -> List<Int> {
   var places = List<Int>()
-  for at, (item, position) in @sources {
-    if position == dial.position and item == dial.item { places.push(at) }
+  for at in 0..@sources.size {
+    if @is_source(at, dial) { places.push(at) }
   }
 
   places
+}
+
+fn Selection.is_source(self, at: Size, dial: Dial) -> Bool {
+  (item, position) = @sources[at]
+  position == dial.position and item == dial.item
+}
+
+// Returns a trial that has these dials, and the places of each. New ones go where their item's
+// blank is, in order.
+fn Selection.trial_of(self, dials: [Dial]) -> (Trial, List<List<Int>>) {
+  var bonuses = List<Bonus>(), places = List.filled(dials.size, List<Int>())
+  for at, bonus in @trial.bonuses {
+    earlier_count = bonuses.size
+    for number, dial in dials {
+      if @is_source(at, dial) and holds(dial.when, @trial.target.state) {
+        places[number].push(bonuses.size)
+        bonuses.push(dial.bonus)
+      }
+    }
+
+    if bonuses.size == earlier_count and bonus.amount != 0 { bonuses.push(bonus) }
+  }
+
+  (Trial { ..@trial, bonuses }, places)
+}
+
+fn holds(when: Condition, state: State) -> Bool {
+  match when {
+    :always => true
+    :day => not state.is_night
+    :night => state.is_night
+    :wounded => state.is_wounded
+  }
 }
 
 fn Trial.set(edit self, places: [Int], amount: Amount) {
@@ -99,30 +132,12 @@ type Sweep {
 
 // The selection has blanks. Only a dial in a group can change which other effects are active.
 fn Search.sweep(self, dial: Dial, selection: Selection) -> Sweep {
-  base = selection.trial
-  if dial.has_group { return @sweep_in_group(dial, base.stat, base.target) }
-
-  own = if holds(dial.when, base.target.state) { selection.places_of(dial) } else { [] }
-  var bonuses = List<Bonus>(), places = List<Int>()
-  for at, bonus in base.bonuses {
-    if own.has(at) {
-      places.push(bonuses.size)
-      bonuses.push(dial.bonus)
-    } else if bonus.amount != 0 {
-      bonuses.push(bonus)
-    }
+  if dial.has_group {
+    return @sweep_in_group(dial, selection.trial.stat, selection.trial.target)
   }
 
-  Sweep { trial: Trial { ..base, bonuses }, places }
-}
-
-fn holds(when: Condition, state: State) -> Bool {
-  match when {
-    :always => true
-    :day => not state.is_night
-    :night => state.is_night
-    :wounded => state.is_wounded
-  }
+  (trial, places) = selection.trial_of([dial])
+  Sweep { trial, places: places[0] }
 }
 
 // It starts from the highest amount, since a dial that's beaten in this state may take over.

@@ -10,13 +10,14 @@ part of search
 type Round {
   stat: Stat,
   saves_room: Bool,
-  is_needy: List<Bool>,  // for each member, whether it needs a change before any is made
+  is_needy: List<Bool>,        // for each member, whether it needs a change before any is made
+  promoted: Set<Int> = Set(),  // the members that have got stuck, and been moved to the front
   changes: ByItem = Map(),
   remembered: Map<Situation, Turn> = Map(),
 }
 
 // What a member finds when its turn comes. It's free to change the items that no earlier one uses.
-type Situation { member: Int, changes: List<Change>, free: List<Text> }
+type Situation { member: Int, changes: List<Change>, free: List<Text>, is_last_chance: Bool }
 
 // How a turn went, which also depends on the changes to the other members that it consulted.
 type Turn { changes: List<Change>?, consulted: Map<Int, List<Change>> }
@@ -45,16 +46,20 @@ fn Party.restore(self, stat: Stat, saves_room: Bool) -> ByItem {
   if not is_needy.has(true) { return Map() }
 
   var round = Round { stat, saves_room, is_needy }
-  var order = @turn_order(round), promoted = Set<Int>()
+  var order = @turn_order(round)
   while @take_turns(order, edit round) is some(turn) {
     stuck = order.remove(turn)
-    if turn == 0 or promoted.has(stuck) { fail @members[stuck].stuck_at(stat) }
-    promoted.add(stuck)
+    if round.is_last_chance(stuck, turn) { fail @members[stuck].stuck_at(stat) }
+    round.promoted.add(stuck)
     order.insert(0, stuck)
     round.changes.clear()
   }
 
   round.changes
+}
+
+fn Round.is_last_chance(self, member: Int, turn: Size) -> Bool {
+  turn == 0 or @promoted.has(member)
 }
 
 // Returns positions in `members`. The last turn goes to the member with the most room on items that
@@ -98,7 +103,13 @@ fn Party.take_turns(self, order: [Int], edit round: Round) -> Size? {
     if may_need[at] {
       member = @members[at]
       free = member.working.filter(name => not @users[name].any(user => has_gone[user]))
-      situation = Situation { member: at, changes: member.changes_in(round.changes), free }
+      situation = Situation {
+        member: at,
+        changes: member.changes_in(round.changes),
+        free,
+        is_last_chance: round.is_last_chance(at, turn),
+      }
+
       changes = @recall_turn(situation, edit round) else return turn
       for change in changes + situation.changes {
         own = changes.filter(other => other.item == change.item)
@@ -138,13 +149,26 @@ fn Party.take_turn(
   member = @members[situation.member]
   if @is_served(member, [round.stat], situation.changes) { return situation.changes }
   if @with_agreed_change(situation, round, edit consulted) is some(changes) { return changes }
+  if @with_free_items(situation, round, is_thorough: false) is some(changes) { return changes }
+  if situation.is_last_chance {
+    @with_free_items(situation, round, is_thorough: true)
+  } else {
+    none
+  }
+}
 
-  free = situation.free
+fn Party.with_free_items(
+  self,
+  situation: Situation,
+  round: Round,
+  is_thorough: Bool,
+) -> List<Change>? {
+  (member, free) = (@members[situation.member], situation.free)
   own = free.filter(name => @users[name].size == 1)
   choices: List<List<Text>> = if own == free { [own] } else { [own, free] }
   for items in choices {
     if items.is_empty() { continue }
-    var search = @search(member, items, situation.changes)
+    var search = Search { ..@search(member, items, situation.changes), is_thorough }
     search.restore_stat(round.stat, member.wanted, round.saves_room) catch _ { continue }
     return search.changes
   }
