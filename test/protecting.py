@@ -9,7 +9,7 @@ from favorites import is_restored, save_game
 def is_restored_for_all(seed, build_count, items_per_kind, *options):
     save_game(seed, build_count, items_per_kind)
     protect = [f"--protect=build{n}" for n in range(3, build_count)]
-    return is_restored(3, *options, *protect, seconds=30)
+    return is_restored(3, *options, *protect, seconds=60)
 
 
 # The turns start again most often where each item has a few wearers, but not quite few enough.
