@@ -2,8 +2,9 @@
 
 ## Open questions
 - Should `(try --as-saved)` also foresee that `--write` will fail? For now it's given when the
-  changes would be found and pass the recheck, so a missing folder or a full disk can still make that
-  run exit with 3. A refused run saves nothing, and may not look at the folder, so it can't tell.
+  changes would be found and pass the recheck, so a missing folder or a full disk can still make
+  that run exit with 3. A refused run saves nothing, and may not look at the folder, so it can't
+  tell.
 
 ## Rules that must always hold
 A build is its character in all four states, day or night, unhurt or wounded, at its saved level.
@@ -66,12 +67,14 @@ A build is its character in all four states, day or night, unhurt or wounded, at
   uses, and last the shared ones. So two favorites may get a change each where one would do.
 - With `--as-saved`, `restore` sets for a favorite only effects that are active in its saved state,
   and adds none with a condition. It may add one to make up for a change to a protected build.
+- The table of the favorites' other states has the columns, blocks and headings of the one for other
+  builds, with widths of its own.
 - No change in a proposal can be left out by itself, but a shorter proposal may exist.
 - Builds that wear a changed item but keep their sheets in every state are listed separately.
 - `--min-diff` doesn't change the count of affected builds. Those with no row left are named after
   the line about hidden differences, and before the wearers that stay the same. If the whole table
   is hidden, one blank line comes before that line.
-- `--write` or `--min-diff` given more than once exits with 2 and is named, even with equal values.
+- Repeating `--write` or `--min-diff` exits with 2 and names the option, even with equal values.
   There's then no report and no new file. `--as-saved` given twice counts once.
 - The order of the names given to `restore` makes no difference, and a name given twice counts once.
   An unknown name, or a build that's both a favorite and protected, exits with 2.

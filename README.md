@@ -112,7 +112,8 @@ makes of the changed items. So read it with the same `--off`, and to restore ano
 again from the original game with all the names.
 
 The exit code is 1 if `restore` finds nothing, 2 for bad input or a `--write` file that exists, and
-3 if the output was lost or the file couldn't be written whole.
+3 if the output was lost or the file couldn't be written whole. `--write` and `--min-diff` may each
+be given only once.
 
 ### What the search can miss
 
@@ -247,6 +248,16 @@ These are the rules of `--min-diff N`, and the part of each that's **proved**:
 - N makes no difference to the changes, the exit code or the saved game. It's proved that the
   changes come from a search that isn't given N. The rest is only tested.
 
+These are the rules of `--as-saved`, and the part of each that's **proved**:
+
+- Every statistic of a favorite that won't have its old value, in any state, is in the report. It's
+  proved that the table's rows include one for each. The rows' wording and headings, that there are
+  no others, and that the table is printed, are only tested.
+- A refusal suggests the option only if it would find changes. It's proved that the step which
+  decides says yes only after a proposal has been made for the same game, names, quirks and kept
+  items, with the option added. That the refusal follows that step, and that the advice is never
+  left out, is only tested.
+
 These are **only tested**, mostly on generated characters and games. The model is src/model.tests, a
 plain version of the rules above that shares no code with the C module or the rewrite.
 
@@ -265,8 +276,8 @@ plain version of the rules above that shares no code with the C module or the re
 - That the search makes just one change where one gives a statistic's values in all four states. In
   a single state, it reaches a value which a new flat bonus and a new percentage give when the other
   items are kept.
-- That it finds the sheets which three modest flat bonuses and a percentage give, on any of a build's
-  three items and whatever they're called, alone or beside a second favorite.
+- That it finds the sheets which three modest flat bonuses and a percentage give, on any of a
+  build's three items and whatever they're called, alone or beside a second favorite.
 - That a build with no conditional effect gets the same changes with and without `--as-saved`.
 - Reading the command line and the game file, and printing. Each command's report is compared with
   the model. The changes that `restore` prints, new effects included, are made in the game file and
@@ -276,6 +287,7 @@ plain version of the rules above that shares no code with the C module or the re
   one is refused.
 - That with `--min-diff`, the changes, the exit code and the saved game are the same as without it,
   every difference of N or more is printed, and every affected build is still named.
+- That `--write` and `--min-diff` are refused if they're given twice.
 - That each report and each help exits with 3 on a full disk or a closed pipe.
 - That each command works on a game of 10,000 builds, where it takes a second or two. Twenty
   favorites take a few seconds. So does protecting all the other builds, however many items there

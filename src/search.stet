@@ -27,7 +27,7 @@ type Search {
   wearers: Map<Text, Int>,  // for each item that may be changed, how many builds wear it
   changes: List<Change> = [],
   may_add: Bool = true,
-  is_thorough: Bool = false,  // whether it tries every arrangement of flat bonuses and a percentage
+  is_thorough: Bool = false,   // whether it tries flat bonuses and a percentage on every item
   ring_to_fill: Text? = none,  // one on both hands, whose room is used before the others'
 }
 
@@ -93,7 +93,7 @@ fn Search.restore_stat(edit self, stat: Stat, wanted: [Sheet], saves_room: Bool)
   @restore(goal) catch stuck {
     if not @is_thorough { fail stuck }
 
-    // That has weakened all that it could, which may be needed too.
+    // The failed try leaves every effect weakened to 0, which is a second place to start from.
     weakened = replace(edit @changes, earlier)
     if @combine_anywhere(goal) { return }
     if weakened == @changes { fail stuck }

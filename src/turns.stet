@@ -16,7 +16,8 @@ type Round {
   remembered: Map<Situation, Turn> = Map(),
 }
 
-// What a member finds when its turn comes. It's free to change the items that no earlier one uses.
+// What a member finds when its turn comes. It's free to change the items that no earlier one uses,
+// and it's thorough only at its last chance, since that's too slow for hundreds of members.
 type Situation { member: Int, changes: List<Change>, free: List<Text>, is_last_chance: Bool }
 
 // How a turn went, which also depends on the changes to the other members that it consulted.
