@@ -293,7 +293,6 @@ test "a refusal that names a protected build suggests --as-saved if that succeed
   })
 }
 
-// NOTES.md has an open question about this.
 test "the advice doesn't foresee that the mod will have no folder" with scenarios {
   with_game(moon_game, () => {
     command = "restore game.json Seer --off all --keep 'Moon Hat' --write lost/mod.json"
