@@ -13,7 +13,7 @@ const max_arrangements = 2_000
 
 // The dials that could be combined for a goal, with the preferred ones first.
 type Choices {
-  flats: List<List<Dial>>,  // for each of the first three targets
+  flats: List<List<Dial>>,  // for each target that has a flat bonus of its own
   percents: List<Dial>,
   selections: List<Selection>,  // for each target, with blanks
 }
@@ -24,9 +24,16 @@ fn Search.choices(self, goal: Goal) -> Choices {
     .filter(dial => not dial.has_group)
     .sorted_by(dial => (@wearer_count(dial), dial.is_new, dial.item[..]))
   selections = goal.targets.map(target => @select_with_blanks(goal.stat, target))
-  flats =
-    selections.first_items(3).map(selection => dials.filter(dial => is_flat_for(selection, dial)))
+  flats = selections
+    .filter(selection => goal.has_own_flat(selection.trial.target.state))
+    .map(selection => dials.filter(dial => is_flat_for(selection, dial)))
   Choices { flats, percents: dials.filter(dial => dial.bonus.kind == :percent), selections }
+}
+
+// No condition means "wounded at night". So where the night and wounds each have a target, their
+// flat bonuses settle that state too.
+fn Goal.has_own_flat(self, state: State) -> Bool {
+  not (@varies_both_ways() and state.is_night and state.is_wounded)
 }
 
 // Says whether it's a flat bonus that moves this target, and none before it.

@@ -31,7 +31,8 @@ type Search {
   ring_to_fill: Text? = none,  // one on both hands, whose room is used before the others'
 }
 
-// What one statistic has to come to. States that are alike for it share a target.
+// What one statistic has to come to. States that are alike for it share a target, so there are
+// one, two or four, in the order of `states`.
 type Goal { stat: Stat, variation: Variation, targets: List<Target> }
 
 type Target { state: State, start: Int, wanted: Int }
@@ -132,6 +133,12 @@ fn Search.goal(self, stat: Stat, wanted: [Sheet]) -> Goal {
   Goal { stat, variation, targets: targets.filter(target => not variation.is_repeat(target.state)) }
 }
 
+fn Goal.varies(self) -> Bool { @variation.by_time or @variation.by_wounds }
+
+fn Goal.varies_just_one_way(self) -> Bool { @variation.by_time != @variation.by_wounds }
+
+fn Goal.varies_both_ways(self) -> Bool { @variation.by_time and @variation.by_wounds }
+
 // Lists the conditions that a new effect could have any use for.
 fn Goal.conditions(self) -> List<Condition> {
   Condition.all.filter(when => match when {
@@ -156,7 +163,7 @@ fn Search.restore_without_adding(edit self, goal: Goal) {
 //
 // For two targets that comes last, so that with nothing kept they need room for just two effects.
 fn Search.restore(edit self, goal: Goal) {
-  if @land(goal) or (goal.targets.size == 4 and @combine(goal)) { return }
+  if @land(goal) or (goal.varies_both_ways() and @combine(goal)) { return }
 
   var step = 1
   loop {
@@ -169,19 +176,19 @@ fn Search.restore(edit self, goal: Goal) {
     if @land(goal) { return }
   }
 
-  if goal.targets.size > 1 and @combine(goal) { return }
+  if goal.varies() and @combine(goal) { return }
   @changes.append(@new_pair(@dials(goal), goal) else fail OutOfReach { stat: goal.stat })
 }
 
 // Meets the goal with at most one change for each target, or else changes nothing. A percentage
 // that suits one target can put the next out of reach, so a second try leaves percentages alone.
 fn Search.land(edit self, goal: Goal) -> Bool {
-  if goal.targets.size == 2 and @ring_to_fill is some(ring) and @has_room(ring) {
+  if goal.varies_just_one_way() and @ring_to_fill is some(ring) and @has_room(ring) {
     return @land_with_ring(ring, goal)
   }
 
   @land_by(goal, (_, _) => true)
-    or (goal.targets.size > 1 and @land_by(goal, (_, dial) => dial.bonus.kind == :flat))
+    or (goal.varies() and @land_by(goal, (_, dial) => dial.bonus.kind == :flat))
 }
 
 fn Search.has_room(self, name: Str) -> Bool {
