@@ -3,7 +3,7 @@
 //
 // This file works on one build at a time, and party.stet and turns.stet on several.
 
-part combinations, party, trials, turns
+part combinations, landings, party, trials, turns
 
 import ./adjustments { Action, Change, Role, Scope, adjusted, adjusted_item }
 import ./equipment {
@@ -73,12 +73,6 @@ fn Search.changes_that_fit(take self, originals: [Sheet]) -> List<Change> {
       @changes_for_sheets(originals, saves_room: false) catch _ { fail stuck }
     }
   }
-}
-
-fn Search.ring_on_both_hands(self) -> Text? {
-  left = try @character.gear[Int(Slot.left_ring)]
-  right = try @character.gear[Int(Slot.right_ring)]
-  if left.name == right.name and @wearers.has(left.name) { left.name } else { none }
 }
 
 // A statistic never feeds an earlier one, so each stays restored while the next is worked on.
@@ -163,7 +157,8 @@ fn Search.restore_without_adding(edit self, goal: Goal) {
 //
 // For two targets that comes last, so that with nothing kept they need room for just two effects.
 fn Search.restore(edit self, goal: Goal) {
-  if @land(goal) or (goal.varies_both_ways() and @combine(goal)) { return }
+  passes = @passes(goal)
+  if @land(goal, passes) or (goal.varies_both_ways() and @combine(goal)) { return }
 
   var step = 1
   loop {
@@ -173,22 +168,19 @@ fn Search.restore(edit self, goal: Goal) {
     amount = largest.bonus.amount
     @record(largest.set_to(amount.sign() * max(amount.abs() - step, 0)))
     step = min(2 * step, max_amount)
-    if @land(goal) { return }
+    if @land(goal, passes) { return }
   }
 
   if goal.varies() and @combine(goal) { return }
   @changes.append(@new_pair(@dials(goal), goal) else fail OutOfReach { stat: goal.stat })
 }
 
-// Meets the goal with at most one change for each target, or else changes nothing. A percentage
-// that suits one target can put the next out of reach, so a second try leaves percentages alone.
-fn Search.land(edit self, goal: Goal) -> Bool {
+fn Search.passes(self, goal: Goal) -> List<Pass> {
   if goal.varies_just_one_way() and @ring_to_fill is some(ring) and @has_room(ring) {
-    return @land_with_ring(ring, goal)
+    return ring_passes(ring)
   }
 
-  @land_by(goal, (_, _) => true)
-    or (goal.varies() and @land_by(goal, (_, dial) => dial.bonus.kind == :flat))
+  usual_passes(goal)
 }
 
 fn Search.has_room(self, name: Str) -> Bool {
@@ -196,40 +188,8 @@ fn Search.has_room(self, name: Str) -> Bool {
   @character.item_named(name) is some(item) and item.effects.size + added < max_effects
 }
 
-// A ring on both hands adds only even amounts, but one of two new flat bonuses can always be even.
-// If the first target's isn't, then the second's is, or else the difference between them is.
-fn Search.land_with_ring(edit self, ring: Str, goal: Goal) -> Bool {
-  if @land_by(goal, (at, dial) => dial.is_new_flat() and (at > 0 or dial.item == ring)) {
-    return true
-  }
-
-  [Condition.day, Condition.always].any(when => @land_by(goal, (at, dial) => {
-    dial.is_new_flat() and if at == 0 { dial.when == when } else { dial.item == ring }
-  }))
-}
-
-// `allows` says whether a dial may be set for the target at that position.
-fn Search.land_by(edit self, goal: Goal, allows: fn(Int, Dial) -> Bool) -> Bool {
-  var attempt = copy self
-  for at, target in goal.targets {
-    if attempt.sheet_with(attempt.changes, target.state).get(goal.stat) == target.wanted {
-      continue
-    }
-
-    dials = attempt.dials(goal).filter(dial => allows(at, dial))
-    attempt.record(attempt.best_change(dials, goal, at) else return false)
-  }
-
-  @changes = attempt.changes
-  true
-}
-
 fn Search.character_with(self, changes: [Change], state: State) -> Character {
   adjusted(@character.in_state(state), changes)
-}
-
-fn Search.sheet_with(self, changes: [Change], state: State) -> Sheet {
-  select_loadout(@character_with(changes, state)).sheet(@quirks)
 }
 
 // Lists the build's own effects on the statistic that are active for any target, and a new one of
@@ -270,53 +230,10 @@ fn Search.dials(self, goal: Goal) -> List<Dial> {
   dials.filter(dial => dial.bonus.stat == stat and @wearers.has(dial.item))
 }
 
-// An amount for a dial, and how many targets in a row it meets, from the first.
-type Landing { dial: Dial, amount: Amount, met: Size }
-
-// Finds a change that meets the target at `next` and those before it.
-fn Search.best_change(self, dials: [Dial], goal: Goal, next: Size) -> Change? {
-  selections = goal.targets.map(target => @select_with_blanks(goal.stat, target))
-  var landings = List<Landing>()
-  for equals in dials.sorted_by(dial => @rank(dial)).chunks_by(dial => @rank(dial)) {
-    landings.append(equals.filter_map(dial => @best_landing(dial, selections, next)))
-    if landings.any(landing => landing.met == goal.targets.size) { break }
-  }
-
-  @preferred(landings)
-}
-
-// Prefers the most targets met, then the dial's rank, and then the smallest difference.
-fn Search.preferred(self, landings: [Landing]) -> Change? {
-  best = try landings.min_by(landing => {
-    (-landing.met, @rank(landing.dial), (landing.amount - landing.dial.bonus.amount).abs())
-  })
-
-  best.dial.set_to(best.amount)
-}
-
 // Puts first the item that the fewest builds wear, then an effect that it already has, and then a
 // flat bonus.
 fn Search.rank(self, dial: Dial) -> (Int, Bool, Bool) {
   (@wearer_count(dial), dial.is_new, dial.bonus.kind == :percent)
-}
-
-// Of the amounts that meet the most targets, returns the nearest to the dial's own.
-fn Search.best_landing(self, dial: Dial, selections: [Selection], next: Size) -> Landing? {
-  var first = @sweep(dial, selections[next])
-  if first.places.is_empty() { return none }
-  amounts = first.amounts_other_than(dial.bonus.amount)
-  if amounts.is_empty() { return none }
-
-  var sweeps = selections.map(selection => @sweep(dial, selection))
-  var best: Landing? = none
-  for amount in amounts {
-    var met = 0
-    while met < sweeps.size and sweeps[met].lands(amount) { met += 1 }
-    if met > (best?.met else next) { best = Landing { dial, amount, met } }
-    if met == sweeps.size { break }
-  }
-
-  best
 }
 
 // Finds a new flat bonus and a new percentage that meet a goal's one target together, on the item
