@@ -102,6 +102,32 @@ fn Choices.solve_from(self, flats: [Dial], edit tried: Set<Arrangement>) -> List
   none
 }
 
+// Meets a goal's one target with a new flat bonus and a new percentage, both on the item that the
+// fewest builds wear. Changes nothing if it finds no such pair.
+fn Search.add_pair(edit self, goal: Goal) -> Bool {
+  [target] = goal.targets else return false
+  roomy = @dials(goal).filter(dial => dial.is_new_flat() and dial.position + 1 < max_effects)
+  for flat in roomy.sorted_by(dial => @wearer_count(dial)) {
+    bonus = Bonus { ..flat.bonus, kind: :percent }
+    percent = Dial { ..flat, position: flat.position + 1, bonus }
+    selection = @select(goal.stat, target, [flat.set_to(0), percent.set_to(0)])
+    flat_places = selection.places_of(flat)
+    percent_places = selection.places_of(percent)
+    if flat_places.is_empty() { continue }
+
+    var trial = copy selection.trial
+    for flat_amount in amounts_around(0) {
+      trial.set(flat_places, flat_amount)
+      landed = trial.amounts_between(percent_places, -max_amount, max_amount)
+      nearest = landed.filter(amount => amount != 0).min_by(amount => amount.abs()) else continue
+      @changes.extend([flat.set_to(flat_amount), percent.set_to(nearest)])
+      return true
+    }
+  }
+
+  false
+}
+
 // Dials that are tried together: a flat bonus for each of the first targets, and then a percentage.
 type Panel {
   dials: List<Dial>,

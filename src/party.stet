@@ -108,24 +108,6 @@ fn Party.search(self, member: Member, items: [Text], changes: [Change] = []) -> 
   }
 }
 
-// Taking turns can miss changes that each favorite would find alone, so those are tried too.
-fn Party.any_changes(self) -> List<Change> {
-  if @members.size == 1 { return @changes_apart() }
-  (copy self).changes_in_turns(saves_room: false) catch _ {
-    @changes_apart() catch _ { (copy self).changes_in_turns(saves_room: true) }
-  }
-}
-
-// Restores each favorite as if it were alone, on the items that no other member wears.
-fn Party.changes_apart(self) -> List<Change> {
-  sharers = count_wearers(@members.map(member => member.build))
-  @members.flat_map(member => {
-    if member.role == :protected { return [] }
-    own = member.worn.filter(name => sharers[name] == 1)
-    @search(member, own).changes_alone(member.wanted) catch e { fail member.stuck_at(e.stat) }
-  })
-}
-
 fn Party.find_needless(self, changes: [Change]) -> Size? {
   var by_item: ByItem = Map(), seen = Map<Text, Int>()
   for change in changes { by_item.get_or_insert(change.item, []).push(change) }

@@ -1,9 +1,16 @@
 // Searches for item changes that give the favorites their old sheets back. Nothing here is trusted,
 // since the answer goes through `adjustments.recheck`.
 //
-// This file works on one build at a time, and party.stet and turns.stet on several.
+// It takes one statistic of one build at a time. A `Goal` holds the values that the statistic has
+// to reach, and a `Search` sets `Dial`s, which are the amounts of effects, until it does. The parts
+// are:
+//
+// - fallbacks.stet, which says what's tried, and in what order. Read it first.
+// - party.stet and turns.stet, which deal with several builds.
+// - landings.stet and combinations.stet, which choose dials for a goal, singly or together.
+// - trials.stet, which finds the amounts for a dial.
 
-part combinations, landings, party, trials, turns
+part combinations, fallbacks, landings, party, trials, turns
 
 import ./adjustments { Action, Change, Role, Scope, adjusted, adjusted_item }
 import ./equipment {
@@ -17,23 +24,23 @@ import ./stacking { Bonus, Quirks, stack, starting_value }
 // The search found no changes that give this build's statistic the values that its role calls for.
 pub data Stuck { build: Text, role: Role, stat: Stat }
 
-// The search for one build has failed, on the items that it was given.
-type OutOfReach { stat: Stat }
-
+// The changes so far for one build.
 type Search {
   character: Character,  // before any change
   quirks: Quirks,
   scope: Scope,
   wearers: Map<Text, Int>,  // for each item that may be changed, how many builds wear it
   changes: List<Change> = [],
-  may_add: Bool = true,
-  is_thorough: Bool = false,   // whether it tries flat bonuses and a percentage on every item
-  ring_to_fill: Text? = none,  // one on both hands, whose room is used before the others'
 }
 
 // What one statistic has to come to. States that are alike for it share a target, so there are
 // one, two or four, in the order of `states`.
-type Goal { stat: Stat, variation: Variation, targets: List<Target> }
+type Goal {
+  stat: Stat,
+  variation: Variation,
+  targets: List<Target>,
+  new_conditions: List<Condition>,  // those that a new effect may have
+}
 
 type Target { state: State, start: Int, wanted: Int }
 
@@ -50,51 +57,11 @@ type Dial {
 // There's a role for each build. This leaves the items named in `kept` as they are.
 pub fn find_changes(builds: [Build], roles: [Role], quirks: Quirks, kept: [Text]) -> List<Change> {
   party = Party.of(builds, roles, quirks, kept)
-  var changes = party.any_changes()
+  var changes = party.try_approaches()
 
   // A bonus may have been weakened for nothing.
   while party.find_needless(changes) is some(at) { _ = changes.remove(at) }
   changes
-}
-
-// Being thorough is slow, and passes over the preferred items, so it's the last resort.
-fn Search.changes_alone(take self, originals: [Sheet]) -> List<Change> {
-  (copy self).changes_that_fit(originals) catch _ {
-    @is_thorough = true
-    @changes_that_fit(originals)
-  }
-}
-
-// The changes that it prefers may use up room that a later statistic needs.
-fn Search.changes_that_fit(take self, originals: [Sheet]) -> List<Change> {
-  (copy self).changes_for_sheets(originals, saves_room: false) catch _ {
-    (copy self).changes_for_sheets(originals, saves_room: true) catch stuck {
-      @ring_to_fill = @ring_on_both_hands() else fail stuck
-      @changes_for_sheets(originals, saves_room: false) catch _ { fail stuck }
-    }
-  }
-}
-
-// A statistic never feeds an earlier one, so each stays restored while the next is worked on.
-fn Search.changes_for_sheets(take self, originals: [Sheet], saves_room: Bool) -> List<Change> {
-  for stat in Stat.all { @restore_stat(stat, originals, saves_room) }
-  @changes
-}
-
-fn Search.restore_stat(edit self, stat: Stat, wanted: [Sheet], saves_room: Bool) {
-  goal = @goal(stat, wanted)
-  if saves_room { @restore_without_adding(goal) }
-  earlier = copy @changes
-  @restore(goal) catch stuck {
-    if not @is_thorough { fail stuck }
-
-    // The failed try leaves every effect weakened to 0, which is a second place to start from.
-    weakened = replace(edit @changes, earlier)
-    if @combine_anywhere(goal) { return }
-    if weakened == @changes { fail stuck }
-    @changes = weakened
-    if not @combine_anywhere(goal) { fail stuck }
-  }
 }
 
 // Lists a target for each state that's asked for. `wanted` has a sheet for each of `states`, whose
@@ -111,7 +78,7 @@ fn Search.targets(self, stat: Stat, wanted: [Sheet]) -> List<Target> {
 fn Search.goal(self, stat: Stat, wanted: [Sheet]) -> Goal {
   targets = @targets(stat, wanted)
   if @scope != :every_state {
-    return Goal { stat, variation: Variation { by_time: false, by_wounds: false }, targets }
+    return Goal(stat, Variation { by_time: false, by_wounds: false }, targets)
   }
 
   // An effect that makes no difference yet may do so once an amount has changed.
@@ -124,7 +91,7 @@ fn Search.goal(self, stat: Stat, wanted: [Sheet]) -> Goal {
     }
   }
 
-  Goal { stat, variation, targets: targets.filter(target => not variation.is_repeat(target.state)) }
+  Goal(stat, variation, targets.filter(target => not variation.is_repeat(target.state)))
 }
 
 fn Goal.varies(self) -> Bool { @variation.by_time or @variation.by_wounds }
@@ -133,54 +100,26 @@ fn Goal.varies_just_one_way(self) -> Bool { @variation.by_time != @variation.by_
 
 fn Goal.varies_both_ways(self) -> Bool { @variation.by_time and @variation.by_wounds }
 
-// Lists the conditions that a new effect could have any use for.
-fn Goal.conditions(self) -> List<Condition> {
-  Condition.all.filter(when => match when {
+// A new effect may have any condition that it could have a use for.
+fn Goal.new(stat: Stat, variation: Variation, take targets: List<Target>) -> Goal {
+  new_conditions = Condition.all.filter(when => match when {
     :always => true
-    :day | :night => @variation.by_time
-    :wounded => @variation.by_wounds
+    :day | :night => variation.by_time
+    :wounded => variation.by_wounds
   })
+
+  Goal { stat, variation, targets, new_conditions }
 }
 
-// Changes nothing if the existing effects aren't enough.
-fn Search.restore_without_adding(edit self, goal: Goal) {
-  var attempt = copy self
-  attempt.may_add = false
-  attempt.restore(goal) catch _ { return }
-  @changes = attempt.changes
-}
+fn Goal.without_new_effects(take self) -> Goal { Goal { ..self, new_conditions: [] } }
 
-// One change is usually enough, or one for each target, and four targets may take a percentage too.
-// But large bonuses can make every change skip over a value or fall short of it, so those are
-// weakened, by ever larger steps, until the changes land. If nothing is left to weaken, as when
-// they're on kept items, it takes flat bonuses and a percentage together.
-//
-// For two targets that comes last, so that with nothing kept they need room for just two effects.
-fn Search.restore(edit self, goal: Goal) {
-  passes = @passes(goal)
-  if @land(goal, passes) or (goal.varies_both_ways() and @combine(goal)) { return }
-
-  var step = 1
-  loop {
-    dials = @dials(goal)
-    nonzero = dials.filter(dial => dial.bonus.amount != 0)
-    largest = nonzero.max_by(dial => dial.bonus.amount.abs()) else break
-    amount = largest.bonus.amount
-    @record(largest.set_to(amount.sign() * max(amount.abs() - step, 0)))
-    step = min(2 * step, max_amount)
-    if @land(goal, passes) { return }
-  }
-
-  if goal.varies() and @combine(goal) { return }
-  @changes.append(@new_pair(@dials(goal), goal) else fail OutOfReach { stat: goal.stat })
-}
-
-fn Search.passes(self, goal: Goal) -> List<Pass> {
-  if goal.varies_just_one_way() and @ring_to_fill is some(ring) and @has_room(ring) {
-    return ring_passes(ring)
-  }
-
-  usual_passes(goal)
+// Moves the largest of the goal's effects toward 0. Returns false if they're all 0 already.
+fn Search.weaken_largest(edit self, goal: Goal, step: Int) -> Bool {
+  nonzero = @dials(goal).filter(dial => dial.bonus.amount != 0)
+  largest = nonzero.max_by(dial => dial.bonus.amount.abs()) else return false
+  amount = largest.bonus.amount
+  @record(largest.set_to(amount.sign() * max(amount.abs() - step, 0)))
+  true
 }
 
 fn Search.has_room(self, name: Str) -> Bool {
@@ -212,9 +151,9 @@ fn Search.dials(self, goal: Goal) -> List<Dial> {
   }
 
   for kind in BonusKind.all {
-    for when in goal.conditions() {
+    for when in goal.new_conditions {
       for worn in current.gear {
-        if @may_add and worn is some(item) and item.effects.size < max_effects {
+        if worn is some(item) and item.effects.size < max_effects {
           dials.push_unique(Dial {
             item: item.name,
             position: item.effects.size,
@@ -234,31 +173,6 @@ fn Search.dials(self, goal: Goal) -> List<Dial> {
 // flat bonus.
 fn Search.rank(self, dial: Dial) -> (Int, Bool, Bool) {
   (@wearer_count(dial), dial.is_new, dial.bonus.kind == :percent)
-}
-
-// Finds a new flat bonus and a new percentage that meet a goal's one target together, on the item
-// that the fewest builds wear.
-fn Search.new_pair(self, dials: [Dial], goal: Goal) -> List<Change>? {
-  [target] = goal.targets else return none
-  roomy = dials.filter(dial => dial.is_new_flat() and dial.position + 1 < max_effects)
-  for flat in roomy.sorted_by(dial => @wearer_count(dial)) {
-    bonus = Bonus { ..flat.bonus, kind: :percent }
-    percent = Dial { ..flat, position: flat.position + 1, bonus }
-    selection = @select(goal.stat, target, [flat.set_to(0), percent.set_to(0)])
-    flat_places = selection.places_of(flat)
-    percent_places = selection.places_of(percent)
-    if flat_places.is_empty() { continue }
-
-    var trial = copy selection.trial
-    for flat_amount in amounts_around(0) {
-      trial.set(flat_places, flat_amount)
-      landed = trial.amounts_between(percent_places, -max_amount, max_amount)
-      nearest = landed.filter(amount => amount != 0).min_by(amount => amount.abs()) else continue
-      return [flat.set_to(flat_amount), percent.set_to(nearest)]
-    }
-  }
-
-  none
 }
 
 // Lists the other amounts, with the nearest first.

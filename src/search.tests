@@ -52,6 +52,8 @@ fn Search.goal_for(self, stat: Stat, values: [Int]) -> Goal {
   @goal(stat, wanted)
 }
 
+const usual_plan = Plan { room: :spend, effort: :quick }
+
 fn band() -> Item { named("Band", [flat(:mana, 210)]) }
 
 test "a build that the fixes leave alone needs no changes" {
@@ -270,7 +272,7 @@ test "where one amount gives the value, the search sets just one, and no farther
       wearers: Map.of_pairs([(worn.name, 1)]),
     }
 
-    search.restore(search.goal_for(stat, [wanted; 4]))
+    expect search.meet_by_plan(search.goal_for(stat, [wanted; 4]), usual_plan)
     expect model.sheet(adjusted(character, search.changes), quirks).get(stat) == wanted
     expect search.changes.size == 1
     :retune(position, amount) = search.changes[0].action else panic("an effect was added")
@@ -305,7 +307,7 @@ test "where a new flat bonus and a new percentage give the value, the search rea
         wearers: Map.of_pairs([("Charm", 1)]),
       }
 
-      search.restore(search.goal_for(:mana, [wanted; 4]))
+      expect search.meet_by_plan(search.goal_for(:mana, [wanted; 4]), usual_plan)
       expect model.sheet(adjusted(character, search.changes), quirks).get(:mana) == wanted
       expect search.changes.all(change => change.item == "Charm")
     }
@@ -440,7 +442,7 @@ test "where one change gives the values in all four states, the search makes jus
     wanted = mana_in_every_state(adjusted(character, [planted]), quirks)
     wearers: Map<Text, Int> = Map.of_pairs([(planted.item, 1)])
     var search = Search { character, quirks, scope: :every_state, wearers }
-    search.restore(search.goal_for(:mana, wanted))
+    expect search.meet_by_plan(search.goal_for(:mana, wanted), usual_plan)
     expect mana_in_every_state(adjusted(character, search.changes), quirks) == wanted
     expect search.changes.size <= 1
   }
@@ -490,7 +492,7 @@ test "flat bonuses and a percentage are found wherever they go, whatever the ite
       member.wanted = model.sheets(adjusted(member.build.character, planted), quirks)
     }
 
-    changes = party.any_changes()
+    changes = party.try_approaches()
     for member in party.members {
       expect model.sheets(adjusted(member.build.character, changes), quirks) == member.wanted
     }
@@ -574,8 +576,9 @@ test "with a ring on both hands, any values by day and night take just one other
   wearers: Map<Text, Int> = Map.of_pairs([("Hat", 1), ("Band", 2)])
   quirks = Quirks { ..all_on, wrap: each(true, false), order: false }
   (day, night) = (each(0, 55, 56, 254, 255), each(1, 2, 253))
-  var search = Search { character, quirks, scope: :every_state, wearers, ring_to_fill: "Band" }
-  search.restore(search.goal_for(:mana, [day, day, night, night]))
+  var search = Search { character, quirks, scope: :every_state, wearers }
+  plan = Plan { room: :ring_first, effort: :quick }
+  expect search.meet_by_plan(search.goal_for(:mana, [day, day, night, night]), plan)
   expect mana_in_every_state(adjusted(character, search.changes), quirks)
     == [day, day, night, night]
   expect search.changes.count(change => change.item == "Hat") <= 1
@@ -789,7 +792,7 @@ test "where one change gives several builds their values, the search makes just 
       member.wanted = model.sheets(adjusted(member.build.character, [planted]), quirks)
     }
 
-    changes = party.restore(:mana, saves_room: false).values().flat_map(own => own)
+    changes = party.play_round(:mana, :spend).values().flat_map(own => own)
     expect changes.size <= 1
     for member in party.members {
       expect model.sheets(adjusted(member.build.character, changes), quirks) == member.wanted
@@ -808,7 +811,7 @@ test "a remembered turn is worked out again if a member that it consulted has ch
     called("Ed", [(:head, hat)]),
   ]
   party = Party.of(builds, [favorite, :protected, favorite, :other, :other], all_off, [])
-  var round = Round { stat: :mana, saves_room: false, is_needy: [true, false, true] }
+  var round = Round { stat: :mana, room: :spend, is_needy: [true, false, true] }
   expect party.take_turns([0, 2, 1], edit round) is not none
   expect round.changes.keys() == ["Hat", "Boots"]
   round.changes.clear()

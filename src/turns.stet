@@ -9,24 +9,23 @@ part of search
 // most then go just as they did before, so each is remembered.
 type Round {
   stat: Stat,
-  saves_room: Bool,
+  room: RoomUse,
   is_needy: List<Bool>,        // for each member, whether it needs a change before any is made
   promoted: Set<Int> = Set(),  // the members that have got stuck, and been moved to the front
   changes: ByItem = Map(),
   remembered: Map<Situation, Turn> = Map(),
 }
 
-// What a member finds when its turn comes. It's free to change the items that no earlier one uses,
-// and it's thorough only at its last chance, since that's too slow for hundreds of members.
+// What a member finds when its turn comes. It's free to change the items that no earlier one uses.
 type Situation { member: Int, changes: List<Change>, free: List<Text>, is_last_chance: Bool }
 
 // How a turn went, which also depends on the changes to the other members that it consulted.
 type Turn { changes: List<Change>?, consulted: Map<Int, List<Change>> }
 
-fn Party.changes_in_turns(take self, saves_room: Bool) -> List<Change> {
+fn Party.changes_in_turns(take self, room: RoomUse) -> List<Change> {
   var changes = List<Change>()
   for stat in Stat.all {
-    for name, own in @restore(stat, saves_room) {
+    for name, own in @play_round(stat, room) {
       for at in @users[name] {
         edit build = @members[at].build
         build.character = adjusted(copy build.character, own)
@@ -39,14 +38,14 @@ fn Party.changes_in_turns(take self, saves_room: Bool) -> List<Change> {
   changes
 }
 
-// The members have had the changes for earlier statistics. One that gets stuck has one more chance,
-// when the turns start again with it going first.
-fn Party.restore(self, stat: Stat, saves_room: Bool) -> ByItem {
+// Returns the changes for one statistic, once the members have had those for earlier ones. A member
+// that gets stuck has one more chance, when the turns start again with it going first.
+fn Party.play_round(self, stat: Stat, room: RoomUse) -> ByItem {
   is_needy =
     @members.map(member => member.role != :protected and not @is_served(member, [stat], []))
   if not is_needy.has(true) { return Map() }
 
-  var round = Round { stat, saves_room, is_needy }
+  var round = Round { stat, room, is_needy }
   var order = @turn_order(round)
   while @take_turns(order, edit round) is some(turn) {
     stuck = order.remove(turn)
@@ -126,7 +125,7 @@ fn Party.take_turns(self, order: [Int], edit round: Round) -> Size? {
   none
 }
 
-// Returns all the changes to the member's items after its turn, or none if it's stuck.
+// Answers as `take_turn` does, from memory if it can.
 fn Party.recall_turn(self, situation: Situation, edit round: Round) -> List<Change>? {
   if round.remembered.get(situation) is some(turn)
       and turn.consulted.all((at, changes) => @members[at].changes_in(round.changes) == changes) {
@@ -139,44 +138,6 @@ fn Party.recall_turn(self, situation: Situation, edit round: Round) -> List<Chan
   changes
 }
 
-// Nobody has to make up for a change that suits everyone, or for those to the items that the member
-// has to itself, so they come first.
-fn Party.take_turn(
-  self,
-  situation: Situation,
-  round: Round,
-  edit consulted: Map<Int, List<Change>>,
-) -> List<Change>? {
-  member = @members[situation.member]
-  if @is_served(member, [round.stat], situation.changes) { return situation.changes }
-  if @with_agreed_change(situation, round, edit consulted) is some(changes) { return changes }
-  if @with_free_items(situation, round, is_thorough: false) is some(changes) { return changes }
-  if situation.is_last_chance {
-    @with_free_items(situation, round, is_thorough: true)
-  } else {
-    none
-  }
-}
-
-fn Party.with_free_items(
-  self,
-  situation: Situation,
-  round: Round,
-  is_thorough: Bool,
-) -> List<Change>? {
-  (member, free) = (@members[situation.member], situation.free)
-  own = free.filter(name => @users[name].size == 1)
-  choices: List<List<Text>> = if own == free { [own] } else { [own, free] }
-  for items in choices {
-    if items.is_empty() { continue }
-    var search = Search { ..@search(member, items, situation.changes), is_thorough }
-    search.restore_stat(round.stat, member.wanted, round.saves_room) catch _ { continue }
-    return search.changes
-  }
-
-  none
-}
-
 // Adds one change that serves the member, and every other who uses its item.
 fn Party.with_agreed_change(
   self,
@@ -186,8 +147,8 @@ fn Party.with_agreed_change(
 ) -> List<Change>? {
   (member, stat) = (@members[situation.member], round.stat)
   var search = @search(member, member.working, situation.changes)
-  search.may_add = not round.saves_room
-  goal = search.goal(stat, member.wanted)
+  var goal = search.goal(stat, member.wanted)
+  if round.room == :save { goal = goal.without_new_effects() }
   first = search.select_with_blanks(stat, goal.targets[0])
   var offers = search.dials(goal).map(dial => {
     var sweep = search.sweep(dial, first)
