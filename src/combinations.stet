@@ -205,27 +205,3 @@ fn Panel.changes(self) -> List<Change> {
 
   changes
 }
-
-// Lists amounts of a flat bonus that meet the target, from the nearest to `own`. With wraparound
-// on, they repeat every 256. With it off, more is nearly always higher, so this looks only around
-// where the value reaches the target.
-fn Trial.amounts_that_land(edit self, places: [Int], own: Amount) -> List<Amount> {
-  (center, reach) = if @quirks.wrap { (own, 128) } else { (@crossing(places, own), max_tries) }
-  (low, high) = (max(center - reach, -max_amount), min(center + reach, max_amount))
-  var amounts = @amounts_between(places, low, high)
-  amounts.sort_by(amount => (amount - center).abs())
-  amounts
-}
-
-// Moves from `own` toward the target, and returns the first amount that isn't short of it, or else
-// the last that there is.
-fn Trial.crossing(edit self, places: [Int], own: Amount) -> Amount {
-  @set(places, own)
-  direction = (@target.wanted - @value()).sign()
-  distance = (max_amount - direction * own).partition_point(tried => {
-    @set(places, own + direction * tried)
-    direction * (@target.wanted - @value()) > 0
-  })
-
-  own + direction * distance
-}

@@ -19,7 +19,7 @@ import ./equipment {
 }
 import ./game { Build }
 import ./old_module { OldModule, select_loadout, select_loadouts }
-import ./stacking { Bonus, Quirks, stack, starting_value }
+import ./stacking { Bonus, Quirks, point, stack, starting_value, wrap_period }
 
 // The search found no changes that give this build's statistic the values that its role calls for.
 pub data Stuck { build: Text, role: Role, stat: Stat }

@@ -6,6 +6,12 @@
 import ./equipment { Amount, Attributes, BonusKind, Sheet, Stat }
 import ./stacking_rules as rules
 
+// One point of a statistic, in hundredths.
+pub const point = 100
+
+// With wraparound on, values repeat after this many points.
+pub const wrap_period = 256
+
 pub type Quirk = wrap | rounding | order
 
 // Which quirks are on.
@@ -81,10 +87,10 @@ pub fn starting_value(stat: Stat, base: Attributes, sheet: Sheet, quirks: Quirks
   claim if quirks.rounding { result == 100 * rules.old_start(stat, base, sheet) }
 
   match stat {
-    :might => 100 * Int(base.might)
-    :agility => 100 * Int(base.agility)
-    :vigor => 100 * Int(base.vigor)
-    :wit => 100 * Int(base.wit)
+    :might => point * Int(base.might)
+    :agility => point * Int(base.agility)
+    :vigor => point * Int(base.vigor)
+    :wit => point * Int(base.wit)
     :health => term(sheet, :vigor, 150, quirks) + term(sheet, :might, 50, quirks)
     :mana => term(sheet, :wit, 150, quirks) + term(sheet, :vigor, 25, quirks)
     :attack => term(sheet, :might, 75, quirks) + term(sheet, :agility, 25, quirks)
@@ -96,7 +102,7 @@ pub fn starting_value(stat: Stat, base: Attributes, sheet: Sheet, quirks: Quirks
 // Returns what one source gives to a derived statistic, in hundredths.
 fn term(sheet: Sheet, source: Stat, percent: Int, quirks: Quirks) -> Int {
   exact = sheet.get(source) * percent
-  if quirks.rounding { exact / 100 * 100 } else { exact }
+  if quirks.rounding { exact / point * point } else { exact }
 }
 
 // Applies a statistic's bonuses to its starting value, and returns the number for the sheet.
@@ -109,7 +115,7 @@ pub fn stack(stat: Stat, start: Int, bonuses: [Bonus], quirks: Quirks) -> Int {
   claim if not quirks.order { result == rules.unordered(stat, start, bonuses, quirks) }
   claim if quirks.order { result == rules.ordered(stat, start, bonuses, quirks) }
 
-  plain = start + 100 * bonuses.sum(bonus => bonus.amount_for(stat, :flat))
+  plain = start + point * bonuses.sum(bonus => bonus.amount_for(stat, :flat))
   var plain_so_far = start, shares = 0
   for at, bonus in bonuses {
     invariant (plain_so_far - start).abs() <= at * 99_900
@@ -133,13 +139,13 @@ pub fn stack(stat: Stat, start: Int, bonuses: [Bonus], quirks: Quirks) -> Int {
       shares == rules.running_shares(start, stat, bonuses[..at], quirks)
     }
 
-    plain_so_far += 100 * bonus.amount_for(stat, :flat)
+    plain_so_far += point * bonus.amount_for(stat, :flat)
     basis = if quirks.order { plain_so_far } else { plain }
     shares += share(basis, bonus.amount_for(stat, :percent), quirks)
   }
 
   total = (100 * plain + shares).floor_div(10_000)
-  if quirks.wrap { total.floor_mod(256) } else { max(total, 0) }
+  if quirks.wrap { total.floor_mod(wrap_period) } else { max(total, 0) }
 }
 
 pub fn Bonus.amount_for(self, stat: Stat, kind: BonusKind) -> Amount {
@@ -158,5 +164,5 @@ fn share(basis: Int, percent: Amount, quirks: Quirks) -> Int {
 
 // A basis below 0 counts as 0, or else a penalty would raise the statistic.
 pub fn stored(basis: Int, quirks: Quirks) -> Int {
-  if quirks.wrap { basis.floor_mod(256 * 100) } else { max(basis, 0) }
+  if quirks.wrap { basis.floor_mod(wrap_period * point) } else { max(basis, 0) }
 }
