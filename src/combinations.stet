@@ -2,6 +2,9 @@
 //
 // Flat bonuses can meet three targets, but then they've settled the fourth too. A percentage
 // changes what each of them is worth in some states, so one of its amounts usually suits all four.
+//
+// `Choices` lists the dials that could take part. Each pick from those makes a `Panel`, which tries
+// their amounts on a `Trial` for each target. trials.stet says how those are made.
 
 part of search
 
@@ -18,11 +21,11 @@ type Choices {
   selections: List<Selection>,  // for each target, with blanks
 }
 
-// A dial in a group is left out, since a rival may take over.
+// A dial in a group is left out, since a rival may take over. Names break ties in rank, to bring
+// each item's percentages together, so that `combine` can compare them.
 fn Search.choices(self, goal: Goal) -> Choices {
-  dials = @dials(goal)
-    .filter(dial => not dial.has_group)
-    .sorted_by(dial => (@wearer_count(dial), dial.is_new, dial.item[..]))
+  dials =
+    @dials(goal).filter(dial => not dial.has_group).sorted_by(dial => (@rank(dial), dial.item[..]))
   selections = goal.targets.map(target => @select_with_blanks(goal.stat, target))
   flats = selections
     .filter(selection => goal.has_own_flat(selection.trial.target.state))
@@ -54,7 +57,8 @@ fn Dial.fits_after(self, chosen: [Dial]) -> Bool {
   not @is_new or @position + chosen.count(dial => dial.is_new and dial.item == @item) < max_effects
 }
 
-// Uses the preferred flat bonuses. Changes nothing if it finds no combination.
+// Uses the preferred flat bonuses, and of the first item's percentages that work, the one that
+// takes the fewest changes. Changes nothing if it finds no combination.
 fn Search.combine(edit self, goal: Goal) -> Bool {
   choices = @choices(goal)
   var flats = List<Dial>()
@@ -128,80 +132,105 @@ fn Search.add_pair(edit self, goal: Goal) -> Bool {
   false
 }
 
-// Dials that are tried together: a flat bonus for each of the first targets, and then a percentage.
+// Lists the other amounts, with the nearest first.
+fn amounts_around(center: Amount) -> List<Amount> {
+  var amounts = List<Amount>()
+  for distance in 1..=2 * max_amount {
+    for direction in [-1, 1] {
+      amount = Amount.of(center + direction * distance) else continue
+      amounts.push(amount)
+    }
+  }
+
+  amounts
+}
+
+// Dials that are tried together.
 type Panel {
-  dials: List<Dial>,
-  amounts: List<Amount>,          // one for each dial
-  trials: List<Trial>,            // one for each target
-  places: List<List<List<Int>>>,  // for each trial, and then each dial
+  trials: List<Trial>,     // one for each target
+  flats: List<PanelDial>,  // one for each of the first trials, which it has to meet
+  percent: PanelDial,
+}
+
+type PanelDial {
+  dial: Dial,
+  amount: Amount,             // the one that's being tried
+  places: List<Places> = [],  // in each of its panel's trials
 }
 
 fn Choices.panel(self, flats: [Dial], percent: Dial) -> Panel {
   dials = flats + [percent]
-  var panel = Panel { dials, amounts: dials.map(dial => dial.bonus.amount), trials: [], places: [] }
+  var trials = List<Trial>()
+  var placed = dials.map(dial => PanelDial { dial, amount: dial.bonus.amount })
   for selection in @selections {
     (trial, places) = selection.trial_of(dials)
-    panel.trials.push(trial)
-    panel.places.push(places)
+    trials.push(trial)
+    for at, own in take places { placed[at].places.push(own) }
   }
 
-  panel
-}
-
-// All that a panel's answer depends on, for one goal. For each trial and dial, that's the dial's
-// own amount, and for each of its places, how many bonuses of the other kind it follows while slot
-// order is on.
-type Arrangement = List<(Amount, List<Int>)>
-
-fn Panel.arrangement(self) -> Arrangement {
-  var arrangement: Arrangement = []
-  for at, trial in @trials {
-    for position, dial in @dials {
-      followed = @places[at][position].map(place => {
-        trial.bonuses[..place].count(bonus => trial.quirks.order and bonus.kind != dial.bonus.kind)
-      })
-
-      arrangement.push((dial.bonus.amount, followed))
-    }
-  }
-
-  arrangement
+  placed_percent = placed.remove(flats.size)
+  Panel { trials, flats: placed, percent: placed_percent }
 }
 
 // Keeps the percentage as near to its own amount as it can.
 fn Panel.solve(take self) -> List<Change>? {
-  percent = @dials.size - 1
-  own = @dials[percent].bonus.amount
+  own = @percent.dial.bonus.amount
   for amount in [own] + amounts_around(own) {
-    @set(percent, amount)
-    if @settle_flats(from: 0) { return @changes() }
+    @percent.set(amount, edit @trials)
+    if @settle_flats(from: 0) {
+      return (@flats + [@percent]).filter_map(dial => dial.change())
+    }
   }
 
   none
 }
 
+// No flat bonus moves an earlier target, so they can be settled in order.
 fn Panel.settle_flats(edit self, from: Size) -> Bool {
-  if from == @dials.size - 1 { return @trials.all(trial => trial.is_met()) }
+  if from == @flats.size { return @trials.all(trial => trial.is_met()) }
 
-  amounts = @trials[from].amounts_that_land(@places[from][from], @dials[from].bonus.amount)
+  flat = @flats[from]
+  amounts = @trials[from].amounts_that_land(flat.places[from], flat.dial.bonus.amount)
   for amount in amounts.first_items(max_tries) {
-    @set(from, amount)
+    @flats[from].set(amount, edit @trials)
     if @settle_flats(from: from + 1) { return true }
   }
 
   false
 }
 
-fn Panel.set(edit self, dial: Size, amount: Amount) {
-  @amounts[dial] = amount
-  for at in 0..@trials.size { @trials[at].set(@places[at][dial], amount) }
+fn PanelDial.set(edit self, amount: Amount, edit trials: [Trial]) {
+  @amount = amount
+  for at, places in @places { trials[at].set(places, amount) }
 }
 
-fn Panel.changes(self) -> List<Change> {
-  var changes = List<Change>()
-  for at, dial in @dials {
-    if @amounts[at] != dial.bonus.amount { changes.push(dial.set_to(@amounts[at])) }
-  }
+fn PanelDial.change(self) -> Change? {
+  if @amount == @dial.bonus.amount { none } else { @dial.set_to(@amount) }
+}
 
-  changes
+// All that a panel's amounts depend on, for one goal. So if a panel has no answer, nor has another
+// with the same arrangement.
+type Arrangement { flats: List<Placement>, percent: List<Placement> }
+
+// How one dial stands in one trial.
+type Placement {
+  own_amount: Amount,
+  others_before: List<Int>,  // for each of its places, the earlier bonuses of the other kind
+}
+
+fn Panel.arrangement(self) -> Arrangement {
+  Arrangement { flats: @flats.flat_map(flat => @placements(flat)), percent: @placements(@percent) }
+}
+
+// With slot order off, it makes no difference what comes earlier, so none is counted.
+fn Panel.placements(self, placed: PanelDial) -> List<Placement> {
+  own = placed.dial.bonus
+  List.filled_by(@trials.size, at => {
+    trial = @trials[at]
+    others_before = placed.places[at].map(place => {
+      trial.bonuses[..place].count(bonus => trial.quirks.order and bonus.kind != own.kind)
+    })
+
+    Placement { own_amount: own.amount, others_before }
+  })
 }

@@ -175,19 +175,6 @@ fn Search.rank(self, dial: Dial) -> (Int, Bool, Bool) {
   (@wearer_count(dial), dial.is_new, dial.bonus.kind == :percent)
 }
 
-// Lists the other amounts, with the nearest first.
-fn amounts_around(center: Amount) -> List<Amount> {
-  var amounts = List<Amount>()
-  for distance in 1..=2 * max_amount {
-    for direction in [-1, 1] {
-      amount = Amount.of(center + direction * distance) else continue
-      amounts.push(amount)
-    }
-  }
-
-  amounts
-}
-
 fn Search.wearer_count(self, dial: Dial) -> Int {
   @wearers.get(dial.item) else panic("dials are only on items that may be changed")
 }
