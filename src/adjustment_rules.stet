@@ -66,12 +66,12 @@ pub spec fn is_outcome(
   changes: [Change],
   quirks: Quirks,
 ) -> Bool {
-  (any OldModule.sheet(asked) returned sheet { asked == character and outcome.original == sheet })
+  (any OldModule.sheet(asked) returned sheet { asked == character and outcome.old == sheet })
     and (any select_loadout(asked) returned loadout {
-      asked == character and outcome.before == loadout.sheet(quirks)
+      asked == character and outcome.fixed == loadout.sheet(quirks)
     })
     and (any select_loadout(asked) returned loadout {
-      is_adjusted(asked, character, changes) and outcome.after == loadout.sheet(quirks)
+      is_adjusted(asked, character, changes) and outcome.adjusted == loadout.sheet(quirks)
     })
 }
 
@@ -94,14 +94,14 @@ pub spec fn are_outcomes(
 
 pub spec fn is_restored(outcomes: Outcomes, scope: Scope) -> Bool {
   every at, outcome in outcomes {
-    (scope is :only(state) and state != states[at]) or outcome.after == outcome.original
+    (scope is :only(state) and state != states[at]) or outcome.adjusted == outcome.old
   }
 }
 
 pub spec fn is_served(outcomes: Outcomes, role: Role) -> Bool {
   match role {
     :favorite(scope) => is_restored(outcomes, scope)
-    :protected => every outcome in outcomes { outcome.after == outcome.before }
+    :protected => every outcome in outcomes { outcome.adjusted == outcome.fixed }
     :other => true
   }
 }

@@ -66,9 +66,12 @@ pub fn Scope.has(self, state: State) -> Bool { self == :every_state or self == :
 // What the changes owe a saved build. A protected one keeps the sheets that it has without them.
 pub type Role = favorite(Scope) | protected | other
 
-// A build's sheet in one state: in the old module, and in the fixed game before and after the
-// changes.
-pub data Outcome { original: Sheet, before: Sheet, after: Sheet }
+// A build's sheets in one state.
+pub data Outcome {
+  old: Sheet,       // in the old module
+  fixed: Sheet,     // with the quirks off
+  adjusted: Sheet,  // with the quirks off, and the changes made
+}
 
 // One for each of `states`.
 pub type Outcomes = List<Outcome> where it.size == states.size
@@ -86,7 +89,7 @@ pub type Proposal {
   claim every at in @affected { 0 <= at < @outcomes.size }
   claim every at, own in @outcomes {
     @affected.has(at)
-      == (@roles[at] == :other and any outcome in own { outcome.after != outcome.before })
+      == (@roles[at] == :other and any outcome in own { outcome.adjusted != outcome.fixed })
   }
 
 pub data NotRestored {}
@@ -123,7 +126,7 @@ pub fn recheck(builds: [Build], roles: [Role], changes: [Change], quirks: Quirks
 
   var affected = List<Int>()
   for at, own in outcomes {
-    if roles[at] == :other and own.any(outcome => outcome.after != outcome.before) {
+    if roles[at] == :other and own.any(outcome => outcome.adjusted != outcome.fixed) {
       affected.push(at)
     }
   }
@@ -136,8 +139,8 @@ fn serves(outcomes: Outcomes, role: Role) -> Bool {
 
   for at, outcome in outcomes {
     is_wrong = match role {
-      :favorite(scope) => scope.has(states[at]) and outcome.after != outcome.original
-      :protected => outcome.after != outcome.before
+      :favorite(scope) => scope.has(states[at]) and outcome.adjusted != outcome.old
+      :protected => outcome.adjusted != outcome.fixed
       :other => false
     }
 
@@ -157,8 +160,8 @@ fn outcome_of(character: Character, changes: [Change], quirks: Quirks) -> Outcom
   claim rules.is_outcome(result, character, changes, quirks)
 
   Outcome {
-    original: OldModule.sheet(character),
-    before: select_loadout(character).sheet(quirks),
-    after: select_loadout(adjusted(character, changes)).sheet(quirks),
+    old: OldModule.sheet(character),
+    fixed: select_loadout(character).sheet(quirks),
+    adjusted: select_loadout(adjusted(character, changes)).sheet(quirks),
   }
 }

@@ -67,7 +67,7 @@ test "just the other builds whose sheets change are listed" {
   expect proposal.affected == [0, 4]
 
   last = proposal.outcomes[4][0]
-  expect (last.original.get(:mana), last.before.get(:mana), last.after.get(:mana)) == (10, 266, 61)
+  expect (last.old.get(:mana), last.fixed.get(:mana), last.adjusted.get(:mana)) == (10, 266, 61)
 }
 
 test "changes that restore only some states are refused, unless just one of those is asked for" {

@@ -45,10 +45,10 @@ pub fn compare(build: Build) -> Text {
 }
 
 fn comparison_rows(loadout: Loadout) -> List<Row> {
-  original = loadout.sheet(all_on)
+  old_sheet = loadout.sheet(all_on)
   sheets = Quirk.all.map(quirk => loadout.sheet(all_on.without(quirk))) + [loadout.sheet(all_off)]
   Stat.all.map(stat => {
-    was = original.get(stat)
+    was = old_sheet.get(stat)
     var row: Row = ["  {stat.name}", "{was}"]
     for fixed in sheets { row.push(describe_difference(was, fixed.get(stat))) }
     row
@@ -196,14 +196,14 @@ fn affected_builds(builds: [Build], proposal: Proposal, min_diff: MinDiff) -> Te
 
 // The changes move the statistic by `least` or more, up or down.
 spec fn moves_by(outcome: Outcome, stat: Stat, least: Int) -> Bool {
-  outcome.after.get(stat) >= outcome.before.get(stat) + least
-    or outcome.after.get(stat) <= outcome.before.get(stat) - least
+  outcome.adjusted.get(stat) >= outcome.fixed.get(stat) + least
+    or outcome.adjusted.get(stat) <= outcome.fixed.get(stat) - least
 }
 
 fn shown_stats(outcome: Outcome, min_diff: MinDiff) -> List<Stat> {
   claim every stat: Stat { result.has(stat) == moves_by(outcome, stat, min_diff) }
 
-  Stat.all.filter(stat => (outcome.after.get(stat) - outcome.before.get(stat)).abs() >= min_diff)
+  Stat.all.filter(stat => (outcome.adjusted.get(stat) - outcome.fixed.get(stat)).abs() >= min_diff)
 }
 
 fn hides_row(outcome: Outcome, min_diff: MinDiff) -> Bool {
@@ -211,7 +211,7 @@ fn hides_row(outcome: Outcome, min_diff: MinDiff) -> Bool {
     moves_by(outcome, stat, 1) and not moves_by(outcome, stat, min_diff)
   }
 
-  Stat.all.any(stat => 0 < (outcome.after.get(stat) - outcome.before.get(stat)).abs() < min_diff)
+  Stat.all.any(stat => 0 < (outcome.adjusted.get(stat) - outcome.fixed.get(stat)).abs() < min_diff)
 }
 
 const outcome_columns: List<Text> = ["old", "fixed", "adjusted"]
@@ -221,9 +221,9 @@ fn outcome_rows(outcome: Outcome, stats: [Stat]) -> List<Row> {
 }
 
 fn outcome_row(outcome: Outcome, stat: Stat) -> Row {
-  before = outcome.before.get(stat)
-  after = describe_difference(before, outcome.after.get(stat))
-  ["  {stat.name}", "{outcome.original.get(stat)}", "{before}", after]
+  fixed = outcome.fixed.get(stat)
+  adjusted = describe_difference(fixed, outcome.adjusted.get(stat))
+  ["  {stat.name}", "{outcome.old.get(stat)}", "{fixed}", adjusted]
 }
 
 fn outcome_table(rows: [Row]) -> Text {
@@ -255,7 +255,7 @@ fn unrestored_rows(builds: [Build], proposal: Proposal) -> List<Row> {
 spec fn shows_misses(rows: [Row], outcomes: [Outcome]) -> Bool {
   every outcome in outcomes {
     every stat: Stat {
-      outcome.after.get(stat) == outcome.original.get(stat) or rows.has(outcome_row(outcome, stat))
+      outcome.adjusted.get(stat) == outcome.old.get(stat) or rows.has(outcome_row(outcome, stat))
     }
   }
 }
@@ -264,7 +264,7 @@ fn unrestored_blocks(name: Str, outcomes: [Outcome]) -> List<Row> {
   claim shows_misses(result, outcomes)
 
   rows_by_state = outcomes.map(outcome => {
-    missed = Stat.all.filter(stat => outcome.after.get(stat) != outcome.original.get(stat))
+    missed = Stat.all.filter(stat => outcome.adjusted.get(stat) != outcome.old.get(stat))
     outcome_rows(outcome, missed)
   })
 
@@ -275,7 +275,7 @@ fn unrestored_blocks(name: Str, outcomes: [Outcome]) -> List<Row> {
 fn unchanged_wearers(builds: [Build], proposal: Proposal) -> Text {
   var names = ""
   for at, build in builds {
-    is_same = proposal.outcomes[at].all(outcome => outcome.after == outcome.before)
+    is_same = proposal.outcomes[at].all(outcome => outcome.adjusted == outcome.fixed)
     is_wearer = proposal.changes.any(change => build.character.wears(change.item))
     if is_wearer and proposal.roles[at] == :other and is_same { names.add("  {build.name}\n") }
   }
