@@ -16,8 +16,8 @@ pub type MinDiff = Int where 1 <= it <= 999
 pub fn sheet(build: Build, quirks: Quirks) -> Text {
   character = build.character
   values = select_loadout(character).sheet(quirks)
-  stats: List<List<Text>> = Stat.all.map(stat => ["  {stat.name}", "{values.get(stat)}"])
-  effects: List<List<Text>> = OldModule.select(character).map(pick => {
+  stats: List<Row> = Stat.all.map(stat => ["  {stat.name}", "{values.get(stat)}"])
+  effects: List<Row> = OldModule.select(character).map(pick => {
     ["  {pick.slot.name}", pick.item(character).name, describe_bonus(pick.bonus(character))]
   })
 
@@ -89,15 +89,15 @@ fn heading(name: Str, state: State, variation: Variation) -> Text {
 
 // Lists the quirks that each build depends on.
 pub fn survey(builds: [Build]) -> Text {
-  var header: List<Text> = ["Depends on"]
+  var header: Row = ["Depends on"]
   for quirk in Quirk.all { header.push(quirk.name) }
 
-  var rows: List<List<Text>> = [header], has_hidden = false
+  var rows: List<Row> = [header], has_hidden = false
   for build in builds {
     loadouts = select_loadouts(build.character)
     found = Quirk.all.map(quirk => dependence(loadouts, quirk))
     has_hidden = has_hidden or found.has(:hidden)
-    var row: List<Text> = ["  {build.name}"]
+    var row: Row = ["  {build.name}"]
     for each in found { row.push(describe_dependence(each)) }
     rows.push(row)
   }
@@ -106,52 +106,51 @@ pub fn survey(builds: [Build]) -> Text {
   unicode.format_table(rows, []) + legend
 }
 
+// Lists a proposal's changes, and what they do to the builds.
 pub fn restoration(game: Game, proposal: Proposal, quirks: Quirks, min_diff: MinDiff) -> Text {
-  changes_and_others(game, proposal, quirks, min_diff) + other_states(game.builds, proposal)
-}
-
-// Lists a proposal's changes, and what they do to the other builds.
-fn changes_and_others(game: Game, proposal: Proposal, quirks: Quirks, min_diff: MinDiff) -> Text {
   builds = game.builds
-  var favorites = List<Str>(), restored = "", unaffected = ""
-  for at, build in builds {
-    match proposal.roles[at] {
-      :favorite(scope) => {
-        favorites.push(build.name)
-        extent = if scope == :every_state { "in every state" } else { "as it was saved" }
-        restored.add("Rechecked: all of {build.name}'s statistics match the old module {extent}.\n")
-      }
-      :protected => unaffected.add("Rechecked: {build.name} is unaffected in every state.\n")
-      :other => {}
-    }
-  }
-
   setting = describe_quirks(quirks)
-  if proposal.changes.is_empty() {
+  favorites = favorite_names(builds, proposal)
+  body = if proposal.changes.is_empty() {
     keep = if favorites.size == 1 { "keeps its old sheet" } else { "keep their old sheets" }
-    return "With {setting}, {list_names(favorites)} {keep}. Nothing needs adjusting.\n"
+    "With {setting}, {list_names(favorites)} {keep}. Nothing needs adjusting.\n"
+  } else {
+    "With {setting}, these changes restore {list_names(favorites)}:\n"
+      + change_table(game, proposal.changes)
+      + rechecked_builds(builds, proposal)
+      + affected_builds(builds, proposal, min_diff)
+      + unchanged_wearers(builds, proposal)
   }
 
-  changes = List.filled_by(proposal.changes.size, at => {
-    change = proposal.changes[at]
-    change_row(change, adjusted_item(game.items[change.item], proposal.changes[..at]))
-  })
-
-  "With {setting}, these changes restore {list_names(favorites)}:\n"
-    + unicode.format_table(changes, [])
-    + "\n{restored}{unaffected}"
-    + affected_builds(builds, proposal, min_diff)
-    + unchanged_wearers(builds, proposal)
+  body + other_states(builds, proposal)
 }
 
-fn list_names(names: [Str]) -> Text {
+fn favorite_names(builds: [Build], proposal: Proposal) -> List<Text> {
+  var names = List<Text>()
+  for at, build in builds {
+    if proposal.roles[at] is :favorite(_) { names.push(build.name) }
+  }
+
+  names
+}
+
+fn list_names(names: [Text]) -> Text {
   last = names.last() else panic("there's at least one favorite")
   if names.size == 1 { last } else { "{names[..names.size - 1].join(", ")} and {last}" }
 }
 
+fn change_table(game: Game, changes: [Change]) -> Text {
+  rows = List.filled_by(changes.size, at => {
+    change = changes[at]
+    change_row(change, adjusted_item(game.items[change.item], changes[..at]))
+  })
+
+  unicode.format_table(rows, [])
+}
+
 // `item` has had the earlier changes. A new effect is numbered too, since its place matters while
 // slot order is on.
-fn change_row(change: Change, item: Item) -> List<Text> {
+fn change_row(change: Change, item: Item) -> Row {
   match change.action {
     :add(bonus, when) => {
       condition = if when == :always { "" } else { " when {when.name}" }
@@ -164,6 +163,23 @@ fn change_row(change: Change, item: Item) -> List<Text> {
       ["  {item.name}", "effect {position + 1}", "{describe_bonus(was)} -> {describe_bonus(now)}"]
     }
   }
+}
+
+// The favorites come before the protected builds.
+fn rechecked_builds(builds: [Build], proposal: Proposal) -> Text {
+  var restored = "", unaffected = ""
+  for at, build in builds {
+    match proposal.roles[at] {
+      :favorite(scope) => {
+        extent = if scope == :every_state { "in every state" } else { "as it was saved" }
+        restored.add("Rechecked: all of {build.name}'s statistics match the old module {extent}.\n")
+      }
+      :protected => unaffected.add("Rechecked: {build.name} is unaffected in every state.\n")
+      :other => {}
+    }
+  }
+
+  "\n{restored}{unaffected}"
 }
 
 // Every affected build is named: above its rows, or below the table if they're all hidden.
@@ -230,6 +246,20 @@ fn outcome_table(rows: [Row]) -> Text {
   unicode.format_table(rows, [:left, :right, :right, :right])
 }
 
+// These builds may feel the changes later, as when they gain a level.
+fn unchanged_wearers(builds: [Build], proposal: Proposal) -> Text {
+  affected = Set.of(proposal.affected)
+  var names = ""
+  for at, build in builds {
+    if proposal.roles[at] != :other or affected.has(at) { continue }
+    is_wearer = proposal.changes.any(change => build.character.wears(change.item))
+    if is_wearer { names.add("  {build.name}\n") }
+  }
+
+  if names.is_empty() { return "" }
+  "\nThese wear a changed item, but their sheets stay the same:\n" + names
+}
+
 // Only `--as-saved` lets a favorite miss its old sheet in some states.
 fn other_states(builds: [Build], proposal: Proposal) -> Text {
   rows = unrestored_rows(builds, proposal)
@@ -269,19 +299,6 @@ fn unrestored_blocks(name: Str, outcomes: [Outcome]) -> List<Row> {
   })
 
   blocks(name, outcome_columns, rows_by_state)
-}
-
-// These builds may feel the changes later, as when they gain a level.
-fn unchanged_wearers(builds: [Build], proposal: Proposal) -> Text {
-  var names = ""
-  for at, build in builds {
-    is_same = proposal.outcomes[at].all(outcome => outcome.adjusted == outcome.fixed)
-    is_wearer = proposal.changes.any(change => build.character.wears(change.item))
-    if is_wearer and proposal.roles[at] == :other and is_same { names.add("  {build.name}\n") }
-  }
-
-  if names.is_empty() { return "" }
-  "\nThese wear a changed item, but their sheets stay the same:\n" + names
 }
 
 table describe_dependence(found: Dependence) -> Str {
