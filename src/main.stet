@@ -65,8 +65,10 @@ claim never uses files except [io.read, io.exists, io.save_new, io.sync_parent]
 // The mod couldn't be written whole.
 data NotWritten { reason: Text }
 
-// No changes were found.
-data Refused { reason: Text, succeeds_as_saved: Bool }
+// No changes are offered.
+data Refused { cause: Cause, succeeds_as_saved: Bool }
+
+type Cause = stuck(search.Stuck) | failed_recheck
 
 fn quirks_without(off: [Switch]) -> Quirks {
   claim result.wrap == not (off.has(:wrap) or off.has(:all))
@@ -88,6 +90,10 @@ spec fn is_role(role: Role, build: Build, favorites: [Text], options: RestoreOpt
     and if role is :favorite(scope) {
       scope == if options.as_saved { Scope.only(saved) } else { Scope.every_state }
     }
+}
+
+fn roles_of(loaded: Game, favorites: [Text], options: RestoreOptions) -> List<Role> {
+  loaded.builds.map(build => role_of(build, favorites, options))
 }
 
 fn role_of(build: Build, favorites: [Text], options: RestoreOptions) -> Role {
@@ -141,24 +147,13 @@ fn restore(source: [u8], loaded: Game, favorites: [Text], options: RestoreOption
     }
   }
 
-  for name in favorites + options.protect { _ = loaded.find_build(name) }
-  for item in options.keep {
-    if not loaded.items.has(item) {
-      fail game.Invalid { message: "there's no item named {item}" }
-    }
-  }
-
-  quirks = quirks_without(options.off)
-  roles = loaded.builds.map(build => role_of(build, favorites, options))
+  check_names(loaded, favorites, options)
+  roles = roles_of(loaded, favorites, options)
   if options.write is some(file) { refuse_if_taken(file) }
 
-  proposal = propose(loaded, roles, quirks, options.keep) catch e {
-    reason = match e {
-      search.Stuck(stuck) => describe_stuck(stuck)
-      adjustments.NotRestored(_) => "the changes that were found failed their recheck"
-    }
-
-    fail Refused { reason, succeeds_as_saved: succeeds_as_saved(loaded, favorites, options) }
+  quirks = quirks_without(options.off)
+  proposal = propose(loaded, roles, quirks, options.keep) catch cause {
+    fail Refused { cause, succeeds_as_saved: succeeds_as_saved(loaded, favorites, options) }
   }
 
   report = reports.restoration(loaded, proposal, quirks, options.min_diff)
@@ -167,9 +162,30 @@ fn restore(source: [u8], loaded: Game, favorites: [Text], options: RestoreOption
   with_receipt(report, file)
 }
 
+// Fails if the command line names a build or an item that the game doesn't have.
+fn check_names(loaded: Game, favorites: [Text], options: RestoreOptions) {
+  claim if succeeds {
+    every name in favorites + options.protect {
+      any build in loaded.builds { build.name == name }
+    }
+  }
+
+  for name in favorites + options.protect { _ = loaded.find_build(name) }
+  for item in options.keep {
+    if not loaded.items.has(item) {
+      fail game.Invalid { message: "there's no item named {item}" }
+    }
+  }
+}
+
+// Searches for changes and rechecks them, or fails with the `Cause`.
 fn propose(loaded: Game, roles: [Role], quirks: Quirks, kept: [Text]) -> Proposal {
-  found = search.find_changes(loaded.builds, roles, quirks, kept)
-  adjustments.recheck(loaded.builds, roles, adjustments.in_file_order(found, loaded), quirks)
+  found = search.find_changes(loaded.builds, roles, quirks, kept) catch stuck {
+    fail Cause.stuck(stuck)
+  }
+
+  changes = adjustments.in_file_order(found, loaded)
+  adjustments.recheck(loaded.builds, roles, changes, quirks) catch _ { fail Cause.failed_recheck }
 }
 
 // Tries a command that was refused again, with `--as-saved` added, and saves nothing.
@@ -187,8 +203,7 @@ fn succeeds_as_saved(loaded: Game, favorites: [Text], options: RestoreOptions) -
 
   if options.as_saved { return false }
 
-  as_saved = RestoreOptions { ..options, as_saved: true }
-  roles = loaded.builds.map(build => role_of(build, favorites, as_saved))
+  roles = roles_of(loaded, favorites, RestoreOptions { ..options, as_saved: true })
   _ = propose(loaded, roles, quirks_without(options.off), options.keep) catch _ { return false }
   true
 }
@@ -236,18 +251,20 @@ fn run(command: Command) -> Text {
   }
 }
 
-fn describe_stuck(stuck: search.Stuck) -> Text {
-  aim = match stuck.role {
-    :favorite(:every_state) => "{stuck.stat.name} in every state"
-    :favorite(:only(_)) => "{stuck.stat.name}"
-    :protected | :other => "the favorites and leave its {stuck.stat.name} as it is"
-  }
-
-  "{stuck.build}: found no item changes that restore {aim}"
-}
-
 fn describe_refusal(refusal: Refused) -> Text {
-  if refusal.succeeds_as_saved { "{refusal.reason} (try --as-saved)" } else { refusal.reason }
+  advice = if refusal.succeeds_as_saved { " (try --as-saved)" } else { "" }
+  match refusal.cause {
+    :failed_recheck => "the changes that were found failed their recheck{advice}"
+    :stuck(stuck) => {
+      aim = match stuck.role {
+        :favorite(:every_state) => "{stuck.stat.name} in every state"
+        :favorite(:only(_)) => "{stuck.stat.name}"
+        :protected | :other => "the favorites and leave its {stuck.stat.name} as it is"
+      }
+
+      "{stuck.build}: found no item changes that restore {aim}{advice}"
+    }
+  }
 }
 
 fn report_error(exit_code: u8, message: Str) -> u8 {
