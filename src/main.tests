@@ -3,12 +3,11 @@ import json
 import random
 import sim
 import server/scenarios { CommandResult, run_command }
+import ./end_to_end/games
 import ./equipment { Amount, Character, Condition, Effect, Item, Sheet, Slot, Stat }
 import ./game { Build }
 import ./model
 import ./samples { random_game }
-
-const example: [u8] = embed "../examples/game.json"
 
 fn with_game(source: [u8], scene: fn()) {
   scenarios.run(main, autostart: false, () => {
@@ -17,7 +16,7 @@ fn with_game(source: [u8], scene: fn()) {
   })
 }
 
-fn with_example(scene: fn()) { with_game(example, scene) }
+fn with_example(scene: fn()) { with_game(games.example, scene) }
 
 fn printed(text: Str) -> CommandResult { CommandResult { stdout: text + "\n" } }
 
@@ -127,23 +126,10 @@ test "restore lists the other builds that it affects" with scenarios {
   })
 }
 
-fn wearing_band(name: Str, level: Int) -> Text {
-  base = `"base": {"might": 32, "agility": 32, "vigor": 32, "wit": 32}`
-  `{"name": "` + name + `", "level": ` + "{level}, {base}" + `, "wears": {"left_ring": "Band"}}`
-}
-
 test "restore lists several builds, and apart from them, wearers that stay the same"
     with scenarios {
-  band =
-    `{"name": "Band", "kind": "ring", "level": 5, "effects": [{"stat": "mana", "amount": 210}]}`
-  builds =
-    [("Ann", 5), ("Bo", 5), ("Cy", 4), ("Di", 5)].map(((name, level)) => wearing_band(name, level))
-  with_example(() => {
-    scenarios.write_file(
-      "band.json",
-      `{"items": [` + band + `], "builds": [` + builds.join(",") + "]}",
-    )
-    expect run_command("restore band.json Bo --off wrap") == printed("""
+  with_game(games.level, () => {
+    expect run_command("restore game.json Bo --off wrap") == printed("""
       With wrap off, these changes restore Bo:
         Band  effect 1  +210 mana -> -46 mana
 
@@ -158,45 +144,23 @@ test "restore lists several builds, and apart from them, wearers that stay the s
       These wear a changed item, but their sheets stay the same:
         Cy
       """)
-    expect run_command("restore band.json Bo --off wrap --keep Band")
+    expect run_command("restore game.json Bo --off wrap --keep Band")
       == refused(1, "Bo: found no item changes that restore mana in every state")
-    expect run_command("restore band.json Bo --off wrap --keep Band --as-saved")
+    expect run_command("restore game.json Bo --off wrap --keep Band --as-saved")
       == refused(1, "Bo: found no item changes that restore mana")
   })
 }
 
 // Ahead of the percentage, the new effect would leave Ann with no mana.
 test "restore says where on its item a new effect goes" with scenarios {
-  with_example(() => {
-    scenarios.write_file(
-      "hat.json",
-      """
-        \{"items": [\{"name": "Hat", "kind": "head",
-                    "effects": [\{"stat": "mana", "kind": "percent", "amount": 100}]}],
-         "builds": [\{"name": "Ann", "level": 1, "wears": \{"head": "Hat"},
-                     "base": \{"might": 100, "agility": 100, "vigor": 100, "wit": 100}}]}
-        """,
-    )
-    expect run_command("restore hat.json Ann --off wrap").stdout.lines()[1]
+  with_game(games.hat, () => {
+    expect run_command("restore game.json Ann --off wrap").stdout.lines()[1]
       == "  Hat  new effect 2  -256 mana"
   })
 }
 
-// The Moon Hat wraps a mana of 95 around to 39, but only at night.
-const moon_game = """
-  \{"items": [\{"name": "Moon Hat", "kind": "head",
-              "effects": [\{"stat": "mana", "amount": 200, "when": "night"}]},
-             \{"name": "Boots", "kind": "feet"}],
-   "builds": [\{"name": "Witch", "level": 9, "night": true,
-               "base": \{"might": 20, "agility": 20, "vigor": 20, "wit": 60},
-               "wears": \{"head": "Moon Hat", "feet": "Boots"}},
-              \{"name": "Seer", "level": 9,
-               "base": \{"might": 20, "agility": 20, "vigor": 20, "wit": 60},
-               "wears": \{"head": "Moon Hat"}}]}
-  """
-
 test "survey finds a quirk that matters only in a state that wasn't saved" with scenarios {
-  with_game(moon_game, () => {
+  with_game(games.moon, () => {
     expect run_command("survey game.json") == printed("""
       Depends on  wrap  rounding  order
         Witch     yes   -         -
@@ -206,7 +170,7 @@ test "survey finds a quirk that matters only in a state that wasn't saved" with 
 }
 
 test "compare has a block for each state that makes a difference" with scenarios {
-  with_game(moon_game, () => {
+  with_game(games.moon, () => {
     expect run_command("compare game.json Seer") == printed("""
       Seer (day)    old    wrap off  rounding off  order off     all off
         might        20           =             =          =           =
@@ -234,7 +198,7 @@ test "compare has a block for each state that makes a difference" with scenarios
 
 // With no condition, the same effect would leave her with no mana by day.
 test "restore gives a new effect a condition where the other states need no change" with scenarios {
-  with_game(moon_game, () => {
+  with_game(games.moon, () => {
     expect run_command("restore game.json Witch --off all --keep 'Moon Hat'") == printed("""
       With every quirk off, these changes restore Witch:
         Boots  new effect 1  -256 mana when night
@@ -246,7 +210,7 @@ test "restore gives a new effect a condition where the other states need no chan
 }
 
 test "--as-saved restores a build in just the state that it was saved in" with scenarios {
-  with_game(moon_game, () => {
+  with_game(games.moon, () => {
     expect run_command("restore game.json Witch --off all --keep 'Moon Hat' --as-saved")
       == printed("""
         With every quirk off, these changes restore Witch:
@@ -275,7 +239,7 @@ test "--as-saved restores a build in just the state that it was saved in" with s
 }
 
 test "a refusal doesn't suggest --as-saved if that's refused too" with scenarios {
-  with_game(moon_game, () => {
+  with_game(games.moon, () => {
     command = "restore game.json Witch --off all --keep 'Moon Hat' --keep Boots"
     refusal = "Witch: found no item changes that restore mana"
     expect run_command(command) == refused(1, "{refusal} in every state")
@@ -285,7 +249,7 @@ test "a refusal doesn't suggest --as-saved if that's refused too" with scenarios
 
 // Seer is saved by day, when he needs no change to the hat that he shares with Witch.
 test "a refusal that names a protected build suggests --as-saved if that succeeds" with scenarios {
-  with_game(moon_game, () => {
+  with_game(games.moon, () => {
     command = "restore game.json Seer --off all --protect Witch --keep Boots"
     refusal = "Witch: found no item changes that restore the favorites and leave its mana as it is"
     expect run_command(command) == refused(1, "{refusal} (try --as-saved)")
@@ -294,7 +258,7 @@ test "a refusal that names a protected build suggests --as-saved if that succeed
 }
 
 test "the advice doesn't foresee that the mod will have no folder" with scenarios {
-  with_game(moon_game, () => {
+  with_game(games.moon, () => {
     command = "restore game.json Seer --off all --keep 'Moon Hat' --write lost/mod.json"
     expect run_command(command)
       == refused(1, "Seer: found no item changes that restore mana in every state (try --as-saved)")
@@ -304,21 +268,7 @@ test "the advice doesn't foresee that the mod will have no folder" with scenario
 
 test "a favorite's other states come last but for --write's line, and --min-diff hides no row"
     with scenarios {
-  stand_game = """
-    \{"items": [\{"name": "Ring of Fury", "kind": "ring",
-                "effects": [\{"stat": "might", "kind": "percent", "amount": 50}]},
-               \{"name": "Iron Band", "kind": "ring",
-                "effects": [\{"stat": "might", "amount": 20}]},
-               \{"name": "Last Stand", "kind": "head",
-                "effects": [\{"stat": "might", "amount": 16, "when": "wounded"}]}],
-     "builds": [\{"name": "Duelist", "level": 9,
-                 "base": \{"might": 40, "agility": 24, "vigor": 20, "wit": 16},
-                 "wears": \{"head": "Last Stand", "left_ring": "Ring of Fury",
-                           "right_ring": "Iron Band"}},
-                \{"name": "Brute", "level": 9, "wears": \{"left_ring": "Ring of Fury"},
-                 "base": \{"might": 100, "agility": 24, "vigor": 20, "wit": 16}}]}
-    """
-  with_game(stand_game, () => {
+  with_game(games.stand, () => {
     flags = "--keep 'Iron Band' --keep 'Last Stand' --as-saved --min-diff 15 --write mod.json"
     expect run_command("restore game.json Duelist --off all {flags}") == printed("""
       With every quirk off, these changes restore Duelist:
@@ -345,7 +295,7 @@ test "a favorite's other states come last but for --write's line, and --min-diff
 }
 
 test "restore sets an effect that isn't active in the saved state" with scenarios {
-  with_game(moon_game, () => {
+  with_game(games.moon, () => {
     expect run_command("restore game.json Seer --off all") == printed("""
       With every quirk off, these changes restore Seer:
         Moon Hat  effect 1  +200 mana -> -56 mana
@@ -360,16 +310,7 @@ test "restore sets an effect that isn't active in the saved state" with scenario
 }
 
 test "each new effect gets the condition that it needs" with scenarios {
-  sun_game = """
-    \{"items": [\{"name": "Sun Hat", "kind": "head",
-                "effects": [\{"stat": "mana", "amount": 200, "when": "day"},
-                            \{"stat": "defense", "amount": 250, "when": "wounded"}]},
-               \{"name": "Boots", "kind": "feet"}],
-     "builds": [\{"name": "Priest", "level": 9, "night": true,
-                 "base": \{"might": 20, "agility": 20, "vigor": 20, "wit": 60},
-                 "wears": \{"head": "Sun Hat", "feet": "Boots"}}]}
-    """
-  with_game(sun_game, () => {
+  with_game(games.sun, () => {
     expect run_command("restore game.json Priest --off all --keep 'Sun Hat'") == printed("""
       With every quirk off, these changes restore Priest:
         Boots  new effect 1  -256 mana when day
@@ -381,36 +322,9 @@ test "each new effect gets the condition that it needs" with scenarios {
   })
 }
 
-// In this game and the next, RING stands for the ring's name. Here it's on both hands, so it
-// adds only even amounts.
-const band_game = """
-  \{"items": [\{"name": "Helm", "kind": "head"},
-             \{"name": "RING", "kind": "ring",
-              "effects": [\{"stat": "might", "amount": 30, "when": "night"},
-                          \{"stat": "might", "kind": "percent", "amount": 50, "when": "wounded"}]},
-             \{"name": "Sandals", "kind": "feet"}],
-   "builds": [\{"name": "A", "level": 1,
-               "base": \{"might": 150, "agility": 20, "vigor": 20, "wit": 20},
-               "wears": \{"head": "Helm", "left_ring": "RING", "right_ring": "RING",
-                         "feet": "Sandals"}}]}
-  """
-
-// While order is on, a flat bonus on the ring is worth more than one on the Sandals.
-const sandals_game = """
-  \{"items": [\{"name": "Helm", "kind": "head"},
-             \{"name": "RING", "kind": "ring",
-              "effects": [\{"stat": "might", "amount": 35, "when": "night"}]},
-             \{"name": "Sandals", "kind": "feet",
-              "effects": [\{"stat": "might", "kind": "percent", "amount": 40, "when": "wounded"},
-                          \{"stat": "might", "amount": 20, "when": "night"}]}],
-   "builds": [\{"name": "A", "level": 1,
-               "base": \{"might": 220, "agility": 20, "vigor": 20, "wit": 20},
-               "wears": \{"head": "Helm", "left_ring": "RING", "feet": "Sandals"}}]}
-  """
-
 test "flat bonuses and a percentage are found with nothing kept, whatever the ring is called"
     with scenarios {
-  (source, mod) = each((band_game, mods[6]), (sandals_game, mods[3]))
+  (source, mod) = each((games.band, mods[6]), (games.sandals, mods[3]))
   named = source.replace("RING", each("Band", "Ring", "Zircon"))
   with_game(named, () => {
     expect run_command("restore game.json A {mod.flags} --write mod.json").exit_code == 0
@@ -421,7 +335,7 @@ test "flat bonuses and a percentage are found with nothing kept, whatever the ri
 }
 
 test "with the ring kept, two changes restore the build" with scenarios {
-  with_game(band_game.replace("RING", "Band"), () => {
+  with_game(games.band.replace("RING", "Band"), () => {
     expect run_command("restore game.json A --off all --keep Band") == printed("""
       With every quirk off, these changes restore A:
         Helm  new effect 1  -125 might when wounded
@@ -435,16 +349,7 @@ test "with the ring kept, two changes restore the build" with scenarios {
 
 // The search takes might first and defense last.
 test "changes are listed by item, in the file's order, and then by effect" with scenarios {
-  gear_game = """
-    \{"items": [\{"name": "Ring", "kind": "ring",
-                "effects": [\{"stat": "defense", "amount": 250}, \{"stat": "wit", "amount": 250}]},
-               \{"name": "Hat", "kind": "head", "effects": [\{"stat": "might", "amount": 250}]},
-               \{"name": "Coat", "kind": "body", "effects": [\{"stat": "vigor", "amount": 250}]}],
-     "builds": [\{"name": "Ann", "level": 9,
-                 "base": \{"might": 20, "agility": 20, "vigor": 20, "wit": 60},
-                 "wears": \{"head": "Hat", "body": "Coat", "left_ring": "Ring"}}]}
-    """
-  with_game(gear_game, () => {
+  with_game(games.gear, () => {
     expect run_command("restore game.json Ann --off wrap --keep Coat").stdout.lines()[1..5] == [
       "  Ring  effect 1      +250 defense -> -6 defense",
       "  Ring  effect 2      +250 wit -> -6 wit",
@@ -455,31 +360,7 @@ test "changes are listed by item, in the file's order, and then by effect" with 
 }
 
 test "an affected build's headings name just the parts of the state that matter" with scenarios {
-  fury_game = """
-    \{"items": [\{"name": "Ring of Fury", "kind": "ring",
-                "effects": [\{"stat": "might", "kind": "percent", "amount": 50}]},
-               \{"name": "Iron Band", "kind": "ring",
-                "effects": [\{"stat": "might", "amount": 20}]},
-               \{"name": "Fang", "kind": "weapon",
-                "effects": [\{"stat": "attack", "amount": 10, "when": "night"},
-                            \{"stat": "attack", "kind": "percent", "amount": 25,
-                             "when": "wounded"}]},
-               \{"name": "Scar", "kind": "amulet",
-                "effects": [\{"stat": "health", "amount": 9, "when": "wounded"}]}],
-     "builds": [\{"name": "Duelist", "level": 14,
-                 "base": \{"might": 40, "agility": 72, "vigor": 32, "wit": 24},
-                 "wears": \{"left_ring": "Ring of Fury", "right_ring": "Iron Band"}},
-                \{"name": "Stalker", "level": 14, "night": true,
-                 "base": \{"might": 50, "agility": 40, "vigor": 20, "wit": 8},
-                 "wears": \{"weapon": "Fang", "left_ring": "Ring of Fury"}},
-                \{"name": "Veteran", "level": 14,
-                 "base": \{"might": 30, "agility": 20, "vigor": 40, "wit": 8},
-                 "wears": \{"right_ring": "Ring of Fury", "amulet": "Scar"}},
-                \{"name": "Squire", "level": 2, "wounded": true,
-                 "base": \{"might": 20, "agility": 16, "vigor": 24, "wit": 8},
-                 "wears": \{"left_ring": "Ring of Fury"}}]}
-    """
-  with_game(fury_game, () => {
+  with_game(games.fury, () => {
     expect run_command("restore game.json Duelist --off all --keep 'Iron Band'") == printed("""
       With every quirk off, these changes restore Duelist:
         Ring of Fury  effect 1  +50% might -> +34% might
@@ -521,17 +402,7 @@ test "an affected build's headings name just the parts of the state that matter"
 
 // Lowering the Lamp costs Miner mana only at night, when his Candle's stronger glow is out.
 test "restore lists a build that changes only in a state that wasn't saved" with scenarios {
-  lamp_game = """
-    \{"items": [\{"name": "Lamp", "kind": "amulet",
-                "effects": [\{"stat": "mana", "amount": 200, "group": "glow"}]},
-               \{"name": "Candle", "kind": "head",
-                "effects": [\{"stat": "mana", "amount": 210, "group": "glow", "when": "day"}]}],
-     "builds": [\{"name": "Witch", "level": 9, "wears": \{"amulet": "Lamp"},
-                 "base": \{"might": 20, "agility": 20, "vigor": 20, "wit": 60}},
-                \{"name": "Miner", "level": 9, "wears": \{"amulet": "Lamp", "head": "Candle"},
-                 "base": \{"might": 20, "agility": 20, "vigor": 20, "wit": 20}}]}
-    """
-  with_game(lamp_game, () => {
+  with_game(games.lamp, () => {
     expect run_command("restore game.json Witch --off all").stdout.lines()[4..] == [
       "They also affect 1 other build:",
       "",
@@ -550,33 +421,6 @@ const duelist_restored = """
   Rechecked: all of Duelist's statistics match the old module in every state.
 
   """
-
-// The example, with more items and builds at the ends of its lists.
-fn example_with(items: [Str], builds: [Str]) -> Text {
-  text = example.utf8() else panic("the example is text")
-  [head, middle, tail] = text.split_text("\n  ]").list() else panic("it has two lists")
-  ([head] + items).join(",") + "]" + ([middle] + builds).join(",") + "]" + tail
-}
-
-const werewolf_game = example_with(
-  [
-    """
-      \{"name": "Moon Charm", "kind": "amulet",
-       "effects": [\{"stat": "might", "amount": 90, "when": "night"}]}
-      """,
-  ],
-  [
-    """
-      \{"name": "Werewolf", "level": 5,
-       "base": \{"might": 10, "agility": 16, "vigor": 24, "wit": 8},
-       "wears": \{"left_ring": "Ring of Fury", "amulet": "Moon Charm"}}
-      """,
-    """
-      \{"name": "Ghost", "level": 5, "base": \{"might": 0, "agility": 16, "vigor": 24, "wit": 8},
-       "wears": \{"left_ring": "Ring of Fury"}}
-      """,
-  ],
-)
 
 // Berserker's smallest difference is 15.
 test "--min-diff changes nothing if no difference is smaller" with scenarios {
@@ -627,7 +471,7 @@ test "headings and columns are made from the rows that --min-diff leaves" with s
 }
 
 test "--min-diff leaves out a block with no rows" with scenarios {
-  with_game(werewolf_game, () => {
+  with_game(games.werewolf, () => {
     result = run_command("{restore_duelist} --keep 'Iron Band' --min-diff 10")
     expect result == printed(
       duelist_restored + """
@@ -655,7 +499,7 @@ test "--min-diff leaves out a block with no rows" with scenarios {
 }
 
 test "an affected build is still named if --min-diff hides all of its rows" with scenarios {
-  with_game(werewolf_game, () => {
+  with_game(games.werewolf, () => {
     command = "{restore_duelist} --keep 'Iron Band'"
     expect run_command("{command} --min-diff 30") == printed(
       duelist_restored + """
@@ -691,11 +535,7 @@ test "an affected build is still named if --min-diff hides all of its rows" with
 }
 
 test "--min-diff shows a rise of just N, and --write's line still comes last" with scenarios {
-  knight = """
-    \{"name": "Knight", "level": 12, "base": \{"might": 60, "agility": 16, "vigor": 24, "wit": 8},
-     "wears": \{"amulet": "Cursed Idol"}}
-    """
-  with_game(example_with([], [knight]), () => {
+  with_game(games.knight, () => {
     expect run_command("restore game.json Hexer --off all --min-diff 192 --write mod.json")
       == printed("""
         With every quirk off, these changes restore Hexer:
@@ -734,30 +574,9 @@ test "--min-diff takes only a whole number from 1 to 999" with scenarios {
   })
 }
 
-// The Cursed Idol wraps Hexer's and Warlock's might, but not Knight's.
-const idol_game = """
-  \{"items": [\{"name": "Boots", "kind": "feet"},
-             \{"name": "Moon Hat", "kind": "head",
-              "effects": [\{"stat": "mana", "amount": 200, "when": "night"}]},
-             \{"name": "Cursed Idol", "kind": "amulet",
-              "effects": [\{"stat": "wit", "amount": 20}, \{"stat": "might", "amount": -12}]},
-             \{"name": "Cloak", "kind": "body"}],
-   "builds": [\{"name": "Hexer", "level": 18, "wears": \{"amulet": "Cursed Idol"},
-               "base": \{"might": 8, "agility": 24, "vigor": 20, "wit": 64}},
-              \{"name": "Warlock", "level": 18, "wears": \{"amulet": "Cursed Idol"},
-               "base": \{"might": 4, "agility": 24, "vigor": 20, "wit": 56}},
-              \{"name": "Knight", "level": 12, "wears": \{"amulet": "Cursed Idol", "feet": "Boots"},
-               "base": \{"might": 60, "agility": 24, "vigor": 20, "wit": 16}},
-              \{"name": "Witch", "level": 9, "night": true,
-               "wears": \{"head": "Moon Hat", "body": "Cloak"},
-               "base": \{"might": 20, "agility": 24, "vigor": 20, "wit": 64}},
-              \{"name": "Seer", "level": 9, "wears": \{"head": "Moon Hat"},
-               "base": \{"might": 20, "agility": 24, "vigor": 20, "wit": 64}}]}
-  """
-
 test "one change restores two favorites, however they're named" with scenarios {
   names = each("Warlock Hexer Warlock", "Hexer Warlock")
-  with_game(idol_game, () => {
+  with_game(games.idol, () => {
     expect run_command("restore game.json {names} --off all") == printed("""
       With every quirk off, these changes restore Hexer and Warlock:
         Cursed Idol  effect 2  -12 might -> +244 might
@@ -775,7 +594,7 @@ test "one change restores two favorites, however they're named" with scenarios {
 }
 
 test "a change for one favorite is made up for on an item of another" with scenarios {
-  with_game(idol_game, () => {
+  with_game(games.idol, () => {
     expect run_command("restore game.json Hexer Knight --off all") == printed("""
       With every quirk off, these changes restore Hexer and Knight:
         Boots        new effect 1  -256 might
@@ -795,7 +614,7 @@ test "a change for one favorite is made up for on an item of another" with scena
 
 // Witch keeps her mana of 301 at night, which isn't her old one.
 test "changes are made up for on the items of protected builds" with scenarios {
-  with_game(idol_game, () => {
+  with_game(games.idol, () => {
     protect = "--protect Witch --protect Knight"
     expect run_command("restore game.json Seer Hexer Warlock --off all {protect}") == printed("""
       With every quirk off, these changes restore Hexer, Warlock and Seer:
@@ -815,7 +634,7 @@ test "changes are made up for on the items of protected builds" with scenarios {
 }
 
 test "with --as-saved, each favorite is restored in its own saved state" with scenarios {
-  with_game(idol_game, () => {
+  with_game(games.idol, () => {
     expect run_command("restore game.json Seer Witch --off all --as-saved") == printed("""
       With every quirk off, these changes restore Witch and Seer:
         Cloak  new effect 1  -256 mana
@@ -835,7 +654,7 @@ test "with --as-saved, each favorite is restored in its own saved state" with sc
 }
 
 test "protected builds are rechecked after the favorites, in the file's order" with scenarios {
-  with_game(idol_game, () => {
+  with_game(games.idol, () => {
     protect = "--protect Seer --protect Hexer --protect Seer"
     expect run_command("restore game.json Witch Witch --off all {protect}") == printed("""
       With every quirk off, these changes restore Witch:
@@ -861,7 +680,7 @@ test "nothing is said to be rechecked if nothing needs adjusting" with scenarios
 }
 
 test "a favorite is refused if restoring it would spoil a protected build" with scenarios {
-  with_game(idol_game, () => {
+  with_game(games.idol, () => {
     expect run_command("restore game.json Hexer --off all --protect Knight --keep Boots")
       == refused(
         1,
@@ -871,7 +690,7 @@ test "a favorite is refused if restoring it would spoil a protected build" with 
 }
 
 test "each name has to be a build's, and a favorite can't be protected" with scenarios {
-  with_game(idol_game, () => {
+  with_game(games.idol, () => {
     unknown = refused(2, "there's no build named Bard")
     expect run_command("restore game.json Hexer Bard --off all") == unknown
     expect run_command("restore game.json Hexer --off all --protect Bard") == unknown
@@ -884,7 +703,7 @@ test "each name has to be a build's, and a favorite can't be protected" with sce
 const write_mod = "restore game.json Hexer --off all --protect Knight --write mod.json"
 
 test "--write saves a game that has the changes" with scenarios {
-  with_game(idol_game, () => {
+  with_game(games.idol, () => {
     expect run_command(write_mod) == printed("""
       With every quirk off, these changes restore Hexer:
         Boots        new effect 1  -256 might
@@ -918,7 +737,7 @@ test "--write saves a game that has the changes" with scenarios {
         amulet  Cursed Idol  +244 might
         feet    Boots        -256 might
       """)
-    expect scenarios.read_file("game.json") == idol_game
+    expect scenarios.read_file("game.json") == games.idol
   })
 }
 
@@ -930,23 +749,23 @@ test "--write saves the game even if nothing needs adjusting" with scenarios {
       Wrote mod.json.
       """)
     written = scenarios.read_file("mod.json") else panic("the mod was written")
-    expect json.equals(written, example)
+    expect json.equals(written, games.example)
   })
 }
 
 test "--write refuses a file that exists, whether or not the search would succeed" with scenarios {
   name = each("game.json", "mod.json")
   keep = each("", "--keep 'Cursed Idol'")
-  with_game(idol_game, () => {
-    scenarios.write_file("mod.json", idol_game)
+  with_game(games.idol, () => {
+    scenarios.write_file("mod.json", games.idol)
     expect run_command("restore game.json Hexer --off all {keep} --write {name}")
       == refused(2, "{name} already exists, and --write needs a new file")
-    expect scenarios.read_file(name) == idol_game
+    expect scenarios.read_file(name) == games.idol
   })
 }
 
 test "no file is written if the search fails" with scenarios {
-  with_game(idol_game, () => {
+  with_game(games.idol, () => {
     result = run_command("{write_mod} --keep Boots")
     expect (result.exit_code, result.stdout) == (1, "")
     expect scenarios.read_file("mod.json") is none
@@ -956,7 +775,7 @@ test "no file is written if the search fails" with scenarios {
 fn file_names() -> List<Text> { scenarios.main_host().edit_disk(disk => disk.files.keys()) }
 
 test "a mod that doesn't fit on the disk exits with 3, and leaves nothing" with scenarios {
-  with_game(idol_game, () => {
+  with_game(games.idol, () => {
     scenarios.main_host().edit_disk(disk => disk.free_bytes = each(0, 100))
     result = run_command(write_mod)
     expect (result.exit_code, result.stdout) == (3, "")
@@ -967,7 +786,7 @@ test "a mod that doesn't fit on the disk exits with 3, and leaves nothing" with 
 
 test "whichever step of the save fails, there's a report and a file, or neither" with scenarios {
   step = each(0..8)
-  with_game(idol_game, () => {
+  with_game(games.idol, () => {
     scenarios.main_host().edit_disk(disk => disk.failing_changes = [disk.changes_tried + step])
     result = run_command(write_mod)
     if result.exit_code == 0 {
@@ -983,11 +802,11 @@ test "whichever step of the save fails, there's a report and a file, or neither"
 // for. So this tries a failing disk and a power cut one at a time.
 test "a kill, a failing disk or a power cut leaves the whole mod or none" with scenarios {
   left_out = each(sim.FaultKind.power_loss, sim.FaultKind.error)
-  with_game(idol_game, () => scenarios.check_all_or_nothing(write_mod, except: [left_out]))
+  with_game(games.idol, () => scenarios.check_all_or_nothing(write_mod, except: [left_out]))
 }
 
 test "a whole mod whose folder can't be synced is kept, with a warning" with scenarios {
-  with_game(idol_game, () => {
+  with_game(games.idol, () => {
     scenarios.main_host().edit_disk(disk => disk.syncs_before_failure = 1)
     result = run_command(write_mod)
     expect result.exit_code == 0 and result.stdout.ends_with("\nWrote mod.json.\n")
@@ -1000,7 +819,7 @@ test "a whole mod whose folder can't be synced is kept, with a warning" with sce
 
 test "of two runs that write one file, the second is refused" with scenarios {
   other = "restore game.json Seer --off all --write mod.json"
-  with_game(idol_game, () => scenarios.check_concurrent(write_mod, other))
+  with_game(games.idol, () => scenarios.check_concurrent(write_mod, other))
 }
 
 test "--write and --min-diff are refused if they're given twice, even with one value"
