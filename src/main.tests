@@ -4,6 +4,10 @@ import random
 import sim
 import server/scenarios { CommandResult, run_command }
 import ./end_to_end/games
+import ./end_to_end/report_model {
+  Mod, effect_text, every_quirk_off, lines_on_favorites, lines_on_others, mods, unmodded,
+  wrap_and_rounding_off,
+}
 import ./equipment { Amount, Character, Condition, Effect, Item, Sheet, Slot, Stat }
 import ./game { Build }
 import ./model
@@ -232,7 +236,7 @@ test "each new effect gets the condition that it needs" with scenarios {
 
 test "flat bonuses and a percentage are found with nothing kept, whatever the ring is called"
     with scenarios {
-  (source, mod) = each((games.band, mods[6]), (games.sandals, mods[3]))
+  (source, mod) = each((games.band, every_quirk_off), (games.sandals, wrap_and_rounding_off))
   named = source.replace("RING", each("Band", "Ring", "Zircon"))
   with_game(named, () => {
     expect run_command("restore game.json A {mod.flags} --write mod.json").exit_code == 0
@@ -523,56 +527,6 @@ fn build_json(build: Build) -> Text {
     + "}"
 }
 
-// A choice of quirks, as it's asked for and as it's reported.
-data Mod {
-  flags: Text,
-  wording: Text,
-  wrap: Bool = true,
-  rounding: Bool = true,
-  order: Bool = true,
-}
-
-fn Mod.quirks(self) -> Quirks { Quirks { wrap: @wrap, rounding: @rounding, order: @order } }
-
-const unmodded = Mod { flags: "", wording: "every quirk on" }
-
-const mods: List<Mod> = [
-  Mod { flags: "--off wrap", wording: "wrap off", wrap: false },
-  Mod { flags: "--off rounding", wording: "rounding off", rounding: false },
-  Mod { flags: "--off order", wording: "order off", order: false },
-  Mod {
-    flags: "--off wrap --off rounding",
-    wording: "wrap and rounding off",
-    wrap: false,
-    rounding: false,
-  },
-  Mod { flags: "--off order --off wrap", wording: "wrap and order off", wrap: false, order: false },
-  Mod {
-    flags: "--off rounding --off order",
-    wording: "rounding and order off",
-    rounding: false,
-    order: false,
-  },
-  Mod {
-    flags: "--off all",
-    wording: "every quirk off",
-    wrap: false,
-    rounding: false,
-    order: false,
-  },
-]
-
-fn with_sign(number: Int) -> Text { "{if number < 0 { "-" } else { "+" }}{number.abs()}" }
-
-fn effect_text(effect: Effect) -> Text {
-  unit = if effect.kind == :percent { "%" } else { "" }
-  "{with_sign(effect.amount)}{unit} {effect.stat.name}"
-}
-
-fn difference_text(was: Int, now: Int) -> Text {
-  if was == now { "=" } else { "{now} ({with_sign(now - was)})" }
-}
-
 fn with_random_games(count: Int, reach: Amount, scene: fn(Game)) {
   var rng = random.new(8)
   scenarios.run(
@@ -592,53 +546,11 @@ test "sheet prints the model's statistics and effects, whichever quirks are off"
     each(60, 999),
     generated => for mod in [unmodded] + mods {
       for build in generated.builds {
-        values = model.sheet(build.character, mod.quirks())
-        active = model.active(build.character)
-        var expected: List<Text> = ["{build.name}, with {mod.wording}"]
-        for stat in Stat.all { expected.push("{stat.name} {values.get(stat)}") }
-        expected.push(if active.is_empty() { "No effects are active." } else { "Active effects" })
-        for placed in active {
-          item = build.character.gear[Int(placed.slot)] else panic("an active effect is worn")
-          expected.push("{placed.slot.name} {item.name} {effect_text(placed.effect)}")
-        }
-
-        expect report_lines("sheet game.json {build.name} {mod.flags}") == expected
+        expect report_lines("sheet game.json {build.name} {mod.flags}")
+          == report_model.sheet_lines(build, mod)
       }
     },
   )
-}
-
-// `rows` has a build's lines for each of the model's states.
-fn block_lines(name: Str, columns: Str, rows: [List<Text>]) -> List<Text> {
-  [day, day_wounded, night, night_wounded] = rows else panic("there are four states")
-  labels: List<Text?> = match (
-    (day, day_wounded) == (night, night_wounded),
-    (day, night) == (day_wounded, night_wounded),
-  ) {
-    (true, true) => ["", none, none, none]
-    (true, false) => [" (unhurt)", " (wounded)", none, none]
-    (false, true) => [" (day)", none, " (night)", none]
-    (false, false) => [" (day, unhurt)", " (day, wounded)", " (night, unhurt)", " (night, wounded)"]
-  }
-
-  var lines = List<Text>()
-  for at, shown in labels {
-    if shown is some(label) and not rows[at].is_empty() {
-      lines.push("{name}{label} {columns}")
-      lines.extend(rows[at])
-    }
-  }
-
-  lines
-}
-
-fn comparison_lines(moment: Character) -> List<Text> {
-  original = model.sheet(moment, unmodded.quirks())
-  sheets = [mods[0], mods[1], mods[2], mods[6]].map(mod => model.sheet(moment, mod.quirks()))
-  Stat.all.map(stat => {
-    cells = sheets.map(fixed => difference_text(original.get(stat), fixed.get(stat)))
-    "{stat.name} {original.get(stat)} {cells.join(" ")}"
-  })
 }
 
 test "compare prints the model's value in every column, for every state" with scenarios {
@@ -647,8 +559,7 @@ test "compare prints the model's value in every column, for every state" with sc
     5,
     each(60, 999),
     generated => for build in generated.builds {
-      rows = model.in_every_state(build.character).map(moment => comparison_lines(moment))
-      expected = block_lines(build.name, "old wrap off rounding off order off all off", rows)
+      expected = report_model.compare_lines(build)
       expect report_lines("compare game.json {build.name}") == expected
       line_counts.add(expected.size)
     },
@@ -658,44 +569,17 @@ test "compare prints the model's value in every column, for every state" with sc
   expect line_counts.has(20) and line_counts.has(40)
 }
 
-fn survey_answer(character: Character, quirk: stacking.Quirk) -> Text {
-  changed_under = ([unmodded] + mods).filter(mod => {
-    fixed = Quirks {
-      wrap: mod.wrap and quirk != :wrap,
-      rounding: mod.rounding and quirk != :rounding,
-      order: mod.order and quirk != :order,
-    }
-
-    model.sheets(character, fixed) != model.sheets(character, mod.quirks())
-  })
-
-  if changed_under.has(unmodded) {
-    "yes"
-  } else if changed_under.is_empty() {
-    "-"
-  } else {
-    "hidden"
-  }
-}
-
 test "survey gives the model's answers, over all four states" with scenarios {
   var seen = Set<Text>()
   with_random_games(15, each(3, 60), generated => {
-    var expected: List<Text> = ["Depends on wrap rounding order"], has_hidden = false
-    for build in generated.builds {
-      answers = stacking.Quirk.all.map(quirk => survey_answer(build.character, quirk))
-      expected.push("{build.name} {answers.join(" ")}")
-      has_hidden = has_hidden or answers.has("hidden")
-      seen.extend(answers)
-    }
-
-    if has_hidden {
-      expected.push("hidden: it matters only once another quirk is off")
-    }
-
+    expected = report_model.survey_lines(generated.builds)
     expect report_lines("survey game.json") == expected
+    for row in expected[1..=generated.builds.size] {
+      for answer in row.words().list()[1..] { seen.add(answer) }
+    }
   })
 
+  // Each of the three answers has come up.
   expect seen.size == 3
 }
 
@@ -760,103 +644,6 @@ fn follow_line(line: Str, modded: Game) -> Item? {
   }
 
   item
-}
-
-fn change_lines(
-  moment: Character,
-  changed: Character,
-  quirks: Quirks,
-  min_diff: Int,
-) -> List<Text> {
-  original = model.sheet(moment, unmodded.quirks())
-  before = model.sheet(moment, quirks)
-  after = model.sheet(changed, quirks)
-  shown = Stat.all.filter(stat => {
-    after.get(stat) >= before.get(stat) + min_diff or after.get(stat) <= before.get(stat) - min_diff
-  })
-
-  shown.map(stat => {
-    adjusted = difference_text(before.get(stat), after.get(stat))
-    "{stat.name} {original.get(stat)} {before.get(stat)} {adjusted}"
-  })
-}
-
-// What `restore` should say of the other builds, once the changes have turned `saved` into
-// `modded`.
-fn lines_on_others(
-  saved: Game,
-  modded: Game,
-  named: [Int],
-  quirks: Quirks,
-  min_diff: Int = 1,
-) -> List<Text> {
-  var tables = List<Text>(), affected = 0, same = List<Text>()
-  var hidden_rows = 0, slight = List<Text>()
-  for at, build in saved.builds {
-    if named.has(at) { continue }
-    changed = modded.builds[at].character
-    if model.sheets(changed, quirks) == model.sheets(build.character, quirks) {
-      if modded.builds[at] != build { same.push(build.name) }
-      continue
-    }
-
-    affected += 1
-    var rows = List<List<Text>>()
-    for moment in model.in_every_state(build.character) {
-      now = Character { ..moment, gear: changed.gear }
-      shown = change_lines(moment, now, quirks, min_diff)
-      hidden_rows += change_lines(moment, now, quirks, 1).size - shown.size
-      rows.push(shown)
-    }
-
-    if rows.all(shown => shown.is_empty()) { slight.push(build.name) }
-    tables.append(block_lines(build.name, "old fixed adjusted", rows))
-  }
-
-  var lines: List<Text> = [
-    match affected {
-      0 => "No other saved build is affected."
-      1 => "They also affect 1 other build:"
-      else => "They also affect {affected} other builds:"
-    },
-  ]
-  lines.append(tables)
-  if hidden_rows > 0 {
-    lines.push("Differences of less than {min_diff} aren't shown.")
-  }
-
-  if not slight.is_empty() {
-    lines.push("These are affected, but only by less than {min_diff}:")
-  }
-
-  lines.append(slight)
-  if not same.is_empty() {
-    lines.push("These wear a changed item, but their sheets stay the same:")
-  }
-
-  lines + same
-}
-
-// What `restore` should say of the favorites' statistics that don't get their old values back.
-fn lines_on_favorites(saved: Game, modded: Game, favorites: [Int], quirks: Quirks) -> List<Text> {
-  tables = favorites.flat_map(at => {
-    build = saved.builds[at]
-    originals = model.sheets(build.character, unmodded.quirks())
-    befores = model.sheets(build.character, quirks)
-    afters = model.sheets(modded.builds[at].character, quirks)
-    rows = List.filled_by(4, state => {
-      (original, before, after) = (originals[state], befores[state], afters[state])
-      Stat.all.filter(stat => after.get(stat) != original.get(stat)).map(stat => {
-        adjusted = difference_text(before.get(stat), after.get(stat))
-        "{stat.name} {original.get(stat)} {before.get(stat)} {adjusted}"
-      })
-    })
-
-    block_lines(build.name, "old fixed adjusted", rows)
-  })
-
-  if tables.is_empty() { return [] }
-  ["In other states, these differ from the old module:"] + tables
 }
 
 fn judged_sheets(character: Character, quirks: Quirks, as_saved: Bool) -> List<Sheet> {
