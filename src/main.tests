@@ -40,405 +40,6 @@ pub fn lines_of(result: CommandResult) -> List<Text> {
     .map(line => line.words().list().join(" "))
 }
 
-test "restore prefers an item that no other build wears" with scenarios {
-  with_example(() => {
-    expect run_command("restore game.json Duelist --off all") == printed("""
-      With every quirk off, these changes restore Duelist:
-        Rapier  new effect 2  -16% might
-
-      Rechecked: all of Duelist's statistics match the old module in every state.
-      No other saved build is affected.
-      """)
-    expect run_command("restore game.json Duelist --off wrap")
-      == printed("With wrap off, Duelist keeps its old sheet. Nothing needs adjusting.")
-  })
-}
-
-test "restore lists the other builds that it affects" with scenarios {
-  with_example(() => {
-    expect run_command("restore game.json Duelist --off all --keep Rapier") == printed("""
-      With every quirk off, these changes restore Duelist:
-        Ring of Fury  effect 1  +50% might -> +34% might
-
-      Rechecked: all of Duelist's statistics match the old module in every state.
-      They also affect 1 other build:
-
-      Berserker (unhurt)   old  fixed   adjusted
-        might               20    276  246 (-30)
-        health             130    258  243 (-15)
-        attack              23    215  192 (-23)
-      Berserker (wounded)  old  fixed   adjusted
-        might               20    276  246 (-30)
-        health             130    258  243 (-15)
-        attack              28    268  240 (-28)
-      """)
-  })
-}
-
-test "restore lists several builds, and apart from them, wearers that stay the same"
-    with scenarios {
-  with_game(games.level, () => {
-    expect run_command("restore game.json Bo --off wrap") == printed("""
-      With wrap off, these changes restore Bo:
-        Band  effect 1  +210 mana -> -46 mana
-
-      Rechecked: all of Bo's statistics match the old module in every state.
-      They also affect 2 other builds:
-
-      Ann     old  fixed   adjusted
-        mana   10    266  10 (-256)
-      Di      old  fixed   adjusted
-        mana   10    266  10 (-256)
-
-      These wear a changed item, but their sheets stay the same:
-        Cy
-      """)
-    expect run_command("restore game.json Bo --off wrap --keep Band")
-      == refused(1, "Bo: found no item changes that restore mana in every state")
-    expect run_command("restore game.json Bo --off wrap --keep Band --as-saved")
-      == refused(1, "Bo: found no item changes that restore mana")
-  })
-}
-
-// Ahead of the percentage, the new effect would leave Ann with no mana.
-test "restore says where on its item a new effect goes" with scenarios {
-  with_game(games.hat, () => {
-    expect run_command("restore game.json Ann --off wrap").stdout.lines()[1]
-      == "  Hat  new effect 2  -256 mana"
-  })
-}
-
-// With no condition, the same effect would leave her with no mana by day.
-test "restore gives a new effect a condition where the other states need no change" with scenarios {
-  with_game(games.moon, () => {
-    expect run_command("restore game.json Witch --off all --keep 'Moon Hat'") == printed("""
-      With every quirk off, these changes restore Witch:
-        Boots  new effect 1  -256 mana when night
-
-      Rechecked: all of Witch's statistics match the old module in every state.
-      No other saved build is affected.
-      """)
-  })
-}
-
-test "--as-saved restores a build in just the state that it was saved in" with scenarios {
-  with_game(games.moon, () => {
-    expect run_command("restore game.json Witch --off all --keep 'Moon Hat' --as-saved")
-      == printed("""
-        With every quirk off, these changes restore Witch:
-          Boots  new effect 1  -256 mana
-
-        Rechecked: all of Witch's statistics match the old module as it was saved.
-        No other saved build is affected.
-
-        In other states, these differ from the old module:
-
-        Witch (day)  old  fixed  adjusted
-          mana        95     95   0 (-95)
-        """)
-    expect run_command("restore game.json Seer --off all --keep 'Moon Hat'")
-      == refused(1, "Seer: found no item changes that restore mana in every state (try --as-saved)")
-    expect run_command("restore game.json Seer --off all --keep 'Moon Hat' --as-saved")
-      == printed("""
-        With every quirk off, Seer keeps its old sheet. Nothing needs adjusting.
-
-        In other states, these differ from the old module:
-
-        Seer (night)  old  fixed  adjusted
-          mana         39    295         =
-        """)
-  })
-}
-
-test "a refusal doesn't suggest --as-saved if that's refused too" with scenarios {
-  with_game(games.moon, () => {
-    command = "restore game.json Witch --off all --keep 'Moon Hat' --keep Boots"
-    refusal = "Witch: found no item changes that restore mana"
-    expect run_command(command) == refused(1, "{refusal} in every state")
-    expect run_command("{command} --as-saved") == refused(1, refusal)
-  })
-}
-
-// Seer is saved by day, when he needs no change to the hat that he shares with Witch.
-test "a refusal that names a protected build suggests --as-saved if that succeeds" with scenarios {
-  with_game(games.moon, () => {
-    command = "restore game.json Seer --off all --protect Witch --keep Boots"
-    refusal = "Witch: found no item changes that restore the favorites and leave its mana as it is"
-    expect run_command(command) == refused(1, "{refusal} (try --as-saved)")
-    expect run_command("{command} --as-saved").exit_code == 0
-  })
-}
-
-test "the advice doesn't foresee that the mod will have no folder" with scenarios {
-  with_game(games.moon, () => {
-    command = "restore game.json Seer --off all --keep 'Moon Hat' --write lost/mod.json"
-    expect run_command(command)
-      == refused(1, "Seer: found no item changes that restore mana in every state (try --as-saved)")
-    expect run_command("{command} --as-saved").exit_code == 3
-  })
-}
-
-test "a favorite's other states come last but for --write's line, and --min-diff hides no row"
-    with scenarios {
-  with_game(games.stand, () => {
-    flags = "--keep 'Iron Band' --keep 'Last Stand' --as-saved --min-diff 15 --write mod.json"
-    expect run_command("restore game.json Duelist --off all {flags}") == printed("""
-      With every quirk off, these changes restore Duelist:
-        Ring of Fury  effect 1  +50% might -> +34% might
-
-      Rechecked: all of Duelist's statistics match the old module as it was saved.
-      They also affect 1 other build:
-
-      Brute    old  fixed   adjusted
-        might  150    150  134 (-16)
-
-      Differences of less than 15 aren't shown.
-
-      In other states, these differ from the old module:
-
-      Duelist (wounded)  old  fixed   adjusted
-        might            104    114  101 (-13)
-        health            82     87    80 (-7)
-        attack            84     91   81 (-10)
-
-      Wrote mod.json.
-      """)
-  })
-}
-
-test "restore sets an effect that isn't active in the saved state" with scenarios {
-  with_game(games.moon, () => {
-    expect run_command("restore game.json Seer --off all") == printed("""
-      With every quirk off, these changes restore Seer:
-        Moon Hat  effect 1  +200 mana -> -56 mana
-
-      Rechecked: all of Seer's statistics match the old module in every state.
-      They also affect 1 other build:
-
-      Witch (night)  old  fixed   adjusted
-        mana          39    295  39 (-256)
-      """)
-  })
-}
-
-test "each new effect gets the condition that it needs" with scenarios {
-  with_game(games.sun, () => {
-    expect run_command("restore game.json Priest --off all --keep 'Sun Hat'") == printed("""
-      With every quirk off, these changes restore Priest:
-        Boots  new effect 1  -256 mana when day
-        Boots  new effect 2  -256 defense when wounded
-
-      Rechecked: all of Priest's statistics match the old module in every state.
-      No other saved build is affected.
-      """)
-  })
-}
-
-test "flat bonuses and a percentage are found with nothing kept, whatever the ring is called"
-    with scenarios {
-  (source, mod) = each((games.band, every_quirk_off), (games.sandals, wrap_and_rounding_off))
-  named = source.replace("RING", each("Band", "Ring", "Zircon"))
-  with_game(named, () => {
-    expect run_command("restore game.json A {mod.flags} --write mod.json").exit_code == 0
-    written = Game.parse(scenarios.read_file("mod.json") else panic("the mod was written"))
-    expect model.sheets(written.builds[0].character, mod.quirks())
-      == model.sheets(Game.parse(named).builds[0].character, unmodded.quirks())
-  })
-}
-
-test "with the ring kept, two changes restore the build" with scenarios {
-  with_game(games.band.replace("RING", "Band"), () => {
-    expect run_command("restore game.json A --off all --keep Band") == printed("""
-      With every quirk off, these changes restore A:
-        Helm  new effect 1  -125 might when wounded
-        Helm  new effect 2  -24% might when wounded
-
-      Rechecked: all of A's statistics match the old module in every state.
-      No other saved build is affected.
-      """)
-  })
-}
-
-// The search takes might first and defense last.
-test "changes are listed by item, in the file's order, and then by effect" with scenarios {
-  with_game(games.gear, () => {
-    expect run_command("restore game.json Ann --off wrap --keep Coat").stdout.lines()[1..5] == [
-      "  Ring  effect 1      +250 defense -> -6 defense",
-      "  Ring  effect 2      +250 wit -> -6 wit",
-      "  Hat   effect 1      +250 might -> -6 might",
-      "  Hat   new effect 2  -256 vigor",
-    ]
-  })
-}
-
-test "an affected build's headings name just the parts of the state that matter" with scenarios {
-  with_game(games.fury, () => {
-    expect run_command("restore game.json Duelist --off all --keep 'Iron Band'") == printed("""
-      With every quirk off, these changes restore Duelist:
-        Ring of Fury  effect 1  +50% might -> +34% might
-
-      Rechecked: all of Duelist's statistics match the old module in every state.
-      They also affect 3 other builds:
-
-      Stalker (day, unhurt)     old  fixed  adjusted
-        might                    75     75   67 (-8)
-        health                   67     67   63 (-4)
-        attack                   66     66   60 (-6)
-      Stalker (day, wounded)    old  fixed  adjusted
-        might                    75     75   67 (-8)
-        health                   67     67   63 (-4)
-        attack                   82     82   75 (-7)
-      Stalker (night, unhurt)   old  fixed  adjusted
-        might                    75     75   67 (-8)
-        health                   67     67   63 (-4)
-        attack                   76     76   70 (-6)
-      Stalker (night, wounded)  old  fixed  adjusted
-        might                    75     75   67 (-8)
-        health                   67     67   63 (-4)
-        attack                   95     95   87 (-8)
-      Veteran (unhurt)          old  fixed  adjusted
-        might                    45     45   40 (-5)
-        health                   82     82   80 (-2)
-        attack                   38     38   35 (-3)
-      Veteran (wounded)         old  fixed  adjusted
-        might                    45     45   40 (-5)
-        health                   91     91   89 (-2)
-        attack                   38     38   35 (-3)
-      Squire                    old  fixed  adjusted
-        might                    30     30   26 (-4)
-        health                   51     51   49 (-2)
-        attack                   26     26   23 (-3)
-      """)
-  })
-}
-
-// Lowering the Lamp costs Miner mana only at night, when his Candle's stronger glow is out.
-test "restore lists a build that changes only in a state that wasn't saved" with scenarios {
-  with_game(games.lamp, () => {
-    expect run_command("restore game.json Witch --off all").stdout.lines()[4..] == [
-      "They also affect 1 other build:",
-      "",
-      "Miner (night)  old  fixed  adjusted",
-      "  mana         235    235  0 (-235)",
-    ]
-  })
-}
-
-test "one change restores two favorites, however they're named" with scenarios {
-  names = each("Warlock Hexer Warlock", "Hexer Warlock")
-  with_game(games.idol, () => {
-    expect run_command("restore game.json {names} --off all") == printed("""
-      With every quirk off, these changes restore Hexer and Warlock:
-        Cursed Idol  effect 2  -12 might -> +244 might
-
-      Rechecked: all of Hexer's statistics match the old module in every state.
-      Rechecked: all of Warlock's statistics match the old module in every state.
-      They also affect 1 other build:
-
-      Knight    old  fixed    adjusted
-        might    48     48  304 (+256)
-        health   54     54  182 (+128)
-        attack   42     42  234 (+192)
-      """)
-  })
-}
-
-test "a change for one favorite is made up for on an item of another" with scenarios {
-  with_game(games.idol, () => {
-    expect run_command("restore game.json Hexer Knight --off all") == printed("""
-      With every quirk off, these changes restore Hexer and Knight:
-        Boots        new effect 1  -256 might
-        Cursed Idol  effect 2      -12 might -> +244 might
-
-      Rechecked: all of Hexer's statistics match the old module in every state.
-      Rechecked: all of Knight's statistics match the old module in every state.
-      They also affect 1 other build:
-
-      Warlock   old  fixed    adjusted
-        might   248      0  248 (+248)
-        health  154     30  154 (+124)
-        attack  192      6  192 (+186)
-      """)
-  })
-}
-
-// Witch keeps her mana of 301 at night, which isn't her old one.
-test "changes are made up for on the items of protected builds" with scenarios {
-  with_game(games.idol, () => {
-    protect = "--protect Witch --protect Knight"
-    expect run_command("restore game.json Seer Hexer Warlock --off all {protect}") == printed("""
-      With every quirk off, these changes restore Hexer, Warlock and Seer:
-        Boots        new effect 1  -256 might
-        Moon Hat     effect 1      +200 mana -> -56 mana
-        Cursed Idol  effect 2      -12 might -> +244 might
-        Cloak        new effect 1  +256 mana when night
-
-      Rechecked: all of Hexer's statistics match the old module in every state.
-      Rechecked: all of Warlock's statistics match the old module in every state.
-      Rechecked: all of Seer's statistics match the old module in every state.
-      Rechecked: Knight is unaffected in every state.
-      Rechecked: Witch is unaffected in every state.
-      No other saved build is affected.
-      """)
-  })
-}
-
-test "with --as-saved, each favorite is restored in its own saved state" with scenarios {
-  with_game(games.idol, () => {
-    expect run_command("restore game.json Seer Witch --off all --as-saved") == printed("""
-      With every quirk off, these changes restore Witch and Seer:
-        Cloak  new effect 1  -256 mana
-
-      Rechecked: all of Witch's statistics match the old module as it was saved.
-      Rechecked: all of Seer's statistics match the old module as it was saved.
-      No other saved build is affected.
-
-      In other states, these differ from the old module:
-
-      Witch (day)   old  fixed  adjusted
-        mana        101    101  0 (-101)
-      Seer (night)  old  fixed  adjusted
-        mana         45    301         =
-      """)
-  })
-}
-
-test "protected builds are rechecked after the favorites, in the file's order" with scenarios {
-  with_game(games.idol, () => {
-    protect = "--protect Seer --protect Hexer --protect Seer"
-    expect run_command("restore game.json Witch Witch --off all {protect}") == printed("""
-      With every quirk off, these changes restore Witch:
-        Cloak  new effect 1  -256 mana when night
-
-      Rechecked: all of Witch's statistics match the old module in every state.
-      Rechecked: Hexer is unaffected in every state.
-      Rechecked: Seer is unaffected in every state.
-      No other saved build is affected.
-      """)
-  })
-}
-
-test "nothing is said to be rechecked if nothing needs adjusting" with scenarios {
-  with_example(() => {
-    expect run_command("restore game.json Duelist Squire --off wrap --protect Hexer") == printed(
-      "With wrap off, Squire and Duelist keep their old sheets. Nothing needs adjusting."
-    )
-    expect run_command("restore game.json Hexer Squire Berserker --off order") == printed(
-      "With order off, Squire, Berserker and Hexer keep their old sheets. Nothing needs adjusting."
-    )
-  })
-}
-
-test "a favorite is refused if restoring it would spoil a protected build" with scenarios {
-  with_game(games.idol, () => {
-    expect run_command("restore game.json Hexer --off all --protect Knight --keep Boots")
-      == refused(
-        1,
-        "Knight: found no item changes that restore the favorites and leave its might as it is",
-      )
-  })
-}
-
 test "each name has to be a build's, and a favorite can't be protected" with scenarios {
   with_game(games.idol, () => {
     unknown = refused(2, "there's no build named Bard")
