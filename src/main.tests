@@ -1,20 +1,13 @@
-// These tests run the real main, and the real C code, on a simulated machine.
-import json
-import random
-import sim
+// Runs the real main, and the real C code, on a simulated machine. This file has the helpers for
+// that, and the tests of the command line. The tests of each command are in end_to_end/.
+
 import server/scenarios { CommandResult, run_command }
 import ./end_to_end/games
-import ./end_to_end/report_model {
-  Mod, effect_text, every_quirk_off, lines_on_favorites, lines_on_others, mods, unmodded,
-  wrap_and_rounding_off,
-}
-import ./equipment { Amount, Character, Condition, Effect, Item, Sheet, Slot, Stat }
-import ./game { Build }
-import ./model
-import ./samples { random_game }
+
+pub fn with_empty_disk(scene: fn()) { scenarios.run(main, autostart: false, scene) }
 
 pub fn with_game(source: [u8], scene: fn()) {
-  scenarios.run(main, autostart: false, () => {
+  with_empty_disk(() => {
     scenarios.write_file("game.json", source)
     scene()
   })
@@ -96,393 +89,4 @@ test "input that can't be used exits with 2" with scenarios {
     expect run_command("restore game.json Hexer --off all --keep Hat")
       == refused(2, "there's no item named Hat")
   })
-}
-
-// The rest of these tests save generated games, and compare whole reports with the model.
-
-fn save_game(saved: Game) {
-  items = json.encode(saved.items.values())
-  builds = saved.builds.map(build => build_json(build)).join(", ")
-  scenarios.write_file("game.json", `{"items": ` + items + `, "builds": [` + builds + "]}")
-}
-
-fn build_json(build: Build) -> Text {
-  character = build.character
-  var wears = Map<Text, Text>()
-  for slot in Slot.all {
-    if character.gear[Int(slot)] is some(item) { wears[slot.name] = item.name }
-  }
-
-  `{"name": `
-    + json.encode(build.name)
-    + `, "level": `
-    + "{character.level}"
-    + `, "base": `
-    + json.encode(character.base)
-    + `, "night": `
-    + "{character.is_night}"
-    + `, "wounded": `
-    + "{character.is_wounded}"
-    + `, "wears": `
-    + json.encode(wears)
-    + "}"
-}
-
-fn with_random_games(count: Int, reach: Amount, scene: fn(Game)) {
-  var rng = random.new(8)
-  scenarios.run(
-    main,
-    autostart: false,
-    () => for _ in 0..count {
-      generated = random_game(edit rng, reach)
-      save_game(generated)
-      scene(generated)
-    },
-  )
-}
-
-test "sheet prints the model's statistics and effects, whichever quirks are off" with scenarios {
-  with_random_games(
-    3,
-    each(60, 999),
-    generated => for mod in [unmodded] + mods {
-      for build in generated.builds {
-        expect report_lines("sheet game.json {build.name} {mod.flags}")
-          == report_model.sheet_lines(build, mod)
-      }
-    },
-  )
-}
-
-test "compare prints the model's value in every column, for every state" with scenarios {
-  var line_counts = Set<Int>()
-  with_random_games(
-    5,
-    each(60, 999),
-    generated => for build in generated.builds {
-      expected = report_model.compare_lines(build)
-      expect report_lines("compare game.json {build.name}") == expected
-      line_counts.add(expected.size)
-    },
-  )
-
-  // Builds with two blocks and with four have come up. Duelist, in sheets.tests, has one.
-  expect line_counts.has(20) and line_counts.has(40)
-}
-
-test "survey gives the model's answers, over all four states" with scenarios {
-  var seen = Set<Text>()
-  with_random_games(15, each(3, 60), generated => {
-    expected = report_model.survey_lines(generated.builds)
-    expect report_lines("survey game.json") == expected
-    for row in expected[1..=generated.builds.size] {
-      for answer in row.words().list()[1..] { seen.add(answer) }
-    }
-  })
-
-  // Each of the three answers has come up.
-  expect seen.size == 3
-}
-
-// Puts an item in the game, in place of the one with its name, and on everyone who wears that.
-fn put_item(edit modded: Game, item: Item) {
-  modded.items[item.name] = item
-  for edit build in modded.builds {
-    for edit worn in build.character.gear {
-      if worn?.name == item.name { worn = item }
-    }
-  }
-}
-
-// Has every build wear items with no effects: as many as it takes to be sure of restoring it.
-fn with_room(generated: Game, as_saved: Bool) -> Game {
-  var roomy = generated
-  empty = [
-    (Slot.head, Item { name: "Hat", kind: :head }),
-    (Slot.body, Item { name: "Coat", kind: :body }),
-    (Slot.feet, Item { name: "Boots", kind: :feet }),
-  ]
-  for (slot, item) in empty[..if as_saved { 2 } else { 3 }] {
-    roomy.items[item.name] = item
-    for edit build in roomy.builds { build.character.gear[Int(slot)] = item }
-  }
-
-  roomy
-}
-
-// Reads a bonus such as "+5% might".
-fn read_effect(amount: Str, stat: Str) -> Effect? {
-  Effect {
-    stat: try Stat.from_name(stat),
-    kind: if amount.ends_with("%") { :percent } else { :flat },
-    amount: try Amount.of(try amount.trim_suffix("%").to_int()),
-  }
-}
-
-// Makes the change that a line describes, as a modder would who knows only what it says. Returns
-// the item as it then is.
-fn follow_line(line: Str, modded: Game) -> Item? {
-  words = line.words().list()
-  var item = copy try modded.items.get(words[0])
-  match words[1..] {
-    ["new", "effect", number, amount, stat] =>
-      item.effects.insert((try number.to_int()) - 1, try read_effect(amount, stat))
-    ["new", "effect", number, amount, stat, "when", condition] => {
-      effect = Effect {
-        ..(try read_effect(amount, stat)),
-        when: try Condition.from_name(condition),
-      }
-
-      item.effects.insert((try number.to_int()) - 1, effect)
-    }
-    ["effect", number, _, _, "->", amount, stat] => {
-      edit effect = item.effects[(try number.to_int()) - 1]
-      was = effect_text(effect)
-      effect.amount = (try read_effect(amount, stat)).amount
-      expect line == "{item.name} effect {number} {was} -> {effect_text(effect)}"
-    }
-    else => return none
-  }
-
-  item
-}
-
-fn judged_sheets(character: Character, quirks: Quirks, as_saved: Bool) -> List<Sheet> {
-  if as_saved { [model.sheet(character, quirks)] } else { model.sheets(character, quirks) }
-}
-
-// Runs `restore`, makes the changes in the game file, and returns the report.
-fn restore_by_hand(saved: Game, chosen: Int, mod: Mod, as_saved: Bool) -> List<Text> {
-  build = saved.builds[chosen]
-  originals = judged_sheets(build.character, unmodded.quirks(), as_saved)
-  save_game(saved)
-  result = run_command(
-    "restore game.json {build.name} {mod.flags} {if as_saved { "--as-saved" } else { "" }}"
-  )
-  if not as_saved and result.exit_code == 1 {
-    // Only a build that wears a wounded effect may be refused when it has this much room.
-    expect build.character.gear.any(
-      worn => worn is some(item) and item.effects.any(effect => effect.when == :wounded)
-    )
-    expect Stat.all.any(stat => {
-      message = "{build.name}: found no item changes that restore {stat.name}"
-      result == refused(1, "{message} in every state (try --as-saved)")
-    })
-
-    return []
-  }
-
-  lines = lines_of(result)
-  if judged_sheets(build.character, mod.quirks(), as_saved) == originals {
-    expect lines
-      == ["With {mod.wording}, {build.name} keeps its old sheet. Nothing needs adjusting."]
-        + lines_on_favorites(saved, saved, [chosen], mod.quirks())
-    return lines
-  }
-
-  expect lines[0] == "With {mod.wording}, these changes restore {build.name}:"
-  extent = if as_saved { "as it was saved" } else { "in every state" }
-  end = lines.find("Rechecked: all of {build.name}'s statistics match the old module {extent}.")
-    else panic("the changes are followed by the recheck")
-  var modded = copy saved
-  for line in lines[1..end] {
-    item = follow_line(line, modded) else panic("a modder can't follow {line}")
-    put_item(edit modded, item)
-  }
-
-  expect judged_sheets(modded.builds[chosen].character, mod.quirks(), as_saved) == originals
-  expect lines[end + 1..]
-    == lines_on_others(saved, modded, [chosen], mod.quirks())
-      + lines_on_favorites(saved, modded, [chosen], mod.quirks())
-
-  save_game(modded)
-  original = model.sheet(build.character, unmodded.quirks())
-  expect report_lines("sheet game.json {build.name} {mod.flags}")[1..10]
-    == Stat.all.map(stat => "{stat.name} {original.get(stat)}")
-  lines
-}
-
-test "the printed changes restore the build, and affect just those listed, whichever quirks are off"
-    with scenarios {
-  set_time_limit(120s)
-  mod = each(mods)
-  as_saved = each(true, false)
-  var rng = random.new(9), lines = List<Text>()
-  scenarios.run(
-    main,
-    autostart: false,
-    () => for reach in [20, 60, 999] {
-      for chosen in 0..6 {
-        roomy = with_room(random_game(edit rng, reach), as_saved)
-        lines.append(restore_by_hand(roomy, chosen, mod, as_saved))
-      }
-    },
-  )
-
-  // Each kind of line has come up.
-  for part in [" new effect ", " -> ", " old fixed adjusted", "their sheets stay the same"] {
-    expect lines.any(line => line.contains(part))
-  }
-
-  expect lines.any(line => line.contains(" when ")) == not as_saved
-  expect lines.any(line => line.starts_with("In other states")) == as_saved
-}
-
-// Restores Ann, Cy and Ed, and protects Bo. Returns false if that was refused.
-fn check_several(saved: Game, mod: Mod, as_saved: Bool, file: Str) -> Bool {
-  save_game(saved)
-  flags = "{mod.flags} --write {file} {if as_saved { "--as-saved" } else { "" }}"
-  result = run_command("restore game.json Ed Ann Cy --protect Bo {flags}")
-  if result.exit_code == 1 {
-    expect result.stdout == "" and result.stderr.contains(": found no item changes that restore ")
-    expect scenarios.read_file(file) is none
-    return false
-  }
-
-  lines = lines_of(result)
-  extent = if as_saved { "as it was saved" } else { "in every state" }
-  rechecked = ["Ann", "Cy", "Ed"].map(name => {
-    "Rechecked: all of {name}'s statistics match the old module {extent}."
-  })
-
-  end = lines.find(rechecked[0]) else 1
-  var modded = copy saved
-  for line in lines[1..end] {
-    put_item(edit modded, follow_line(line, modded) else panic("a modder can't follow {line}"))
-  }
-
-  opening: List<Text> = if modded == saved {
-    ["With {mod.wording}, Ann, Cy and Ed keep their old sheets. Nothing needs adjusting."]
-  } else {
-    ["With {mod.wording}, these changes restore Ann, Cy and Ed:"]
-      + lines[1..end]
-      + rechecked
-      + ["Rechecked: Bo is unaffected in every state."]
-      + lines_on_others(saved, modded, [0, 1, 2, 4], mod.quirks())
-  }
-
-  expect lines
-    == opening + lines_on_favorites(saved, modded, [0, 2, 4], mod.quirks()) + ["Wrote {file}."]
-  written = Game.parse(scenarios.read_file(file) else panic("the mod was written"))
-  expect written.builds == modded.builds and written.items.values() == modded.items.values()
-  for at in [0, 2, 4] {
-    expect judged_sheets(written.builds[at].character, mod.quirks(), as_saved)
-      == judged_sheets(saved.builds[at].character, unmodded.quirks(), as_saved)
-  }
-
-  expect model.sheets(written.builds[1].character, mod.quirks())
-    == model.sheets(saved.builds[1].character, mod.quirks())
-  true
-}
-
-test "the written game has just the printed changes, and gives every build what the report says"
-    with scenarios {
-  set_time_limit(120s)
-  mod = each(mods)
-  as_saved = each(true, false)
-  var rng = random.new(10), served = 0
-  scenarios.run(
-    main,
-    autostart: false,
-    () => for round in 0..4 {
-      saved = samples.ordinary_game(edit rng)
-      if check_several(saved, mod, as_saved, "mod{round}.json") { served += 1 }
-    },
-  )
-
-  expect served >= 3
-}
-
-// Restores Ann and Cy without `--min-diff`, and then with several. Returns those reports' lines on
-// the other builds.
-fn check_min_diffs(saved: Game, round: Int) -> List<Text> {
-  save_game(saved)
-  command = "restore game.json Ann Cy --off all"
-  plain = run_command("{command} --write plain{round}.json")
-  written = scenarios.read_file("plain{round}.json")
-  var seen = List<Text>()
-  for min_diff in [1, 2, 3, 40, 999] {
-    file = "mod{round}_{min_diff}.json"
-    result = run_command("{command} --write {file} --min-diff {min_diff}")
-    expect (result.exit_code, result.stderr) == (plain.exit_code, plain.stderr)
-    expect scenarios.read_file(file) == written
-    text = written else {
-      expect result.stdout == ""
-      continue
-    }
-
-    lines = lines_of(plain)
-    last_recheck = lines.find_last_where(line => line.starts_with("Rechecked: "))
-    others = if last_recheck is none {
-      []
-    } else {
-      lines_on_others(saved, Game.parse(text), [0, 2], stacking.all_off, min_diff)
-    }
-
-    expect lines_of(result) == lines[..=last_recheck else 0] + others + ["Wrote {file}."]
-    seen.append(others)
-  }
-
-  seen
-}
-
-test "--min-diff hides just the model's small differences, and leaves the changes and the mod alone"
-    with scenarios {
-  set_time_limit(120s)
-  var rng = random.new(each(0..4)), lines = List<Text>()
-  var games = [samples.ordinary_game(edit rng), with_room(random_game(edit rng, 60), false)]
-
-  // The search would otherwise often find items that no other build wears.
-  for edit saved in games {
-    saved.builds[1].character.gear = saved.builds[0].character.gear
-    saved.builds[3].character.gear = saved.builds[2].character.gear
-  }
-
-  scenarios.run(
-    main,
-    autostart: false,
-    () => for round, saved in games { lines.append(check_min_diffs(saved, round)) },
-  )
-
-  // Each kind of line has come up.
-  for part in [" old fixed adjusted", "aren't shown.", "but only by less than"] {
-    expect lines.any(line => line.contains(part))
-  }
-}
-
-// Returns whether a refusal suggested `--as-saved`, and whether it named a protected build.
-fn check_advice(command: Str, file: Str) -> (Bool, Bool)? {
-  result = run_command(command)
-  if result.exit_code == 0 { return none }
-  expect (result.exit_code, result.stdout) == (1, "")
-  expect scenarios.read_file(file) is none
-
-  is_suggested = result.stderr.ends_with(" (try --as-saved)\n")
-  retried = run_command("{command} --as-saved")
-  expect is_suggested == (retried.exit_code == 0)
-  expect not retried.stderr.contains("--as-saved")
-  (is_suggested, result.stderr.contains("the favorites"))
-}
-
-test "a refusal suggests --as-saved exactly when the same command succeeds with it" with scenarios {
-  set_time_limit(120s)
-  var rng = random.new(11), seen = Set<(Bool, Bool)>()
-  scenarios.run(
-    main,
-    autostart: false,
-    () => for round in 0..60 {
-      // Bo shares all of Ann's items, so that a refusal often names him.
-      var saved = samples.ordinary_game(edit rng)
-      saved.builds[1].character.gear = saved.builds[0].character.gear
-      save_game(saved)
-      kept = rng.sample(saved.items.keys(), rng.between(8, 18)).map(name => "--keep {name}")
-      builds = ["Ann", "Ann Bo", "Ann --protect Bo --protect Cy --protect Di"][round % 3]
-      file = "mod{round}.json"
-      flags = "{mods[rng.below(mods.size)].flags} {kept.join(" ")} --write {file}"
-      seen.add(check_advice("restore game.json {builds} {flags}", file) else continue)
-    },
-  )
-
-  // A favorite and a protected build have each been named, with the advice and without it.
-  expect seen.size == 4
 }
