@@ -3,14 +3,14 @@
 import json
 import random
 import server/scenarios { run_command }
-import /src/equipment { Amount, Character, Item, Sheet, Slot, Stat }
+import /src/equipment { Amount, Item, Slot, Stat }
 import /src/game { Build, Game }
 import /src/main { lines_of, refused, report_lines, with_empty_disk }
 import /src/model
 import /src/samples { random_game }
-import /src/stacking { Quirks }
+import /src/stacking
 import ./modder
-import ./report_model { Mod, lines_on_favorites, lines_on_others, mods, unmodded }
+import ./report_model { Mod, Request, lines_on_others, mods, unmodded }
 
 fn with_random_games(count: Int, reach: Amount, scene: fn(Game)) {
   var rng = random.new(8)
@@ -67,18 +67,23 @@ fn build_json(build: Build) -> Text {
     + "}"
 }
 
-fn judged_sheets(character: Character, quirks: Quirks, as_saved: Bool) -> List<Sheet> {
-  if as_saved { [model.sheet(character, quirks)] } else { model.sheets(character, quirks) }
+// Makes the changes that a report prints, and returns that game. They have to meet the request, and
+// the whole report has to be the model's.
+fn check_report(request: Request, saved: Game, lines: [Text]) -> Game {
+  changes_end = lines.find_where(line => line.starts_with("Rechecked: ")) else 1
+  changes = lines[1..changes_end]
+  modded = modder.follow(changes, saved)
+  expect request.is_met(saved, modded)
+  expect lines == report_model.restore_lines(request, saved, changes, modded)
+  modded
 }
 
-// Runs `restore`, makes the changes in the game file, and returns the report.
-fn restore_by_hand(saved: Game, chosen: Int, mod: Mod, as_saved: Bool) -> List<Text> {
+// Restores a build that has room for new effects. Returns the report, which a refusal leaves empty.
+fn check_one_favorite(saved: Game, chosen: Int, mod: Mod, as_saved: Bool) -> List<Text> {
   build = saved.builds[chosen]
-  originals = judged_sheets(build.character, unmodded.quirks(), as_saved)
   save_game(saved)
-  result = run_command(
-    "restore game.json {build.name} {mod.flags} {if as_saved { "--as-saved" } else { "" }}"
-  )
+  flags = "{mod.flags} {if as_saved { "--as-saved" } else { "" }}"
+  result = run_command("restore game.json {build.name} {flags}")
   if not as_saved and result.exit_code == 1 {
     // Only a build that wears a wounded effect may be refused when it has this much room.
     expect build.character.gear.any(
@@ -93,28 +98,9 @@ fn restore_by_hand(saved: Game, chosen: Int, mod: Mod, as_saved: Bool) -> List<T
   }
 
   lines = lines_of(result)
-  if judged_sheets(build.character, mod.quirks(), as_saved) == originals {
-    expect lines
-      == ["With {mod.wording}, {build.name} keeps its old sheet. Nothing needs adjusting."]
-        + lines_on_favorites(saved, saved, [chosen], mod.quirks())
-    return lines
-  }
-
-  expect lines[0] == "With {mod.wording}, these changes restore {build.name}:"
-  extent = if as_saved { "as it was saved" } else { "in every state" }
-  end = lines.find("Rechecked: all of {build.name}'s statistics match the old module {extent}.")
-    else panic("the changes are followed by the recheck")
-  modded = modder.follow(lines[1..end], saved)
-
-  expect judged_sheets(modded.builds[chosen].character, mod.quirks(), as_saved) == originals
-  expect lines[end + 1..]
-    == lines_on_others(saved, modded, [chosen], mod.quirks())
-      + lines_on_favorites(saved, modded, [chosen], mod.quirks())
-
-  save_game(modded)
-  original = model.sheet(build.character, unmodded.quirks())
+  save_game(check_report(Request { favorites: [chosen], mod, as_saved }, saved, lines))
   expect report_lines("sheet game.json {build.name} {mod.flags}")[1..10]
-    == Stat.all.map(stat => "{stat.name} {original.get(stat)}")
+    == report_model.stat_lines(model.sheet(build.character, unmodded.quirks()))
   lines
 }
 
@@ -129,36 +115,12 @@ fn check_several(saved: Game, mod: Mod, as_saved: Bool, file: Str) -> Bool {
     return false
   }
 
-  lines = lines_of(result)
-  extent = if as_saved { "as it was saved" } else { "in every state" }
-  rechecked = ["Ann", "Cy", "Ed"].map(name => {
-    "Rechecked: all of {name}'s statistics match the old module {extent}."
-  })
-
-  end = lines.find(rechecked[0]) else 1
-  modded = modder.follow(lines[1..end], saved)
-
-  opening: List<Text> = if modded == saved {
-    ["With {mod.wording}, Ann, Cy and Ed keep their old sheets. Nothing needs adjusting."]
-  } else {
-    ["With {mod.wording}, these changes restore Ann, Cy and Ed:"]
-      + lines[1..end]
-      + rechecked
-      + ["Rechecked: Bo is unaffected in every state."]
-      + lines_on_others(saved, modded, [0, 1, 2, 4], mod.quirks())
-  }
-
-  expect lines
-    == opening + lines_on_favorites(saved, modded, [0, 2, 4], mod.quirks()) + ["Wrote {file}."]
+  var lines = lines_of(result)
+  expect lines.pop() == "Wrote {file}."
+  request = Request { favorites: [0, 2, 4], protected: [1], mod, as_saved }
+  modded = check_report(request, saved, lines)
   written = Game.parse(scenarios.read_file(file) else panic("the mod was written"))
   expect written.builds == modded.builds and written.items.values() == modded.items.values()
-  for at in [0, 2, 4] {
-    expect judged_sheets(written.builds[at].character, mod.quirks(), as_saved)
-      == judged_sheets(saved.builds[at].character, unmodded.quirks(), as_saved)
-  }
-
-  expect model.sheets(written.builds[1].character, mod.quirks())
-    == model.sheets(saved.builds[1].character, mod.quirks())
   true
 }
 
@@ -262,7 +224,7 @@ test "the printed changes restore the build, and affect just those listed, which
     () => for reach in [20, 60, 999] {
       for chosen in 0..6 {
         roomy = with_room(random_game(edit rng, reach), as_saved)
-        lines.append(restore_by_hand(roomy, chosen, mod, as_saved))
+        lines.append(check_one_favorite(roomy, chosen, mod, as_saved))
       }
     }
   )

@@ -62,6 +62,9 @@ pub const mods: List<Mod> = [
   every_quirk_off,
 ]
 
+// What `restore` is asked for. Builds are given by their positions in the game, from the lowest.
+pub data Request { favorites: List<Int>, protected: List<Int> = [], mod: Mod, as_saved: Bool }
+
 pub fn sheet_lines(build: Build, mod: Mod) -> List<Text> {
   active = model.active(build.character)
   var lines: List<Text> = ["{build.name}, with {mod.wording}"]
@@ -127,6 +130,49 @@ fn compared_stats(moment: Character) -> List<Text> {
     cells = sheets.map(fixed => difference_text(original.get(stat), fixed.get(stat)))
     "{stat.name} {original.get(stat)} {cells.join(" ")}"
   })
+}
+
+// The search is free to choose its changes, so `changes` has the lines that it printed for them.
+// They turn `saved` into `modded`.
+pub fn restore_lines(request: Request, saved: Game, changes: [Text], modded: Game) -> List<Text> {
+  mod = request.mod
+  favorites: List<Text> = request.favorites.map(at => saved.builds[at].name)
+  (earlier, last) = (favorites[..favorites.size - 1], favorites[favorites.size - 1])
+  names = if earlier.is_empty() { last } else { "{earlier.join(", ")} and {last}" }
+  other_states = lines_on_favorites(saved, modded, request.favorites, mod.quirks())
+  if request.is_met(saved, saved) {
+    keep = if earlier.is_empty() { "keeps its old sheet" } else { "keep their old sheets" }
+    return ["With {mod.wording}, {names} {keep}. Nothing needs adjusting."] + other_states
+  }
+
+  extent = if request.as_saved { "as it was saved" } else { "in every state" }
+  ["With {mod.wording}, these changes restore {names}:"]
+    + changes
+    + favorites.map(name => "Rechecked: all of {name}'s statistics match the old module {extent}.")
+    + request.protected.map(
+      at => "Rechecked: {saved.builds[at].name} is unaffected in every state."
+    )
+    + lines_on_others(saved, modded, request.favorites + request.protected, mod.quirks())
+    + other_states
+}
+
+// Says whether `modded` gives each favorite its old sheets, and each protected build its fixed
+// ones.
+pub fn Request.is_met(self, saved: Game, modded: Game) -> Bool {
+  quirks = @mod.quirks()
+  are_restored = @favorites.all(at => {
+    judged_sheets(modded.builds[at].character, quirks, @as_saved)
+      == judged_sheets(saved.builds[at].character, unmodded.quirks(), @as_saved)
+  })
+
+  are_restored and @protected.all(at => {
+    model.sheets(modded.builds[at].character, quirks)
+      == model.sheets(saved.builds[at].character, quirks)
+  })
+}
+
+fn judged_sheets(character: Character, quirks: Quirks, as_saved: Bool) -> List<Sheet> {
+  if as_saved { [model.sheet(character, quirks)] } else { model.sheets(character, quirks) }
 }
 
 // What `restore` should say of the other builds, once the changes have turned `saved` into
@@ -200,12 +246,7 @@ fn moved_stats(moment: Character, changed: Character, quirks: Quirks, min_diff: 
 }
 
 // What `restore` should say of the favorites' statistics that don't get their old values back.
-pub fn lines_on_favorites(
-  saved: Game,
-  modded: Game,
-  favorites: [Int],
-  quirks: Quirks,
-) -> List<Text> {
+fn lines_on_favorites(saved: Game, modded: Game, favorites: [Int], quirks: Quirks) -> List<Text> {
   tables = favorites.flat_map(at => {
     build = saved.builds[at]
     originals = model.sheets(build.character, unmodded.quirks())
