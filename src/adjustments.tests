@@ -1,13 +1,9 @@
-import ./equipment { Slot }
 import ./model
-import ./samples { favoring, flat, item, percent, wearing }
+import ./samples { build, favoring, favorite, flat, item, named, percent, wearing }
 import ./stacking { all_off }
 
-// With attributes of 32, nothing is rounded.
-fn build(gear: [(Slot, Item)]) -> Build { Build { name: "Ann", character: wearing(gear, 32) } }
-
-fn band() -> Item {
-  Item { ..item([Effect { ..flat(:mana, 210), group: "aura" }]), name: "Band" }
+fn aura_band() -> Item {
+  named("Band", [Effect { ..flat(:mana, 210), group: "aura" }])
 }
 
 // The Band takes a mana of 56 to 266, which the old module wraps to 10.
@@ -20,19 +16,21 @@ test "a change reaches both copies of a ring, and no other item" {
     Change { item: "Band", action: :add(Bonus { stat: :wit, kind: :percent, amount: 5 }, :night) },
   ]
   changed = Item {
-    ..band(),
+    ..aura_band(),
     effects: [
       Effect { ..flat(:mana, 7), group: "aura" },
       Effect { ..percent(:wit, 5), when: :night },
     ],
   }
 
-  expect adjusted(wearing([(:head, hat), (:left_ring, band()), (:right_ring, band())]), changes)
-    == wearing([(:head, hat), (:left_ring, changed), (:right_ring, changed)])
+  expect adjusted(
+    wearing([(:head, hat), (:left_ring, aura_band()), (:right_ring, aura_band())]),
+    changes,
+  ) == wearing([(:head, hat), (:left_ring, changed), (:right_ring, changed)])
 }
 
 test "changes that miss the old sheet are refused" {
-  builds = [build([(:left_ring, band())])]
+  builds = [build([(:left_ring, aura_band())])]
   expect recheck(builds, favoring(builds), restoring(), all_off).affected == []
   expect recheck(builds, favoring(builds), [], all_off) fails NotRestored {}
   expect recheck(
@@ -46,7 +44,7 @@ test "changes that miss the old sheet are refused" {
 test "a change that hands a group to another effect is refused" {
   rival = item([Effect { ..flat(:mana, 5), group: "aura" }])
   expect recheck(
-    [build([(:head, rival), (:left_ring, band())])],
+    [build([(:head, rival), (:left_ring, aura_band())])],
     [:favorite(:every_state)],
     restoring(),
     all_off,
@@ -57,11 +55,11 @@ test "just the other builds whose sheets change are listed" {
   weaker = item([Effect { ..flat(:mana, 5), group: "aura" }])
   stronger = item([Effect { ..flat(:mana, 300), group: "aura" }])
   builds = [
-    build([(:right_ring, band())]),
-    build([(:left_ring, band())]),
+    build([(:right_ring, aura_band())]),
+    build([(:left_ring, aura_band())]),
     build([(:head, weaker)]),
-    build([(:head, stronger), (:left_ring, band())]),
-    build([(:head, weaker), (:left_ring, band())]),
+    build([(:head, stronger), (:left_ring, aura_band())]),
+    build([(:head, weaker), (:left_ring, aura_band())]),
   ]
   proposal = recheck(builds, favoring(builds, 1), restoring(), all_off)
   expect proposal.affected == [0, 4]
@@ -74,7 +72,7 @@ test "changes that restore only some states are refused, unless just one of thos
   when = each(Condition.day, Condition.night, Condition.wounded)
   state = each(states)
   hat = item([Effect { ..flat(:health, 256), when }])
-  builds = [build([(:head, hat), (:left_ring, band())])]
+  builds = [build([(:head, hat), (:left_ring, aura_band())])]
   expect recheck(builds, favoring(builds), restoring(), all_off) fails NotRestored {}
 
   if model.active(builds[0].character.in_state(state)).size == 2 {
@@ -91,16 +89,22 @@ test "changes that restore only some states are refused, unless just one of thos
 
 test "changes are refused unless they restore every favorite" {
   hat = item([flat(:mana, 250)])
-  builds = [build([(:left_ring, band())]), build([(:right_ring, band())]), build([(:head, hat)])]
-  favorite = Role.favorite(:every_state)
+  builds = [
+    build([(:left_ring, aura_band())]),
+    build([(:right_ring, aura_band())]),
+    build([(:head, hat)]),
+  ]
   expect recheck(builds, [favorite, favorite, :other], restoring(), all_off).affected == []
   expect recheck(builds, [favorite, :other, favorite], restoring(), all_off) fails NotRestored {}
 }
 
 test "a protected build keeps the sheet that it has with the quirks off, and not its old one" {
   hat = item([flat(:mana, 250)])
-  builds = [build([(:left_ring, band())]), build([(:right_ring, band())]), build([(:head, hat)])]
-  favorite = Role.favorite(:every_state)
+  builds = [
+    build([(:left_ring, aura_band())]),
+    build([(:right_ring, aura_band())]),
+    build([(:head, hat)]),
+  ]
   expect recheck(builds, [favorite, :other, :protected], restoring(), all_off).affected == [1]
   expect recheck(builds, [favorite, :protected, :other], restoring(), all_off) fails NotRestored {}
 }
@@ -108,7 +112,7 @@ test "a protected build keeps the sheet that it has with the quirks off, and not
 test "a protected build is checked in every state, even if the favorite isn't" {
   when = each(Condition.day, Condition.night, Condition.wounded)
   builds = [
-    build([(:left_ring, band())]),
+    build([(:left_ring, aura_band())]),
     build([(:head, item([Effect { ..flat(:wit, 1), when }]))]),
   ]
   roles: List<Role> = [:favorite(:only(states[0])), :protected]

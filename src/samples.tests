@@ -7,12 +7,20 @@ import ./equipment {
   Stat,
 }
 import ./game { Build, Game }
+import ./stacking { Quirks }
+
+// All eight ways to switch the quirks on and off.
+pub const quirk_choices = [true, false].flat_map(wrap => {
+  [true, false].flat_map(rounding => [true, false].map(order => Quirks { wrap, rounding, order }))
+})
 
 pub fn flat(stat: Stat, amount: Amount) -> Effect { Effect { stat, amount } }
 
 pub fn percent(stat: Stat, amount: Amount) -> Effect { Effect { stat, kind: :percent, amount } }
 
 pub fn item(effects: Effects) -> Item { Item { name: "Trinket", kind: :ring, effects } }
+
+pub fn named(name: Name, effects: Effects) -> Item { Item { ..item(effects), name } }
 
 // Returns a character of level 10, each of whose attributes is `attribute`.
 pub fn wearing(gear: [(Slot, Item)], attribute: u8 = 10) -> Character {
@@ -21,6 +29,11 @@ pub fn wearing(gear: [(Slot, Item)], attribute: u8 = 10) -> Character {
   for (slot, worn) in gear { character.gear[Int(slot)] = worn }
   character
 }
+
+// With attributes of 32, mana starts at 56, and nothing is rounded.
+pub fn build(gear: [(Slot, Item)]) -> Build { Build { name: "Ann", character: wearing(gear, 32) } }
+
+pub const favorite = Role.favorite(:every_state)
 
 // Returns the roles of builds of which just one is a favorite, and none is protected.
 pub fn favoring(builds: [Build], chosen: Size = 0, scope: Scope = :every_state) -> List<Role> {

@@ -2,10 +2,14 @@ import random
 import ./adjustments { recheck }
 import ./equipment { Effect, Effects, Name, Slot }
 import ./model
-import ./samples { favoring, flat, item, percent, random_character, random_game, wearing }
+import ./samples {
+  build, favoring, favorite, flat, named, percent, quirk_choices, random_character, random_game,
+  wearing,
+}
 import ./stacking { all_off, all_on }
 
-fn named(name: Name, effects: Effects) -> Item { Item { ..item(effects), name } }
+// It takes a mana of 56 to 266, which the old module wraps to 10.
+fn band() -> Item { named("Band", [flat(:mana, 210)]) }
 
 // Fills up the item with effects that are never active.
 fn with_room_for(room: Int, take worn: Item) -> Item {
@@ -16,17 +20,9 @@ fn with_room_for(room: Int, take worn: Item) -> Item {
   worn
 }
 
-// With attributes of 32, mana starts at 56, and nothing is rounded.
-fn build(gear: [(Slot, Item)]) -> Build { Build { name: "Ann", character: wearing(gear, 32) } }
-
 // Restores the first build.
-fn changes_for(builds: [Build], kept: [Text] = []) -> List<Change> {
-  recheck(
-    builds,
-    favoring(builds),
-    find_changes(builds, favoring(builds), all_off, kept),
-    all_off,
-  ).changes
+fn changes_for(builds: [Build], kept: [Text] = [], quirks: Quirks = all_off) -> List<Change> {
+  checked_changes(builds, favoring(builds), quirks, kept)
 }
 
 fn retune(name: Name, position: Size, amount: Amount) -> Change {
@@ -37,14 +33,6 @@ fn add_mana(name: Name, amount: Amount) -> Change {
   Change { item: name, action: :add(Bonus { stat: :mana, kind: :flat, amount }, :always) }
 }
 
-fn expect_each_is_needed(character: Character, changes: [Change], quirks: Quirks) {
-  original = model.sheets(character, all_on)
-  expect model.sheets(adjusted(character, changes), quirks) == original
-  for at in 0..changes.size {
-    expect model.sheets(adjusted(character, changes[..at] + changes[at + 1..]), quirks) != original
-  }
-}
-
 // Aims for a value in each state, and for the other statistics to stay as they are.
 fn Search.goal_for(self, stat: Stat, values: [Int]) -> Goal {
   var wanted = model.sheets(@character, @quirks)
@@ -53,8 +41,6 @@ fn Search.goal_for(self, stat: Stat, values: [Int]) -> Goal {
 }
 
 const usual_plan = Plan { room: :spend, effort: :quick }
-
-fn band() -> Item { named("Band", [flat(:mana, 210)]) }
 
 test "a build that the fixes leave alone needs no changes" {
   expect changes_for([build([(:head, named("Hat", [flat(:mana, 5)]))])]) == []
@@ -138,7 +124,7 @@ test "an effect that was weakened on the way is put back if that made no differe
     percent(:mana, 100),
   ])
   builds = [build([(:head, hat)])]
-  expect_each_is_needed(builds[0].character, changes_for(builds), all_off)
+  expect changes_for(builds) succeeds
 }
 
 test "a build that wears nothing can't be restored" {
@@ -149,7 +135,7 @@ test "a build that wears nothing can't be restored" {
 test "a build with room for new effects is always restored as saved, whichever quirks are off" {
   var rng = random.new(3)
   reach = each(3, 60, 999)
-  quirks = Quirks { wrap: each(true, false), rounding: each(true, false), order: each(true, false) }
+  quirks = each(quirk_choices)
   for _ in 0..10 {
     var character = random_character(edit rng, reach)
     character.gear[Int(Slot.head)] = named("Hat", [])
@@ -218,7 +204,7 @@ fn crowded_character(edit rng: random.Rng, reach: Amount) -> Character {
 // The value to find is one that a random amount gives.
 test "a sweep skips no amount that gives the value, and lists no other" {
   var rng = random.new(22)
-  quirks = Quirks { wrap: each(true, false), rounding: each(true, false), order: each(true, false) }
+  quirks = each(quirk_choices)
   for round in 0..30 {
     reach = [3, 60, 999][round % 3]
     var character = crowded_character(edit rng, reach)
@@ -254,7 +240,7 @@ test "a sweep skips no amount that gives the value, and lists no other" {
 test "where one amount gives the value, the search sets just one, and no farther than it has to" {
   var rng = random.new(10)
   reach = each(3, 60, 999)
-  quirks = Quirks { wrap: each(true, false), rounding: each(true, false), order: each(true, false) }
+  quirks = each(quirk_choices)
   for _ in 0..100 {
     character = crowded_character(edit rng, reach)
     placed = copy rng.choice(model.active(character)) else continue
@@ -285,7 +271,7 @@ test "where one amount gives the value, the search sets just one, and no farther
 test "where a new flat bonus and a new percentage give the value, the search reaches it" {
   var rng = random.new(11)
   slots = each([Slot.body, Slot.body], [Slot.left_ring, Slot.right_ring])
-  quirks = Quirks { wrap: each(true, false), rounding: each(true, false), order: each(true, false) }
+  quirks = each(quirk_choices)
   for reach in [60, 300, 999] {
     for _ in 0..5 {
       var character = crowded_character(edit rng, reach), planted = copy character
@@ -317,7 +303,7 @@ test "where a new flat bonus and a new percentage give the value, the search rea
 test "a build with a flat bonus or room for each statistic is restored, whoever wears its items" {
   var rng = random.new(12)
   room = each(1, 2, 4)
-  quirks = Quirks { wrap: each(true, false), rounding: each(true, false), order: each(true, false) }
+  quirks = each(quirk_choices)
   for _ in 0..2 {
     flats = rng.sample(Stat.all, 9 - room).map(stat => flat(stat, rng.between(-300, 300)))
     percents = rng.sample(Stat.all, 3).map(stat => percent(stat, rng.between(-50, 200)))
@@ -329,12 +315,7 @@ test "a build with a flat bonus or room for each statistic is restored, whoever 
 
     ann = Build { name: "Ann", character: wearing(gear, u8(rng.below(256))) }
     builds = [ann, build(rng.sample(gear, 2))]
-    expect recheck(
-      builds,
-      favoring(builds),
-      find_changes(builds, favoring(builds), quirks, []),
-      quirks,
-    ) succeeds
+    expect changes_for(builds, quirks: quirks) succeeds
   }
 }
 
@@ -345,8 +326,7 @@ test "leaving out any one of the changes misses the old sheet" {
   for _ in 0..50 {
     character = crowded_character(edit rng, 999)
     builds = [Build { name: "Ann", character }]
-    changes = find_changes(builds, favoring(builds), quirks, [])
-    expect_each_is_needed(character, changes, quirks)
+    expect changes_for(builds, quirks: quirks) succeeds
   }
 }
 
@@ -358,7 +338,6 @@ test "a percentage makes up for rounding that shows only when wounded at night" 
   builds = [build([(:left_ring, ring), (:feet, named("Boots", []))])]
   changes = changes_for(builds, ["Band"])
   expect changes.any(change => change.action is :add(Bonus { kind: :percent, .. }, _))
-  expect_each_is_needed(builds[0].character, changes, all_off)
 }
 
 test "a wound that lowers a statistic by day and raises it at night is beyond the search" {
@@ -372,7 +351,7 @@ test "kept percentages by day and by night are made up for together" {
   ring =
     named("Band", [percent(:mana, 200), only(:day, flat(:mana, 82)), only(:night, flat(:mana, 7))])
   builds = [build([(:left_ring, ring), (:feet, named("Boots", []))])]
-  expect_each_is_needed(builds[0].character, changes_for(builds, ["Band"]), all_off)
+  expect changes_for(builds, ["Band"]) succeeds
 }
 
 // Returns a character whose items each have up to three modest effects, some with a condition.
@@ -390,12 +369,7 @@ test "at least 147 of 150 ordinary builds are restored in every state" {
   var rng = random.new(14), refused = 0
   for _ in 0..150 {
     character = ordinary_character(edit rng)
-    changes = changes_for([Build { name: "Ann", character }]) catch Stuck(_) {
-      refused += 1
-      continue
-    }
-
-    expect_each_is_needed(character, changes, all_off)
+    _ = changes_for([Build { name: "Ann", character }]) catch Stuck(_) { refused += 1 }
   }
 
   expect refused <= 3
@@ -420,7 +394,7 @@ test "two changes prefer the item that fewer builds wear, and then effects that 
 test "where one change gives the values in all four states, the search makes just one" {
   var rng = random.new(15)
   reach = each(3, 60, 999)
-  quirks = Quirks { wrap: each(true, false), rounding: each(true, false), order: each(true, false) }
+  quirks = each(quirk_choices)
   for _ in 0..40 {
     var character = crowded_character(edit rng, reach)
     for edit worn in character.gear {
@@ -467,7 +441,7 @@ fn varying_character(edit rng: random.Rng) -> Character {
 test "flat bonuses and a percentage are found wherever they go, whatever the items are called" {
   set_time_limit(120s)
   var rng = random.new(23)
-  quirks = Quirks { wrap: each(true, false), rounding: each(true, false), order: each(true, false) }
+  quirks = each(quirk_choices)
   has_company = each(false, true)
   for _ in 0..8 {
     character = varying_character(edit rng)
@@ -505,7 +479,7 @@ fn mana_in_every_state(character: Character, quirks: Quirks) -> List<Int> {
 
 test "a build with no conditional effect gets the same changes as it does as it was saved" {
   var rng = random.new(16)
-  quirks = Quirks { wrap: each(true, false), rounding: each(true, false), order: each(true, false) }
+  quirks = each(quirk_choices)
   for reach in [60, 300, 999] {
     character = Character { ..crowded_character(edit rng, reach), is_night: true, is_wounded: true }
     builds = [Build { name: "Ann", character }]
@@ -520,7 +494,7 @@ test "a build with three items with no effects, and no wounded effect, is always
   set_time_limit(120s)
   var rng = random.new(17)
   ring_slots: List<Slot> = each([Slot.left_ring], [Slot.left_ring, Slot.right_ring])
-  quirks = Quirks { wrap: each(true, false), rounding: each(true, false), order: each(true, false) }
+  quirks = each(quirk_choices)
   for reach in [20, 300, 999] {
     var character = random_character(edit rng, reach)
     for at, slot in Slot.all {
@@ -567,7 +541,7 @@ test "a ring on both hands takes its share of new effects, if the other items wo
   character = Character { ..wearing(gear), base }
   quirks = Quirks { ..all_off, rounding: true }
   builds = [Build { name: "Ann", character }, build(shared)]
-  expect_each_is_needed(character, find_changes(builds, favoring(builds), quirks, []), quirks)
+  expect changes_for(builds, quirks: quirks) succeeds
 }
 
 test "with a ring on both hands, any values by day and night take just one other effect" {
@@ -584,11 +558,10 @@ test "with a ring on both hands, any values by day and night take just one other
   expect search.changes.count(change => change.item == "Hat") <= 1
 }
 
-const favorite = Role.favorite(:every_state)
-
 fn called(name: Name, gear: [(Slot, Item)]) -> Build { Build { ..build(gear), name } }
 
-// Returns the changes, once the model has found that they give each build what its role calls for.
+// Returns the changes, once the recheck and the model have both found that they give each build
+// what its role calls for, and the model that each is needed.
 fn checked_changes(
   builds: [Build],
   roles: [Role],
@@ -596,6 +569,7 @@ fn checked_changes(
   kept: [Text] = [],
 ) -> List<Change> {
   changes = find_changes(builds, roles, quirks, kept)
+  expect recheck(builds, roles, changes, quirks) succeeds
   expect is_served_in_model(builds, roles, changes, quirks)
   for at, change in changes {
     expect not kept.has(change.item)
@@ -778,7 +752,7 @@ test "an effect is set if it isn't active for the protected build that uses its 
 // The values to find are those that a random change gives, so there's always an answer.
 test "where one change gives several builds their values, the search makes just one" {
   var rng = random.new(21)
-  quirks = Quirks { wrap: each(true, false), rounding: each(true, false), order: each(true, false) }
+  quirks = each(quirk_choices)
   for reach in [3, 60, 60, 60, 999] {
     gear = crowded_character(edit rng, reach).gear
     builds = ["Ann", "Bo", "Cy"].map(name => {

@@ -2,7 +2,9 @@ import random
 import ./equipment { Character, Effects, Slot }
 import ./model
 import ./old_module { OldModule, select_loadout }
-import ./samples { flat, item, percent, random_character, random_characters, wearing }
+import ./samples {
+  flat, item, percent, quirk_choices, random_character, random_characters, wearing,
+}
 
 fn sheet_of(character: Character, quirks: Quirks) -> Sheet {
   select_loadout(character).sheet(quirks)
@@ -35,7 +37,7 @@ test "any character matches the model, whichever quirks are on" (
 test "heavily equipped characters match the model, whichever quirks are on" {
   var rng = random.new(6)
   reach = each(3, 60, 999)
-  quirks = Quirks { wrap: each(true, false), rounding: each(true, false), order: each(true, false) }
+  quirks = each(quirk_choices)
   for _ in 0..40 {
     for character in random_characters(edit rng, reach) {
       expect sheet_of(character, quirks) == model.sheet(character, quirks)
