@@ -8,6 +8,10 @@ import ./samples {
 }
 import ./stacking { all_off, all_on }
 
+// Items, builds and changes.
+
+fn only(when: Condition, effect: Effect) -> Effect { Effect { ..effect, when } }
+
 // It takes a mana of 56 to 266, which the old module wraps to 10.
 fn band() -> Item { named("Band", [flat(:mana, 210)]) }
 
@@ -20,10 +24,7 @@ fn with_room_for(room: Int, take worn: Item) -> Item {
   worn
 }
 
-// Restores the first build.
-fn changes_for(builds: [Build], kept: [Text] = [], quirks: Quirks = all_off) -> List<Change> {
-  checked_changes(builds, favoring(builds), quirks, kept)
-}
+fn called(name: Name, gear: [(Slot, Item)]) -> Build { Build { ..build(gear), name } }
 
 fn retune(name: Name, position: Size, amount: Amount) -> Change {
   Change { item: name, action: :retune(position, amount) }
@@ -33,6 +34,57 @@ fn add_mana(name: Name, amount: Amount) -> Change {
   Change { item: name, action: :add(Bonus { stat: :mana, kind: :flat, amount }, :always) }
 }
 
+// Generated characters.
+
+// Returns a character whose items each have up to three modest effects, some with a condition.
+fn ordinary_character(edit rng: random.Rng) -> Character {
+  var gear = List<(Slot, Item)>()
+  for slot in rng.sample(Slot.all, 6) {
+    gear.push((slot, named(slot.name, samples.ordinary_effects(edit rng))))
+  }
+
+  wearing(gear, u8(rng.between(10, 100)))
+}
+
+// Returns a character whose three items all work on mana, often in one group.
+fn crowded_character(edit rng: random.Rng, reach: Amount) -> Character {
+  var gear = List<(Slot, Item)>()
+  for slot in [Slot.head, Slot.left_ring, Slot.feet] {
+    var effects = List<Effect>()
+    for _ in 0..rng.between(1, 3) {
+      effects.push(Effect {
+        stat: :mana,
+        kind: BonusKind.all[rng.below(2)],
+        amount: rng.between(-reach / 2, reach),
+        group: if rng.chance(0.6) { "aura" } else { none },
+      })
+    }
+
+    gear.push((slot, named(slot.name, effects)))
+  }
+
+  wearing(gear, u8(rng.below(256)))
+}
+
+// Returns a character with three items, named in any order, whose mana varies by time and by
+// wounds.
+fn varying_character(edit rng: random.Rng) -> Character {
+  names: List<Name> = rng.sample(["Ash", "Birch", "Cedar"], 3)
+  var items = names.map(name => named(name, []))
+  for when in [Condition.wounded, Condition.all[rng.between(1, 2)], Condition.all[rng.below(4)]] {
+    kind = BonusKind.all[rng.below(2)]
+    items[rng.below(3)].effects.push(Effect { stat: :mana, kind, amount: rng.between(1, 60), when })
+  }
+
+  var gear = [(Slot.head, items[0]), (Slot.left_ring, items[1]), (Slot.feet, items[2])].list()
+  if rng.chance(0.5) { gear.push((Slot.right_ring, items[1])) }
+  wearing(gear, u8(rng.between(100, 140)))
+}
+
+// Running the search, and checking its answers.
+
+const usual_plan = Plan { room: :spend, effort: :quick }
+
 // Aims for a value in each state, and for the other statistics to stay as they are.
 fn Search.goal_for(self, stat: Stat, values: [Int]) -> Goal {
   var wanted = model.sheets(@character, @quirks)
@@ -40,7 +92,51 @@ fn Search.goal_for(self, stat: Stat, values: [Int]) -> Goal {
   @goal(stat, wanted)
 }
 
-const usual_plan = Plan { room: :spend, effort: :quick }
+// Restores the first build.
+fn changes_for(builds: [Build], kept: [Text] = [], quirks: Quirks = all_off) -> List<Change> {
+  checked_changes(builds, favoring(builds), quirks, kept)
+}
+
+// Returns the changes, once the recheck and the model have both found that they give each build
+// what its role calls for, and the model that each is needed.
+fn checked_changes(
+  builds: [Build],
+  roles: [Role],
+  quirks: Quirks = all_off,
+  kept: [Text] = [],
+) -> List<Change> {
+  changes = find_changes(builds, roles, quirks, kept)
+  expect recheck(builds, roles, changes, quirks) succeeds
+  expect is_served_in_model(builds, roles, changes, quirks)
+  for at, change in changes {
+    expect not kept.has(change.item)
+    expect not is_served_in_model(builds, roles, changes[..at] + changes[at + 1..], quirks)
+  }
+
+  changes
+}
+
+fn is_served_in_model(builds: [Build], roles: [Role], changes: [Change], quirks: Quirks) -> Bool {
+  for at, build in builds {
+    was = build.character
+    now = adjusted(was, changes)
+    is_served = match roles[at] {
+      :favorite(:every_state) => model.sheets(now, quirks) == model.sheets(was, all_on)
+      :favorite(:only(state)) =>
+        model.sheet(now.in_state(state), quirks) == model.sheet(was.in_state(state), all_on)
+      :protected => model.sheets(now, quirks) == model.sheets(was, quirks)
+      :other => true
+    }
+
+    if not is_served { return false }
+  }
+
+  true
+}
+
+fn mana_in_every_state(character: Character, quirks: Quirks) -> List<Int> {
+  model.sheets(character, quirks).map(sheet => sheet.get(:mana))
+}
 
 test "a build that the fixes leave alone needs no changes" {
   expect changes_for([build([(:head, named("Hat", [flat(:mana, 5)]))])]) == []
@@ -181,26 +277,6 @@ test "changes that are found pass the recheck, and leave the kept items alone" (
   expect changes.all(change => character.wears(change.item) and not kept.has(change.item))
 }
 
-// Returns a character whose three items all work on mana, often in one group.
-fn crowded_character(edit rng: random.Rng, reach: Amount) -> Character {
-  var gear = List<(Slot, Item)>()
-  for slot in [Slot.head, Slot.left_ring, Slot.feet] {
-    var effects = List<Effect>()
-    for _ in 0..rng.between(1, 3) {
-      effects.push(Effect {
-        stat: :mana,
-        kind: BonusKind.all[rng.below(2)],
-        amount: rng.between(-reach / 2, reach),
-        group: if rng.chance(0.6) { "aura" } else { none },
-      })
-    }
-
-    gear.push((slot, named(slot.name, effects)))
-  }
-
-  wearing(gear, u8(rng.below(256)))
-}
-
 // The value to find is one that a random amount gives.
 test "a sweep skips no amount that gives the value, and lists no other" {
   var rng = random.new(22)
@@ -330,8 +406,6 @@ test "leaving out any one of the changes misses the old sheet" {
   }
 }
 
-fn only(when: Condition, effect: Effect) -> Effect { Effect { ..effect, when } }
-
 test "a percentage makes up for rounding that shows only when wounded at night" {
   // The old mana is 56, 57, 100 and 101. Without the quirks, the last is 103.
   ring = named("Band", [only(:wounded, percent(:mana, 3)), only(:night, flat(:mana, 44))])
@@ -352,16 +426,6 @@ test "kept percentages by day and by night are made up for together" {
     named("Band", [percent(:mana, 200), only(:day, flat(:mana, 82)), only(:night, flat(:mana, 7))])
   builds = [build([(:left_ring, ring), (:feet, named("Boots", []))])]
   expect changes_for(builds, ["Band"]) succeeds
-}
-
-// Returns a character whose items each have up to three modest effects, some with a condition.
-fn ordinary_character(edit rng: random.Rng) -> Character {
-  var gear = List<(Slot, Item)>()
-  for slot in rng.sample(Slot.all, 6) {
-    gear.push((slot, named(slot.name, samples.ordinary_effects(edit rng))))
-  }
-
-  wearing(gear, u8(rng.between(10, 100)))
 }
 
 test "at least 147 of 150 ordinary builds are restored in every state" {
@@ -422,21 +486,6 @@ test "where one change gives the values in all four states, the search makes jus
   }
 }
 
-// Returns a character with three items, named in any order, whose mana varies by time and by
-// wounds.
-fn varying_character(edit rng: random.Rng) -> Character {
-  names: List<Name> = rng.sample(["Ash", "Birch", "Cedar"], 3)
-  var items = names.map(name => named(name, []))
-  for when in [Condition.wounded, Condition.all[rng.between(1, 2)], Condition.all[rng.below(4)]] {
-    kind = BonusKind.all[rng.below(2)]
-    items[rng.below(3)].effects.push(Effect { stat: :mana, kind, amount: rng.between(1, 60), when })
-  }
-
-  var gear = [(Slot.head, items[0]), (Slot.left_ring, items[1]), (Slot.feet, items[2])].list()
-  if rng.chance(0.5) { gear.push((Slot.right_ring, items[1])) }
-  wearing(gear, u8(rng.between(100, 140)))
-}
-
 // The sheets to find are those that random changes give, so there's always an answer.
 test "flat bonuses and a percentage are found wherever they go, whatever the items are called" {
   set_time_limit(120s)
@@ -471,10 +520,6 @@ test "flat bonuses and a percentage are found wherever they go, whatever the ite
       expect model.sheets(adjusted(member.build.character, changes), quirks) == member.wanted
     }
   }
-}
-
-fn mana_in_every_state(character: Character, quirks: Quirks) -> List<Int> {
-  model.sheets(character, quirks).map(sheet => sheet.get(:mana))
 }
 
 test "a build with no conditional effect gets the same changes as it does as it was saved" {
@@ -556,45 +601,6 @@ test "with a ring on both hands, any values by day and night take just one other
   expect mana_in_every_state(adjusted(character, search.changes), quirks)
     == [day, day, night, night]
   expect search.changes.count(change => change.item == "Hat") <= 1
-}
-
-fn called(name: Name, gear: [(Slot, Item)]) -> Build { Build { ..build(gear), name } }
-
-// Returns the changes, once the recheck and the model have both found that they give each build
-// what its role calls for, and the model that each is needed.
-fn checked_changes(
-  builds: [Build],
-  roles: [Role],
-  quirks: Quirks = all_off,
-  kept: [Text] = [],
-) -> List<Change> {
-  changes = find_changes(builds, roles, quirks, kept)
-  expect recheck(builds, roles, changes, quirks) succeeds
-  expect is_served_in_model(builds, roles, changes, quirks)
-  for at, change in changes {
-    expect not kept.has(change.item)
-    expect not is_served_in_model(builds, roles, changes[..at] + changes[at + 1..], quirks)
-  }
-
-  changes
-}
-
-fn is_served_in_model(builds: [Build], roles: [Role], changes: [Change], quirks: Quirks) -> Bool {
-  for at, build in builds {
-    was = build.character
-    now = adjusted(was, changes)
-    is_served = match roles[at] {
-      :favorite(:every_state) => model.sheets(now, quirks) == model.sheets(was, all_on)
-      :favorite(:only(state)) =>
-        model.sheet(now.in_state(state), quirks) == model.sheet(was.in_state(state), all_on)
-      :protected => model.sheets(now, quirks) == model.sheets(was, quirks)
-      :other => true
-    }
-
-    if not is_served { return false }
-  }
-
-  true
 }
 
 test "an item that a protected build wears is spared, even if fewer builds wear it" {
