@@ -138,6 +138,8 @@ fn mana_in_every_state(character: Character, quirks: Quirks) -> List<Int> {
   model.sheets(character, quirks).map(sheet => sheet.get(:mana))
 }
 
+// One build: which changes are preferred.
+
 test "a build that the fixes leave alone needs no changes" {
   expect changes_for([build([(:head, named("Hat", [flat(:mana, 5)]))])]) == []
 }
@@ -153,16 +155,26 @@ test "an effect is retuned before one is added, unless more builds wear its item
   expect changes_for([ann, build([(:left_ring, band())])]) == [add_mana("Hat", -256)]
 }
 
+test "one change for a statistic beats two on an item that fewer builds wear" {
+  // Mana wraps once in every state, but the Hat's effects can each mend only half of them.
+  hat = with_room_for(0, named("Hat", [only(:day, flat(:mana, 1)), only(:night, flat(:mana, 2))]))
+  builds = [build([(:head, hat), (:left_ring, band())]), build([(:left_ring, band())])]
+  expect changes_for(builds) == [retune("Band", 0, -46)]
+}
+
+test "two changes prefer the item that fewer builds wear, and then effects that it has" {
+  ring = named("Band", [only(:day, flat(:mana, 210)), only(:night, flat(:mana, 500))])
+  ann = build([(:head, named("Hat", [])), (:left_ring, ring)])
+  expect changes_for([ann]) == [retune("Band", 0, -46), retune("Band", 1, -12)]
+  expect changes_for([ann, build([(:left_ring, ring)])]).map(change => change.item)
+    == ["Hat", "Hat"]
+}
+
 test "kept items and items that don't work aren't changed" {
   crown = Item { ..named("Crown", []), level: 99 }
   builds = [build([(:head, crown), (:left_ring, band()), (:feet, named("Boots", []))])]
   expect changes_for(builds, ["Band"]) == [add_mana("Boots", -256)]
   expect changes_for(builds, ["Band", "Boots"]) fails Stuck { stat: :mana, .. }
-}
-
-test "a ring on both hands counts twice" {
-  expect changes_for([build([(:left_ring, band()), (:right_ring, band())])])
-    == [retune("Band", 0, 82)]
 }
 
 test "an effect isn't lowered if its rival would take over" {
@@ -181,101 +193,18 @@ test "an effect is raised until it wraps if lowering it would lose its group" {
     == [retune("Band", 0, 134)]
 }
 
-test "two effects are changed if every single change skips the value" {
-  // The old mana is 56 + 112 + 82 = 250. No flat amount times 3 gives it, nor any percentage
-  // of 138.
-  builds = [build([(:head, named("Hat", [percent(:mana, 200), flat(:mana, 82)]))])]
-  expect changes_for(builds).size == 2
-}
-
-test "an empty item makes up for a kept one whose bonuses make every single change skip the value" {
-  ring = named("Band", [percent(:mana, 200), flat(:mana, 82)])
-  builds = [build([(:head, named("Hat", [])), (:left_ring, ring)])]
-  expect changes_for(builds, ["Band"]).map(change => change.item) == ["Hat", "Hat"]
-}
-
-test "a ring on both hands makes up an odd difference" {
-  // The old mana is 92. Without the quirks, it's 93.25.
-  ring = named("Band", [])
-  base = equipment.Attributes { might: 0, agility: 0, vigor: 223, wit: 25 }
-  character = Character { ..wearing([(:left_ring, ring), (:right_ring, ring)]), base }
-  expect changes_for([Build { name: "Ann", character }]) succeeds
-}
-
-test "the last room for an effect goes to the statistic that has no other way" {
-  // Agility and health both wrap. Fewer builds wear the Hat, but only it can lower health.
-  ring = with_room_for(0, named("Band", [flat(:agility, 200)]))
-  hat = with_room_for(1, named("Hat", []))
-  ann = Build { name: "Ann", character: wearing([(:head, hat), (:left_ring, ring)], 132) }
-  health = Bonus { stat: :health, kind: :flat, amount: -256 }
-  expect changes_for([ann, build([(:left_ring, ring)])])
-    == [retune("Band", 0, -56), Change { item: "Hat", action: :add(health, :always) }]
-}
-
-test "an effect that was weakened on the way is put back if that made no difference" {
-  hat = named("Hat", [
-    flat(:mana, -200),
-    percent(:mana, 200),
-    percent(:mana, 200),
-    percent(:mana, 100),
-  ])
-  builds = [build([(:head, hat)])]
-  expect changes_for(builds) succeeds
-}
-
-test "a build that wears nothing can't be restored" {
-  builds = [Build { name: "Ann", character: wearing([], 200) }]
-  expect changes_for(builds) fails Stuck { stat: :health, .. }
-}
-
-test "a build with room for new effects is always restored as saved, whichever quirks are off" {
-  var rng = random.new(3)
-  reach = each(3, 60, 999)
+test "a build with no conditional effect gets the same changes as it does as it was saved" {
+  var rng = random.new(16)
   quirks = each(quirk_choices)
-  for _ in 0..10 {
-    var character = random_character(edit rng, reach)
-    character.gear[Int(Slot.head)] = named("Hat", [])
-    character.gear[Int(Slot.body)] = named("Coat", [])
+  for reach in [60, 300, 999] {
+    character = Character { ..crowded_character(edit rng, reach), is_night: true, is_wounded: true }
     builds = [Build { name: "Ann", character }]
-    scope = Scope.only(character.state())
-    changes = find_changes(builds, favoring(builds, 0, scope), quirks, [])
-    expect recheck(builds, favoring(builds, 0, scope), changes, quirks).affected == []
-    expect changes.all(change => adjusted(character, [change]) != character)
-    if quirks == all_on { expect changes == [] }
+    expect find_changes(builds, favoring(builds), quirks, [])
+      == find_changes(builds, favoring(builds, 0, :only(character.state())), quirks, [])
   }
 }
 
-// These builds may have no room, so the search may be stuck, but it mustn't be wrong.
-test "changes that are found pass the recheck, and leave the kept items alone" (
-  seed: u32,
-  quirks: Quirks,
-  as_saved: Bool,
-) {
-  set_time_limit(120s)
-  var rng = random.new(seed)
-  reach = [3, 60, 999][rng.below(3)]
-  generated = random_game(edit rng, reach)
-  kept = rng.sample(generated.items.keys(), 4)
-  chosen = rng.below(generated.builds.size)
-  character = generated.builds[chosen].character
-  scope: Scope = if as_saved { :only(character.state()) } else { :every_state }
-  changes = find_changes(
-    generated.builds,
-    favoring(generated.builds, chosen, scope),
-    quirks,
-    kept,
-  ) catch _ {
-    return
-  }
-
-  expect recheck(
-    generated.builds,
-    favoring(generated.builds, chosen, scope),
-    changes,
-    quirks,
-  ) succeeds
-  expect changes.all(change => character.wears(change.item) and not kept.has(change.item))
-}
+// One build: where a single change is enough.
 
 // The value to find is one that a random amount gives.
 test "a sweep skips no amount that gives the value, and lists no other" {
@@ -344,116 +273,6 @@ test "where one amount gives the value, the search sets just one, and no farther
   }
 }
 
-test "where a new flat bonus and a new percentage give the value, the search reaches it" {
-  var rng = random.new(11)
-  slots = each([Slot.body, Slot.body], [Slot.left_ring, Slot.right_ring])
-  quirks = each(quirk_choices)
-  for reach in [60, 300, 999] {
-    for _ in 0..5 {
-      var character = crowded_character(edit rng, reach), planted = copy character
-      effects: Effects = [
-        flat(:mana, rng.between(-reach, reach)),
-        percent(:mana, rng.between(-reach, reach)),
-      ]
-      for slot in slots {
-        character.gear[Int(slot)] = with_room_for(2, named("Charm", []))
-        planted.gear[Int(slot)] = named("Charm", effects)
-      }
-
-      // Every other item is kept.
-      wanted = model.sheet(planted, quirks).get(:mana)
-      var search = Search {
-        character,
-        quirks,
-        scope: :every_state,
-        wearers: Map.of_pairs([("Charm", 1)]),
-      }
-
-      expect search.meet_by_plan(search.goal_for(:mana, [wanted; 4]), usual_plan)
-      expect model.sheet(adjusted(character, search.changes), quirks).get(:mana) == wanted
-      expect search.changes.all(change => change.item == "Charm")
-    }
-  }
-}
-
-test "a build with a flat bonus or room for each statistic is restored, whoever wears its items" {
-  var rng = random.new(12)
-  room = each(1, 2, 4)
-  quirks = each(quirk_choices)
-  for _ in 0..2 {
-    flats = rng.sample(Stat.all, 9 - room).map(stat => flat(stat, rng.between(-300, 300)))
-    percents = rng.sample(Stat.all, 3).map(stat => percent(stat, rng.between(-50, 200)))
-    gear: List<(Slot, Item)> = [
-      (:head, with_room_for(room, named("Hat", []))),
-      (:body, with_room_for(0, named("Coat", flats))),
-      (:feet, with_room_for(0, named("Boots", percents))),
-    ]
-
-    ann = Build { name: "Ann", character: wearing(gear, u8(rng.below(256))) }
-    builds = [ann, build(rng.sample(gear, 2))]
-    expect changes_for(builds, quirks: quirks) succeeds
-  }
-}
-
-// Without wraparound, large bonuses often take several changes to undo.
-test "leaving out any one of the changes misses the old sheet" {
-  var rng = random.new(13)
-  quirks = Quirks { wrap: false, rounding: each(true, false), order: each(true, false) }
-  for _ in 0..50 {
-    character = crowded_character(edit rng, 999)
-    builds = [Build { name: "Ann", character }]
-    expect changes_for(builds, quirks: quirks) succeeds
-  }
-}
-
-test "a percentage makes up for rounding that shows only when wounded at night" {
-  // The old mana is 56, 57, 100 and 101. Without the quirks, the last is 103.
-  ring = named("Band", [only(:wounded, percent(:mana, 3)), only(:night, flat(:mana, 44))])
-  builds = [build([(:left_ring, ring), (:feet, named("Boots", []))])]
-  changes = changes_for(builds, ["Band"])
-  expect changes.any(change => change.action is :add(Bonus { kind: :percent, .. }, _))
-}
-
-test "a wound that lowers a statistic by day and raises it at night is beyond the search" {
-  // The old mana is 56, 6, 26 and 232, of which the last has wrapped.
-  ring = named("Band", [only(:wounded, flat(:mana, -50)), only(:night, flat(:mana, -30))])
-  builds = [build([(:left_ring, ring), (:feet, named("Boots", []))])]
-  expect changes_for(builds, ["Band"]) fails Stuck { stat: :mana, .. }
-}
-
-test "kept percentages by day and by night are made up for together" {
-  ring =
-    named("Band", [percent(:mana, 200), only(:day, flat(:mana, 82)), only(:night, flat(:mana, 7))])
-  builds = [build([(:left_ring, ring), (:feet, named("Boots", []))])]
-  expect changes_for(builds, ["Band"]) succeeds
-}
-
-test "at least 147 of 150 ordinary builds are restored in every state" {
-  set_time_limit(120s)
-  var rng = random.new(14), refused = 0
-  for _ in 0..150 {
-    character = ordinary_character(edit rng)
-    _ = changes_for([Build { name: "Ann", character }]) catch Stuck(_) { refused += 1 }
-  }
-
-  expect refused <= 3
-}
-
-test "one change for a statistic beats two on an item that fewer builds wear" {
-  // Mana wraps once in every state, but the Hat's effects can each mend only half of them.
-  hat = with_room_for(0, named("Hat", [only(:day, flat(:mana, 1)), only(:night, flat(:mana, 2))]))
-  builds = [build([(:head, hat), (:left_ring, band())]), build([(:left_ring, band())])]
-  expect changes_for(builds) == [retune("Band", 0, -46)]
-}
-
-test "two changes prefer the item that fewer builds wear, and then effects that it has" {
-  ring = named("Band", [only(:day, flat(:mana, 210)), only(:night, flat(:mana, 500))])
-  ann = build([(:head, named("Hat", [])), (:left_ring, ring)])
-  expect changes_for([ann]) == [retune("Band", 0, -46), retune("Band", 1, -12)]
-  expect changes_for([ann, build([(:left_ring, ring)])]).map(change => change.item)
-    == ["Hat", "Hat"]
-}
-
 // The values to find are those that a random change gives, so there's always an answer.
 test "where one change gives the values in all four states, the search makes just one" {
   var rng = random.new(15)
@@ -483,6 +302,68 @@ test "where one change gives the values in all four states, the search makes jus
     expect search.meet_by_plan(search.goal_for(:mana, wanted), usual_plan)
     expect mana_in_every_state(adjusted(character, search.changes), quirks) == wanted
     expect search.changes.size <= 1
+  }
+}
+
+// One build: where it takes several changes.
+
+test "two effects are changed if every single change skips the value" {
+  // The old mana is 56 + 112 + 82 = 250. No flat amount times 3 gives it, nor any percentage
+  // of 138.
+  builds = [build([(:head, named("Hat", [percent(:mana, 200), flat(:mana, 82)]))])]
+  expect changes_for(builds).size == 2
+}
+
+test "an empty item makes up for a kept one whose bonuses make every single change skip the value" {
+  ring = named("Band", [percent(:mana, 200), flat(:mana, 82)])
+  builds = [build([(:head, named("Hat", [])), (:left_ring, ring)])]
+  expect changes_for(builds, ["Band"]).map(change => change.item) == ["Hat", "Hat"]
+}
+
+test "a percentage makes up for rounding that shows only when wounded at night" {
+  // The old mana is 56, 57, 100 and 101. Without the quirks, the last is 103.
+  ring = named("Band", [only(:wounded, percent(:mana, 3)), only(:night, flat(:mana, 44))])
+  builds = [build([(:left_ring, ring), (:feet, named("Boots", []))])]
+  changes = changes_for(builds, ["Band"])
+  expect changes.any(change => change.action is :add(Bonus { kind: :percent, .. }, _))
+}
+
+test "kept percentages by day and by night are made up for together" {
+  ring =
+    named("Band", [percent(:mana, 200), only(:day, flat(:mana, 82)), only(:night, flat(:mana, 7))])
+  builds = [build([(:left_ring, ring), (:feet, named("Boots", []))])]
+  expect changes_for(builds, ["Band"]) succeeds
+}
+
+test "where a new flat bonus and a new percentage give the value, the search reaches it" {
+  var rng = random.new(11)
+  slots = each([Slot.body, Slot.body], [Slot.left_ring, Slot.right_ring])
+  quirks = each(quirk_choices)
+  for reach in [60, 300, 999] {
+    for _ in 0..5 {
+      var character = crowded_character(edit rng, reach), planted = copy character
+      effects: Effects = [
+        flat(:mana, rng.between(-reach, reach)),
+        percent(:mana, rng.between(-reach, reach)),
+      ]
+      for slot in slots {
+        character.gear[Int(slot)] = with_room_for(2, named("Charm", []))
+        planted.gear[Int(slot)] = named("Charm", effects)
+      }
+
+      // Every other item is kept.
+      wanted = model.sheet(planted, quirks).get(:mana)
+      var search = Search {
+        character,
+        quirks,
+        scope: :every_state,
+        wearers: Map.of_pairs([("Charm", 1)]),
+      }
+
+      expect search.meet_by_plan(search.goal_for(:mana, [wanted; 4]), usual_plan)
+      expect model.sheet(adjusted(character, search.changes), quirks).get(:mana) == wanted
+      expect search.changes.all(change => change.item == "Charm")
+    }
   }
 }
 
@@ -522,45 +403,70 @@ test "flat bonuses and a percentage are found wherever they go, whatever the ite
   }
 }
 
-test "a build with no conditional effect gets the same changes as it does as it was saved" {
-  var rng = random.new(16)
-  quirks = each(quirk_choices)
-  for reach in [60, 300, 999] {
-    character = Character { ..crowded_character(edit rng, reach), is_night: true, is_wounded: true }
+test "an effect that was weakened on the way is put back if that made no difference" {
+  hat = named("Hat", [
+    flat(:mana, -200),
+    percent(:mana, 200),
+    percent(:mana, 200),
+    percent(:mana, 100),
+  ])
+  builds = [build([(:head, hat)])]
+  expect changes_for(builds) succeeds
+}
+
+// Without wraparound, large bonuses often take several changes to undo.
+test "leaving out any one of the changes misses the old sheet" {
+  var rng = random.new(13)
+  quirks = Quirks { wrap: false, rounding: each(true, false), order: each(true, false) }
+  for _ in 0..50 {
+    character = crowded_character(edit rng, 999)
     builds = [Build { name: "Ann", character }]
-    expect find_changes(builds, favoring(builds), quirks, [])
-      == find_changes(builds, favoring(builds, 0, :only(character.state())), quirks, [])
+    expect changes_for(builds, quirks: quirks) succeeds
   }
 }
 
-// Every other item is full, mostly of percentages, so nearly every statistic needs new effects. An
-// empty ring on both hands can't add an odd amount.
-test "a build with three items with no effects, and no wounded effect, is always restored" {
-  set_time_limit(120s)
-  var rng = random.new(17)
-  ring_slots: List<Slot> = each([Slot.left_ring], [Slot.left_ring, Slot.right_ring])
+// One build: short of room, or with a ring on both hands.
+
+test "the last room for an effect goes to the statistic that has no other way" {
+  // Agility and health both wrap. Fewer builds wear the Hat, but only it can lower health.
+  ring = with_room_for(0, named("Band", [flat(:agility, 200)]))
+  hat = with_room_for(1, named("Hat", []))
+  ann = Build { name: "Ann", character: wearing([(:head, hat), (:left_ring, ring)], 132) }
+  health = Bonus { stat: :health, kind: :flat, amount: -256 }
+  expect changes_for([ann, build([(:left_ring, ring)])])
+    == [retune("Band", 0, -56), Change { item: "Hat", action: :add(health, :always) }]
+}
+
+test "a build with a flat bonus or room for each statistic is restored, whoever wears its items" {
+  var rng = random.new(12)
+  room = each(1, 2, 4)
   quirks = each(quirk_choices)
-  for reach in [20, 300, 999] {
-    var character = random_character(edit rng, reach)
-    for at, slot in Slot.all {
-      effects = List.filled_by(max_effects, _ => Effect {
-        stat: Stat.all[rng.below(9)],
-        kind: if rng.chance(0.8) { :percent } else { :flat },
-        amount: rng.between(-reach, reach),
-        when: Condition.all[rng.below(3)],
-        group: if rng.chance(0.2) { "aura" } else { none },
-      })
+  for _ in 0..2 {
+    flats = rng.sample(Stat.all, 9 - room).map(stat => flat(stat, rng.between(-300, 300)))
+    percents = rng.sample(Stat.all, 3).map(stat => percent(stat, rng.between(-50, 200)))
+    gear: List<(Slot, Item)> = [
+      (:head, with_room_for(room, named("Hat", []))),
+      (:body, with_room_for(0, named("Coat", flats))),
+      (:feet, with_room_for(0, named("Boots", percents))),
+    ]
 
-      character.gear[at] = named(slot.name, effects)
-    }
-
-    character.gear[Int(Slot.head)] = named("Hat", [])
-    character.gear[Int(Slot.feet)] = named("Boots", [])
-    for slot in ring_slots { character.gear[Int(slot)] = named("Band", []) }
-    builds = [Build { name: "Ann", character }, build([(:left_ring, named("Band", []))])]
-    changes = find_changes(builds, favoring(builds), quirks, [])
-    expect model.sheets(adjusted(character, changes), quirks) == model.sheets(character, all_on)
+    ann = Build { name: "Ann", character: wearing(gear, u8(rng.below(256))) }
+    builds = [ann, build(rng.sample(gear, 2))]
+    expect changes_for(builds, quirks: quirks) succeeds
   }
+}
+
+test "a ring on both hands counts twice" {
+  expect changes_for([build([(:left_ring, band()), (:right_ring, band())])])
+    == [retune("Band", 0, 82)]
+}
+
+test "a ring on both hands makes up an odd difference" {
+  // The old mana is 92. Without the quirks, it's 93.25.
+  ring = named("Band", [])
+  base = equipment.Attributes { might: 0, agility: 0, vigor: 223, wit: 25 }
+  character = Character { ..wearing([(:left_ring, ring), (:right_ring, ring)]), base }
+  expect changes_for([Build { name: "Ann", character }]) succeeds
 }
 
 test "a ring on both hands takes its share of new effects, if the other items would run out" {
@@ -603,6 +509,112 @@ test "with a ring on both hands, any values by day and night take just one other
   expect search.changes.count(change => change.item == "Hat") <= 1
 }
 
+// One build: which are restored, and which are refused.
+
+test "a build that wears nothing can't be restored" {
+  builds = [Build { name: "Ann", character: wearing([], 200) }]
+  expect changes_for(builds) fails Stuck { stat: :health, .. }
+}
+
+test "a wound that lowers a statistic by day and raises it at night is beyond the search" {
+  // The old mana is 56, 6, 26 and 232, of which the last has wrapped.
+  ring = named("Band", [only(:wounded, flat(:mana, -50)), only(:night, flat(:mana, -30))])
+  builds = [build([(:left_ring, ring), (:feet, named("Boots", []))])]
+  expect changes_for(builds, ["Band"]) fails Stuck { stat: :mana, .. }
+}
+
+test "a build with room for new effects is always restored as saved, whichever quirks are off" {
+  var rng = random.new(3)
+  reach = each(3, 60, 999)
+  quirks = each(quirk_choices)
+  for _ in 0..10 {
+    var character = random_character(edit rng, reach)
+    character.gear[Int(Slot.head)] = named("Hat", [])
+    character.gear[Int(Slot.body)] = named("Coat", [])
+    builds = [Build { name: "Ann", character }]
+    scope = Scope.only(character.state())
+    changes = find_changes(builds, favoring(builds, 0, scope), quirks, [])
+    expect recheck(builds, favoring(builds, 0, scope), changes, quirks).affected == []
+    expect changes.all(change => adjusted(character, [change]) != character)
+    if quirks == all_on { expect changes == [] }
+  }
+}
+
+// Every other item is full, mostly of percentages, so nearly every statistic needs new effects. An
+// empty ring on both hands can't add an odd amount.
+test "a build with three items with no effects, and no wounded effect, is always restored" {
+  set_time_limit(120s)
+  var rng = random.new(17)
+  ring_slots: List<Slot> = each([Slot.left_ring], [Slot.left_ring, Slot.right_ring])
+  quirks = each(quirk_choices)
+  for reach in [20, 300, 999] {
+    var character = random_character(edit rng, reach)
+    for at, slot in Slot.all {
+      effects = List.filled_by(max_effects, _ => Effect {
+        stat: Stat.all[rng.below(9)],
+        kind: if rng.chance(0.8) { :percent } else { :flat },
+        amount: rng.between(-reach, reach),
+        when: Condition.all[rng.below(3)],
+        group: if rng.chance(0.2) { "aura" } else { none },
+      })
+
+      character.gear[at] = named(slot.name, effects)
+    }
+
+    character.gear[Int(Slot.head)] = named("Hat", [])
+    character.gear[Int(Slot.feet)] = named("Boots", [])
+    for slot in ring_slots { character.gear[Int(slot)] = named("Band", []) }
+    builds = [Build { name: "Ann", character }, build([(:left_ring, named("Band", []))])]
+    changes = find_changes(builds, favoring(builds), quirks, [])
+    expect model.sheets(adjusted(character, changes), quirks) == model.sheets(character, all_on)
+  }
+}
+
+test "at least 147 of 150 ordinary builds are restored in every state" {
+  set_time_limit(120s)
+  var rng = random.new(14), refused = 0
+  for _ in 0..150 {
+    character = ordinary_character(edit rng)
+    _ = changes_for([Build { name: "Ann", character }]) catch Stuck(_) { refused += 1 }
+  }
+
+  expect refused <= 3
+}
+
+// These builds may have no room, so the search may be stuck, but it mustn't be wrong.
+test "changes that are found pass the recheck, and leave the kept items alone" (
+  seed: u32,
+  quirks: Quirks,
+  as_saved: Bool,
+) {
+  set_time_limit(120s)
+  var rng = random.new(seed)
+  reach = [3, 60, 999][rng.below(3)]
+  generated = random_game(edit rng, reach)
+  kept = rng.sample(generated.items.keys(), 4)
+  chosen = rng.below(generated.builds.size)
+  character = generated.builds[chosen].character
+  scope: Scope = if as_saved { :only(character.state()) } else { :every_state }
+  changes = find_changes(
+    generated.builds,
+    favoring(generated.builds, chosen, scope),
+    quirks,
+    kept,
+  ) catch _ {
+    return
+  }
+
+  expect recheck(
+    generated.builds,
+    favoring(generated.builds, chosen, scope),
+    changes,
+    quirks,
+  ) succeeds
+  expect changes.all(change => character.wears(change.item) and not kept.has(change.item))
+}
+
+// Several builds: which changes are preferred.
+
 test "an item that a protected build wears is spared, even if fewer builds wear it" {
   boots = named("Boots", [])
   builds = [
@@ -615,6 +627,124 @@ test "an item that a protected build wears is spared, even if fewer builds wear 
   expect checked_changes(builds, [favorite, :protected, :other, :other])
     == [add_mana("Boots", -256)]
 }
+
+test "an item may be changed if it doesn't work for the protected build that wears it" {
+  ring = Item { ..band(), level: 10 }
+  novice = Character { ..wearing([(:left_ring, ring)]), level: 9 }
+  builds = [Build { name: "Bo", character: novice }, called("Ann", [(:left_ring, ring)])]
+  expect checked_changes(builds, [:protected, favorite]) == [retune("Band", 0, -46)]
+}
+
+test "an effect is set if it isn't active for the protected build that uses its item" {
+  ring = Item { ..named("Band", [Effect { ..flat(:mana, 210), pieces: 2 }]), set: "Owl" }
+  hat = with_room_for(0, Item { ..named("Hat", []), set: "Owl" })
+  boots = named("Boots", [])
+  builds = [
+    called("Ann", [(:head, hat), (:left_ring, ring), (:feet, boots)]),
+    called("Bo", [(:left_ring, ring)]),
+    called("Cy", [(:feet, boots)]),
+    called("Di", [(:feet, boots)]),
+  ]
+  expect checked_changes(builds, [favorite, :protected, :other, :other]) == [retune("Band", 0, -46)]
+}
+
+test "a shared item is preferred if fewer builds wear it, and one change suits all who do" {
+  (hat, boots) = (named("Hat", []), named("Boots", []))
+  builds = [
+    called("Ann", [(:head, hat), (:left_ring, band())]),
+    called("Bo", [(:left_ring, band()), (:feet, boots)]),
+    called("Cy", [(:head, hat), (:feet, boots)]),
+    called("Di", [(:head, hat), (:feet, boots)]),
+  ]
+  expect checked_changes(builds, [favorite, favorite, :other, :other]) == [retune("Band", 0, -46)]
+}
+
+// The values to find are those that a random change gives, so there's always an answer.
+test "where one change gives several builds their values, the search makes just one" {
+  var rng = random.new(21)
+  quirks = each(quirk_choices)
+  for reach in [3, 60, 60, 60, 999] {
+    gear = crowded_character(edit rng, reach).gear
+    builds = ["Ann", "Bo", "Cy"].map(name => {
+      Build { name, character: Character { ..wearing([], u8(rng.below(256))), gear } }
+    })
+
+    placed = copy rng.choice(model.active(builds[0].character)) else continue
+    planted = retune(placed.slot.name, placed.position, rng.between(-reach, reach))
+    var party = Party.of(builds, [favorite; 3], quirks, [])
+    for edit member in party.members {
+      member.wanted = model.sheets(adjusted(member.build.character, [planted]), quirks)
+    }
+
+    changes = party.play_round(:mana, :spend).values().flat_map(own => own)
+    expect changes.size <= 1
+    for member in party.members {
+      expect model.sheets(adjusted(member.build.character, changes), quirks) == member.wanted
+    }
+  }
+}
+
+test "favorites that share nothing get the changes that each gets alone" {
+  var rng = random.new(19)
+  for _ in 0..10 {
+    var builds = ["Ann", "Bo"].map(name => Build { name, character: ordinary_character(edit rng) })
+    for edit worn in builds[1].character.gear {
+      if edit worn is some(item) { item.name = "Bo's {item.name}" }
+    }
+
+    alone = [0, 1].flat_map(chosen => find_changes(builds, favoring(builds, chosen), all_off, []))
+    together = checked_changes(builds, [favorite, favorite])
+    expect together.size == alone.size and alone.all(change => together.has(change))
+  }
+}
+
+// Several builds: taking turns.
+
+test "a change that one favorite needs is made up for on another's own item" {
+  role = each(favorite, Role.protected)
+  builds = [
+    called("Ann", [(:left_ring, band())]),
+    Build {
+      name: "Bo",
+      character: wearing([(:left_ring, band()), (:feet, named("Boots", []))], 8),
+    },
+  ]
+  expect checked_changes(builds, [favorite, role])
+    == [retune("Band", 0, -46), add_mana("Boots", 256)]
+}
+
+test "making up for a change can pass along a chain of builds, whatever their order" {
+  (hat, boots) = (named("Hat", []), named("Boots", []))
+  var builds = [
+    Build { name: "Ann", character: wearing([(:left_ring, band())], 32) },
+    Build { name: "Bo", character: wearing([(:left_ring, band()), (:head, hat)], 8) },
+    Build { name: "Cy", character: wearing([(:head, hat), (:feet, boots)], 8) },
+  ]
+  builds.swap(each(0..3), each(0..3))
+  expect checked_changes(builds, [favorite; 3])
+    == [retune("Band", 0, -46), add_mana("Hat", 256), add_mana("Boots", -256)]
+}
+
+// Lowering the Band suits Bo only once Cy has raised their Boots. Until then, Ann changes her Hat.
+test "a remembered turn is worked out again if a member that it consulted has changed" {
+  (hat, boots) = (named("Hat", []), named("Boots", [flat(:mana, -100)]))
+  builds = [
+    called("Ann", [(:head, hat), (:left_ring, band())]),
+    Build { name: "Bo", character: wearing([(:left_ring, band()), (:feet, boots)], 8) },
+    called("Cy", [(:feet, boots)]),
+    called("Di", [(:head, hat)]),
+    called("Ed", [(:head, hat)]),
+  ]
+  party = Party.of(builds, [favorite, :protected, favorite, :other, :other], all_off, [])
+  var round = Round { stat: :mana, room: :spend, is_needy: [true, false, true] }
+  expect party.take_turns([0, 2, 1], edit round) is not none
+  expect round.changes.keys() == ["Hat", "Boots"]
+  round.changes.clear()
+  expect party.take_turns([2, 0, 1], edit round) is none
+  expect round.changes.keys() == ["Boots", "Band"]
+}
+
+// Several builds: which are restored, and which are refused.
 
 test "a refusal names the favorite that couldn't be restored" {
   builds = [
@@ -662,52 +792,6 @@ test "favorites are restored whenever each can be alone, keeping what the others
   expect served > 0
 }
 
-test "a change that one favorite needs is made up for on another's own item" {
-  role = each(favorite, Role.protected)
-  builds = [
-    called("Ann", [(:left_ring, band())]),
-    Build {
-      name: "Bo",
-      character: wearing([(:left_ring, band()), (:feet, named("Boots", []))], 8),
-    },
-  ]
-  expect checked_changes(builds, [favorite, role])
-    == [retune("Band", 0, -46), add_mana("Boots", 256)]
-}
-
-test "making up for a change can pass along a chain of builds, whatever their order" {
-  (hat, boots) = (named("Hat", []), named("Boots", []))
-  var builds = [
-    Build { name: "Ann", character: wearing([(:left_ring, band())], 32) },
-    Build { name: "Bo", character: wearing([(:left_ring, band()), (:head, hat)], 8) },
-    Build { name: "Cy", character: wearing([(:head, hat), (:feet, boots)], 8) },
-  ]
-  builds.swap(each(0..3), each(0..3))
-  expect checked_changes(builds, [favorite; 3])
-    == [retune("Band", 0, -46), add_mana("Hat", 256), add_mana("Boots", -256)]
-}
-
-test "an item may be changed if it doesn't work for the protected build that wears it" {
-  ring = Item { ..band(), level: 10 }
-  novice = Character { ..wearing([(:left_ring, ring)]), level: 9 }
-  builds = [Build { name: "Bo", character: novice }, called("Ann", [(:left_ring, ring)])]
-  expect checked_changes(builds, [:protected, favorite]) == [retune("Band", 0, -46)]
-}
-
-test "favorites that share nothing get the changes that each gets alone" {
-  var rng = random.new(19)
-  for _ in 0..10 {
-    var builds = ["Ann", "Bo"].map(name => Build { name, character: ordinary_character(edit rng) })
-    for edit worn in builds[1].character.gear {
-      if edit worn is some(item) { item.name = "Bo's {item.name}" }
-    }
-
-    alone = [0, 1].flat_map(chosen => find_changes(builds, favoring(builds, chosen), all_off, []))
-    together = checked_changes(builds, [favorite, favorite])
-    expect together.size == alone.size and alone.all(change => together.has(change))
-  }
-}
-
 // The search may be stuck, but it mustn't be wrong.
 test "changes for any mix of favorites and protected builds serve them all, and each is needed" (
   seed: u32,
@@ -729,72 +813,4 @@ test "changes for any mix of favorites and protected builds serve them all, and 
   })
 
   _ = checked_changes(builds, roles, quirks, ["ring1", "head2"]) catch Stuck(_) { return }
-}
-
-test "a shared item is preferred if fewer builds wear it, and one change suits all who do" {
-  (hat, boots) = (named("Hat", []), named("Boots", []))
-  builds = [
-    called("Ann", [(:head, hat), (:left_ring, band())]),
-    called("Bo", [(:left_ring, band()), (:feet, boots)]),
-    called("Cy", [(:head, hat), (:feet, boots)]),
-    called("Di", [(:head, hat), (:feet, boots)]),
-  ]
-  expect checked_changes(builds, [favorite, favorite, :other, :other]) == [retune("Band", 0, -46)]
-}
-
-test "an effect is set if it isn't active for the protected build that uses its item" {
-  ring = Item { ..named("Band", [Effect { ..flat(:mana, 210), pieces: 2 }]), set: "Owl" }
-  hat = with_room_for(0, Item { ..named("Hat", []), set: "Owl" })
-  boots = named("Boots", [])
-  builds = [
-    called("Ann", [(:head, hat), (:left_ring, ring), (:feet, boots)]),
-    called("Bo", [(:left_ring, ring)]),
-    called("Cy", [(:feet, boots)]),
-    called("Di", [(:feet, boots)]),
-  ]
-  expect checked_changes(builds, [favorite, :protected, :other, :other]) == [retune("Band", 0, -46)]
-}
-
-// The values to find are those that a random change gives, so there's always an answer.
-test "where one change gives several builds their values, the search makes just one" {
-  var rng = random.new(21)
-  quirks = each(quirk_choices)
-  for reach in [3, 60, 60, 60, 999] {
-    gear = crowded_character(edit rng, reach).gear
-    builds = ["Ann", "Bo", "Cy"].map(name => {
-      Build { name, character: Character { ..wearing([], u8(rng.below(256))), gear } }
-    })
-
-    placed = copy rng.choice(model.active(builds[0].character)) else continue
-    planted = retune(placed.slot.name, placed.position, rng.between(-reach, reach))
-    var party = Party.of(builds, [favorite; 3], quirks, [])
-    for edit member in party.members {
-      member.wanted = model.sheets(adjusted(member.build.character, [planted]), quirks)
-    }
-
-    changes = party.play_round(:mana, :spend).values().flat_map(own => own)
-    expect changes.size <= 1
-    for member in party.members {
-      expect model.sheets(adjusted(member.build.character, changes), quirks) == member.wanted
-    }
-  }
-}
-
-// Lowering the Band suits Bo only once Cy has raised their Boots. Until then, Ann changes her Hat.
-test "a remembered turn is worked out again if a member that it consulted has changed" {
-  (hat, boots) = (named("Hat", []), named("Boots", [flat(:mana, -100)]))
-  builds = [
-    called("Ann", [(:head, hat), (:left_ring, band())]),
-    Build { name: "Bo", character: wearing([(:left_ring, band()), (:feet, boots)], 8) },
-    called("Cy", [(:feet, boots)]),
-    called("Di", [(:head, hat)]),
-    called("Ed", [(:head, hat)]),
-  ]
-  party = Party.of(builds, [favorite, :protected, favorite, :other, :other], all_off, [])
-  var round = Round { stat: :mana, room: :spend, is_needy: [true, false, true] }
-  expect party.take_turns([0, 2, 1], edit round) is not none
-  expect round.changes.keys() == ["Hat", "Boots"]
-  round.changes.clear()
-  expect party.take_turns([2, 0, 1], edit round) is none
-  expect round.changes.keys() == ["Boots", "Band"]
 }
