@@ -3,19 +3,12 @@
 
 It also makes the printed changes in the game file, as a modder would, and checks what they do.
 """
-import json
-import os
 import random
 import re
-import subprocess
 
-STATS = "might agility vigor wit health mana attack dodge defense".split()
-SLOTS = "weapon shield head body left_ring right_ring amulet feet".split()
+from helpers import KINDS, SLOTS, STATS, attempt, kind_of, run, save, sheet
+
 rng = random.Random(1)
-
-
-def kind_of(slot):
-    return slot.split("_")[-1]
 
 
 def make_effect():
@@ -28,10 +21,9 @@ def make_effect():
 
 
 def make_game(build_count, items_per_kind):
-    kinds = sorted({kind_of(slot) for slot in SLOTS})
     items = [
         {"name": f"{kind}{n}", "kind": kind, "effects": [make_effect() for _ in range(8)]}
-        for kind in kinds
+        for kind in KINDS
         for n in range(items_per_kind)
     ]
     builds = [
@@ -44,20 +36,6 @@ def make_game(build_count, items_per_kind):
         for n in range(build_count)
     ]
     return {"items": items, "builds": builds}
-
-
-def save(name, game):
-    with open(name, "w") as file:
-        json.dump(game, file)
-
-
-def run(*arguments):
-    command = [os.environ["PROGRAM"], *arguments]
-    return subprocess.run(command, check=True, stdout=subprocess.PIPE, text=True).stdout
-
-
-def sheet(*arguments):
-    return [int(line.split()[1]) for line in run("sheet", *arguments).splitlines()[1:10]]
 
 
 def names_in(report):
@@ -136,8 +114,7 @@ def test_printed_changes():
 # and no room for one.
 def test_impossible():
     save("full.json", make_game(build_count=30, items_per_kind=20))
-    command = [os.environ["PROGRAM"], "restore", "full.json", "build0", "--off", "all"]
-    result = subprocess.run(command, capture_output=True, text=True)
+    result = attempt("restore", "full.json", "build0", "--off", "all")
     assert (result.returncode, result.stdout) == (1, "")
     message = "bonuses: build0: found no item changes that restore wit"
     assert result.stderr == f"{message} in every state\n"

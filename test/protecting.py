@@ -1,9 +1,6 @@
 #!/usr/bin/env python3
 """Restores three favorites with the built program, and protects every other build."""
-import sys
-
-sys.dont_write_bytecode = True
-from favorites import is_restored, save_game
+from ordinary import is_restored, save_game
 
 
 def is_restored_for_all(seed, build_count, items_per_kind, *options):
