@@ -88,5 +88,7 @@ test "input that can't be used exits with 2" with scenarios {
       == refused(2, "say which quirks are off, as in --off all (see --help)")
     expect run_command("restore game.json Hexer --off all --keep Hat")
       == refused(2, "there's no item named Hat")
+    expect run_command("restore game.json Hexer --off all --protect Hexer")
+      == refused(2, "Hexer can't be both a favorite and protected")
   })
 }

@@ -105,6 +105,8 @@ test "the advice doesn't foresee that the mod will have no folder" with scenario
     command = "restore game.json Seer --off all --keep 'Moon Hat' --write lost/mod.json"
     expect run_command(command)
       == refused(1, "Seer: found no item changes that restore mana in every state (try --as-saved)")
-    expect run_command("{command} --as-saved").exit_code == 3
+    retried = run_command("{command} --as-saved")
+    expect (retried.exit_code, retried.stdout) == (3, "")
+    expect retried.stderr.starts_with("bonuses: the mod wasn't written: ")
   })
 }

@@ -41,6 +41,29 @@ pub const knight = example_with(
   ],
 )
 
+// Guard's Pike shuts off his shield, his level is too low for the Crown, and he has the Owl Ring on
+// both hands. The Leech takes Wisp's might to -0.5.
+pub const guard = """
+  \{"items": [\{"name": "Pike", "kind": "two_handed", "level": 10,
+              "effects": [\{"stat": "attack", "amount": 10}]},
+             \{"name": "Owl Shield", "kind": "shield", "set": "Owl",
+              "effects": [\{"stat": "defense", "amount": 12}]},
+             \{"name": "Crown", "kind": "head", "level": 11,
+              "effects": [\{"stat": "wit", "amount": 30}]},
+             \{"name": "Owl Ring", "kind": "ring", "set": "Owl",
+              "effects": [\{"stat": "wit", "amount": 8, "group": "insight"},
+                          \{"stat": "mana", "amount": 5, "pieces": 2},
+                          \{"stat": "dodge", "amount": 9, "pieces": 3}]},
+             \{"name": "Leech", "kind": "amulet",
+              "effects": [\{"stat": "might", "amount": -150, "kind": "percent"}]}],
+   "builds": [\{"name": "Guard", "level": 10,
+               "base": \{"might": 40, "agility": 20, "vigor": 24, "wit": 16},
+               "wears": \{"weapon": "Pike", "shield": "Owl Shield", "head": "Crown",
+                         "left_ring": "Owl Ring", "right_ring": "Owl Ring"}},
+              \{"name": "Wisp", "level": 1, "wears": \{"amulet": "Leech"},
+               "base": \{"might": 1, "agility": 3, "vigor": 3, "wit": 3}}]}
+  """
+
 // The Moon Hat wraps a mana of 95 around to 39, but only at night.
 pub const moon = """
   \{"items": [\{"name": "Moon Hat", "kind": "head",

@@ -126,6 +126,21 @@ test "an affected build is still named if --min-diff hides all of its rows" with
   })
 }
 
+test "the only affected build is still counted if --min-diff hides the whole table" with scenarios {
+  with_example(() => {
+    expect run_command("{restore_duelist} --min-diff 31") == printed(
+      duelist_restored + """
+        They also affect 1 other build:
+
+        Differences of less than 31 aren't shown.
+
+        These are affected, but only by less than 31:
+          Berserker
+        """
+    )
+  })
+}
+
 test "--min-diff shows a rise of just N, and --write's line still comes last" with scenarios {
   with_game(games.knight, () => {
     expect run_command("restore game.json Hexer --off all --min-diff 192 --write mod.json")

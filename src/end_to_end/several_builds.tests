@@ -78,6 +78,22 @@ test "protected builds are rechecked after the favorites, in the file's order" w
   })
 }
 
+test "a second name after --protect is a favorite" with scenarios {
+  with_example(() => {
+    expect run_command("restore game.json Duelist --off all --protect Berserker Hexer")
+      == printed("""
+        With every quirk off, these changes restore Duelist and Hexer:
+          Rapier       new effect 2  -16% might
+          Cursed Idol  effect 2      -12 might -> +244 might
+
+        Rechecked: all of Duelist's statistics match the old module in every state.
+        Rechecked: all of Hexer's statistics match the old module in every state.
+        Rechecked: Berserker is unaffected in every state.
+        No other saved build is affected.
+        """)
+  })
+}
+
 test "nothing is said to be rechecked if nothing needs adjusting" with scenarios {
   with_example(() => {
     expect run_command("restore game.json Duelist Squire --off wrap --protect Hexer") == printed(

@@ -37,6 +37,50 @@ test "--off switches off just the quirks that it names" with scenarios {
   })
 }
 
+test "sheet leaves out items that don't work, and counts a ring on both hands twice"
+    with scenarios {
+  with_game(games.guard, () => {
+    expect run_command("sheet game.json Guard") == printed("""
+      Guard, with every quirk on
+        might    40
+        agility  20
+        vigor    24
+        wit      24
+        health   56
+        mana     52
+        attack   45
+        dodge    16
+        defense  14
+
+      Active effects
+        weapon      Pike      +10 attack
+        left_ring   Owl Ring  +8 wit
+        left_ring   Owl Ring  +5 mana
+        right_ring  Owl Ring  +5 mana
+      """)
+  })
+}
+
+test "with rounding off, sheet shows -0.5 as 255" with scenarios {
+  with_game(games.guard, () => {
+    expect run_command("sheet game.json Wisp --off rounding") == printed("""
+      Wisp, with rounding off
+        might    255
+        agility    3
+        vigor      3
+        wit        3
+        health   132
+        mana       5
+        attack   192
+        dodge      2
+        defense    1
+
+      Active effects
+        amulet  Leech  -150% might
+      """)
+  })
+}
+
 test "survey lists the quirks that each build depends on" with scenarios {
   with_example(() => {
     expect run_command("survey game.json") == printed("""
