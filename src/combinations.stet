@@ -33,8 +33,8 @@ fn Search.choices(self, goal: Goal) -> Choices {
   Choices { flats, percents: dials.filter(dial => dial.bonus.kind == :percent), selections }
 }
 
-// No condition means "wounded at night". So where the night and wounds each have a target, their
-// flat bonuses settle that state too.
+// An effect can't ask for both night and wounds. So where each of those has a target, their flat
+// bonuses settle the wounded night too.
 fn Goal.has_own_flat(self, state: State) -> Bool {
   not (@varies_both_ways() and state.is_night and state.is_wounded)
 }

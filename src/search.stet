@@ -12,7 +12,7 @@
 
 part combinations, fallbacks, landings, party, trials, turns
 
-import ./adjustments { Action, Change, Role, Scope, adjusted, adjusted_item }
+import ./adjustments { Action, Change, Role, Scope, adjusted }
 import ./equipment {
   Amount, BonusKind, Character, Condition, Effect, Item, Sheet, Slot, Stat, State, Variation,
   max_amount, max_effects, states,
@@ -42,6 +42,7 @@ type Goal {
   new_conditions: List<Condition>,  // those that a new effect may have
 }
 
+// The statistic's starting value in one state, in hundredths, and the points that it has to reach.
 type Target { state: State, start: Int, wanted: Int }
 
 // An effect whose amount the search may set. One that doesn't exist yet has an amount of 0.
